@@ -1,0 +1,14 @@
+# Notes
+
+## Open questions about the spec
+- **What is the "true" time?** Every clock drifts, the reference's too. We take *corridor time* to be the reference's clock, and measure a controller's error against that. Yellow and pedestrian intervals are measured in real time.
+- **What does a restarted reference have to justify?** We assume that its clock has a battery and runs through a crash. Its clock is still corridor time, so it rejoins at once, after the same all-red hold as any other controller. Nobody takes over while it's down.
+- **May a crash cut a yellow or a crossing short?** A dead controller can't time anything, so we assume that its cabinet falls back to flashing red, an all-way stop. Rule 5 covers the restart.
+
+## Rules that must always hold
+1. No clock correction shortens a yellow, an all-red, a walk or a flashing don't-walk. Each lasts at least as long as the engineer asked, in real time, and none is skipped.
+2. A controller's clock is never further from corridor time than it says, however messages are lost, delayed in either direction, reordered or repeated.
+3. Uncertainty grows while no fresh exchange succeeds. Hearing an old reply again doesn't bring it down.
+4. A controller whose uncertainty is over the limit, or that has had no exchange since it restarted, runs its own cycle with the engineer's timings.
+5. After a restart, nobody gets a green until a person who had just stepped off the curb has had time to cross.
+6. No street waits for ever: a correction changes a green only by a bounded share, and a controller that knows the time gets back in step.
