@@ -1,0 +1,86 @@
+// An intersection's timing plan, and the rule that spreads a clock correction over its greens.
+// All times are in milliseconds.
+import ./clock { MaxDrift, Span, million }
+
+pub type Street = main | side
+
+pub fn Street.other(self) -> Street {
+  if self is :main { :side } else { :main }
+}
+
+pub type Period = Int where 1 <= it <= 86_400_000
+
+// One street's turn. Its green begins with the walk and the flashing don't-walk of the crosswalk
+// beside it. What's left is the spare green, which is all that a correction may change.
+pub data Timing { green: Period, walk: Period, flashing: Period, yellow: Period, all_red: Span }
+  where walk + flashing <= green
+
+pub fn Timing.spare_green(self) -> Int { @green - @walk - @flashing }
+
+pub fn Timing.total(self) -> Int { @green + @yellow + @all_red }
+
+pub type CorrectionPercent = Int where 1 <= it <= 50
+
+pub data Plan {
+  main: Timing,
+  side: Timing,
+  offset: Span,  // In coordination, main's green begins this long into each cycle of corridor time.
+  max_correction: CorrectionPercent,  // How much of a green one correction may add or take.
+}
+
+pub fn Plan.timing(self, street: Street) -> Timing {
+  if street is :main { @main } else { @side }
+}
+
+pub fn Plan.cycle(self) -> Int { @main.total() + @side.total() }
+
+pub fn Plan.max_stretch(self, street: Street) -> Int {
+  @timing(street).green * @max_correction / 100
+}
+
+pub fn Plan.max_cut(self, street: Street) -> Int {
+  min(@max_stretch(street), @timing(street).spare_green())
+}
+
+pub fn Plan.cut_per_cycle(self) -> Int { @max_cut(:main) + @max_cut(:side) }
+
+// Padding and a slow clock make a cycle run long, and coordination has to win that time back. This
+// is twice what a cycle can lose, so that a late signal gains on the plan at a useful pace.
+pub fn Plan.cut_needed_per_cycle(self, max_drift: MaxDrift) -> Int {
+  rounding = 10 * 3  // A cycle has ten intervals, and each can lose up to 3 ms to whole readings.
+  2 * (rounding + (4 * max_drift * @cycle()).ceil_div(million))
+}
+
+// Returns how far behind the plan a street's spare green is if it begins at this corridor time.
+// Being a little early is the same as being almost a whole cycle late.
+pub fn Plan.lateness(self, street: Street, corridor_time: Int) -> Int {
+  claim 0 <= result < @cycle()
+
+  turn_starts = @offset + if street is :main { 0 } else { @main.total() }
+  timing = @timing(street)
+  (corridor_time - turn_starts - timing.walk - timing.flashing).floor_mod(@cycle())
+}
+
+// Returns what to add to a spare green that began this late. The signal either cuts greens to catch
+// up or stretches them to wait for the next cycle, whichever takes fewer cycles.
+pub fn Plan.correction(self, street: Street, lateness: Int) -> Int {
+  require 0 <= lateness < @cycle()
+  claim -@timing(street).spare_green() <= result
+  claim result.abs() * 100 <= @timing(street).green * @max_correction
+
+  // It never overshoots, and it does all that it may to arrive.
+  claim 0 <= lateness + result <= @cycle()
+  claim lateness + result == 0
+    or lateness + result == @cycle()
+    or result == -@max_cut(street)
+    or result == @max_stretch(street)
+  claim if lateness == 0 { result == 0 }
+
+  earliness = @cycle() - lateness
+  stretch_per_cycle = @max_stretch(:main) + @max_stretch(:side)
+  if lateness * stretch_per_cycle <= earliness * @cut_per_cycle() {
+    -min(lateness, @max_cut(street))
+  } else {
+    min(earliness, @max_stretch(street))
+  }
+}
