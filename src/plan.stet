@@ -8,12 +8,19 @@ pub fn Street.other(self) -> Street {
   if self is :main { :side } else { :main }
 }
 
-pub type Period = Int where 1 <= it <= 86_400_000
+// No interval is longer than an hour.
+pub type Period = Int where 1 <= it <= 3_600_000
+pub type PeriodOrZero = Int where 0 <= it <= 3_600_000
 
 // One street's turn. Its green begins with the walk and the flashing don't-walk of the crosswalk
 // beside it. What's left is the spare green, which is all that a correction may change.
-pub data Timing { green: Period, walk: Period, flashing: Period, yellow: Period, all_red: Span }
-  where walk + flashing <= green
+pub data Timing {
+  green: Period,
+  walk: Period,
+  flashing: Period,
+  yellow: Period,
+  all_red: PeriodOrZero,
+} where walk + flashing <= green
 
 pub fn Timing.spare_green(self) -> Int { @green - @walk - @flashing }
 

@@ -1,0 +1,107 @@
+// The lights of one intersection. Every interval is timed on the controller's own clock, which is
+// never adjusted. Corridor time only chooses how long a spare green is, so no correction can reach
+// a yellow or a crossing.
+import ./clock { Instant, MaxDrift, Time, can_follow, million, padded, reads }
+import ./plan { Plan, Street }
+
+// The parts of a street's turn, in order. The first three are green for its traffic.
+pub type Interval = walk | flashing | spare_green | yellow | all_red
+
+// Only one street is served at a time, and the other has a red. While starting, both have.
+pub type Phase = starting | serving(Street, Interval)
+
+pub table Phase.next(self) -> Phase {
+  :starting                      => :serving(:main, :walk)
+  :serving(street, :walk)        => :serving(street, :flashing)
+  :serving(street, :flashing)    => :serving(street, :spare_green)
+  :serving(street, :spare_green) => :serving(street, :yellow)
+  :serving(street, :yellow)      => :serving(street, :all_red)
+  :serving(street, :all_red)     => :serving(street.other(), :walk)
+}
+
+// The real time that people are owed in a phase, in the words of the rules and not of the code.
+pub spec fn time_owed(plan: Plan, phase: Phase) -> Int {
+  match phase {
+    // Someone may have stepped off either curb just as the controller crashed.
+    :starting => max(
+      plan.main.flashing + plan.main.yellow + plan.main.all_red,
+      plan.side.flashing + plan.side.yellow + plan.side.all_red,
+    )
+    :serving(:main, :walk) => plan.main.walk
+    :serving(:side, :walk) => plan.side.walk
+    :serving(:main, :flashing) => plan.main.flashing
+    :serving(:side, :flashing) => plan.side.flashing
+    :serving(:main, :yellow) => plan.main.yellow
+    :serving(:side, :yellow) => plan.side.yellow
+    :serving(:main, :all_red) => plan.main.all_red
+    :serving(:side, :all_red) => plan.side.all_red
+    :serving(_, :spare_green) => 0
+  }
+}
+
+// `since` is the local clock's reading when the phase began.
+pub type Signal { pub readonly phase: Phase, pub readonly since: Time }
+
+pub fn Signal.new(now: Time) -> Signal {
+  claim result.phase == :starting and result.since == now
+
+  Signal { phase: :starting, since: now }
+}
+
+fn padded_clearance(timing: plan.Timing, max_drift: MaxDrift) -> Int {
+  padded(timing.flashing + timing.yellow + timing.all_red, max_drift)
+}
+
+// Returns how long the phase lasts on the local clock. `offset` is how far corridor time is ahead
+// of that clock, or none for a controller that's running its own cycle.
+pub fn Signal.length(self, plan: Plan, max_drift: MaxDrift, offset: Int?) -> Int {
+  claim if @phase is :serving(street, :spare_green) {
+    timing = plan.timing(street)
+    change = timing.walk + timing.flashing + result - timing.green
+    result >= 0
+      and change.abs() * 100 <= timing.green * plan.max_correction
+      and if offset is none { change == 0 }
+  } else {
+    result == padded(time_owed(plan, @phase), max_drift)
+  }
+
+  :serving(street, interval) = @phase
+    else return max(padded_clearance(plan.main, max_drift), padded_clearance(plan.side, max_drift))
+
+  timing = plan.timing(street)
+  match interval {
+    :walk => padded(timing.walk, max_drift)
+    :flashing => padded(timing.flashing, max_drift)
+    :yellow => padded(timing.yellow, max_drift)
+    :all_red => padded(timing.all_red, max_drift)
+    :spare_green => {
+      ahead = offset else return timing.spare_green()
+      timing.spare_green() + plan.correction(street, plan.lateness(street, @since + ahead))
+    }
+  }
+}
+
+// Whether the phase has had all the real time that it's owed when the local clock reads `now`,
+// however that clock has drifted within the limit.
+pub spec fn Signal.has_paid(self, plan: Plan, max_drift: Int, now: Int) -> Bool {
+  every start: Instant, end: Instant {
+    if can_follow(start, end, max_drift) and reads(start.local, @since) and reads(end.local, now) {
+      end.real - start.real >= time_owed(plan, @phase) * million
+    }
+  }
+}
+
+// Moves to the next phase if this one is over. That phase is timed from `now`, so a late call
+// lengthens one phase and takes nothing from the next.
+pub fn Signal.advance(edit self, plan: Plan, max_drift: MaxDrift, offset: Int?, now: Time) {
+  spec before = old self
+  claim if now - before.since >= before.length(plan, max_drift, offset) {
+    @phase == before.phase.next() and @since == now and before.has_paid(plan, max_drift, now)
+  } else {
+    self == before
+  }
+
+  if now - @since < @length(plan, max_drift, offset) { return }
+  @phase = @phase.next()
+  @since = now
+}
