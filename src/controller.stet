@@ -1,0 +1,187 @@
+// The rules that each controller follows. They use no ports: whoever drives a controller passes in
+// its clock's reading, carries its messages and calls `step` again by `next_deadline`.
+import ./clock { Instant, MaxDrift, Span, Time, can_follow, reads }
+import ./estimate { Bounds, Estimate, Exchange }
+import ./plan { Period, Plan }
+import ./signal { Signal }
+
+part proofs/controller
+
+pub data Settings {
+  plan: Plan,
+  max_drift: MaxDrift,
+  uncertainty_limit: Span,
+  rejoin_uncertainty: Span,  // A lower bar for rejoining keeps a controller from flapping.
+  poll_interval: Period,
+} where rejoin_uncertainty <= uncertainty_limit
+
+pub type Role = reference | follower
+
+// A reply carries its request back, so a follower keeps no list of what it has asked. The clock
+// starts afresh at each boot, so `sent` means nothing without the boot's number.
+pub data Request { boot: Int, sent: Time }
+pub data Reply { request: Request, stamp: Time }
+
+// What a controller made of a reply.
+pub type Receipt = used | nothing_new | from_another_boot | contradictory
+
+// What a controller knows of corridor time.
+pub type Knowledge =
+  | exact    // It's the reference.
+  | nothing  // No exchange has succeeded since it started.
+  | bounded(Bounds)
+  | discredited  // A clock broke the drift limit, so no bound that rests on it can be trusted.
+
+pub fn Knowledge.estimate(self, now: Time) -> Estimate? {
+  match self {
+    // Even the reference's reading is up to a millisecond behind its clock.
+    :exact => Estimate { offset: 0, uncertainty: 1 }
+    :bounded(bounds) => bounds.estimate(now)
+    :nothing | :discredited => none
+  }
+}
+
+fn Knowledge.after(self, exchange: Exchange, max_drift: MaxDrift) -> Knowledge {
+  bounds = match self {
+    :exact | :discredited => return self
+    :nothing => Bounds.from_exchange(exchange, max_drift)
+    :bounded(known) => known.narrowed_by(exchange)
+  }
+
+  if bounds.are_contradictory(exchange.received) { :discredited } else { :bounded(bounds) }
+}
+
+fn may_coordinate(settings: Settings, estimate: Estimate?, was_coordinated: Bool) -> Bool {
+  bar = if was_coordinated { settings.uncertainty_limit } else { settings.rejoin_uncertainty }
+  estimate is some(known) and known.uncertainty <= bar
+}
+
+pub type Controller {
+  pub readonly settings: Settings,
+  pub readonly boot: Int,
+  pub readonly now: Time,  // The latest reading of its clock.
+  pub readonly knowledge: Knowledge,
+  pub readonly is_coordinated: Bool,
+  pub readonly signal: Signal,
+  next_poll: Int,
+}
+  claim if @knowledge is :bounded(bounds) { bounds.max_drift == @settings.max_drift }
+
+  // No controller is in coordination while it's too unsure of the time.
+  claim if @is_coordinated {
+    @knowledge.estimate(@now) is some(known) and known.uncertainty <= @settings.uncertainty_limit
+  }
+
+// Powers a controller up. `boot` has to differ from that of each earlier start, so it's the one
+// thing that a follower keeps through a crash.
+pub fn Controller.start(settings: Settings, role: Role, boot: Int, now: Time) -> Controller {
+  claim not result.is_coordinated and result.signal == Signal.new(now)
+  claim result.knowledge == if role is :reference { Knowledge.exact } else { Knowledge.nothing }
+  claim result.settings == settings and result.boot == boot
+
+  Controller {
+    settings,
+    boot,
+    now,
+    knowledge: if role is :reference { :exact } else { :nothing },
+    is_coordinated: false,
+    signal: Signal.new(now),
+    next_poll: now,
+  }
+}
+
+pub fn Controller.is_reference(self) -> Bool { @knowledge is :exact }
+
+// The offset that the signal steers by, or none while it runs its own cycle.
+pub fn Controller.steering_offset(self) -> Int? {
+  claim (result is not none) == @is_coordinated
+
+  if @is_coordinated { @knowledge.estimate(@now)?.offset } else { none }
+}
+
+// Does whatever is due, and returns a request if one should go to the reference.
+pub fn Controller.step(edit self, now: Time) -> Request? {
+  require now >= @now
+  spec before = old self
+  claim @now == now and @knowledge == before.knowledge
+  claim @settings == before.settings and @boot == before.boot
+  claim if result is some(request) { request == Request { boot: @boot, sent: now } }
+  claim @is_coordinated
+    == may_coordinate(@settings, @knowledge.estimate(now), before.is_coordinated)
+
+  // The lights change exactly when the phase has run its length, and never before it has been paid.
+  claim if now - before.signal.since
+      >= before.signal.length(@settings.plan, @settings.max_drift, @steering_offset()) {
+    @signal.phase == before.signal.phase.next()
+      and @signal.since == now
+      and before.signal.has_paid(@settings.plan, @settings.max_drift, now)
+  } else {
+    @signal == before.signal
+  }
+
+  @is_coordinated = may_coordinate(@settings, @knowledge.estimate(now), @is_coordinated)
+  @now = now
+  offset = @steering_offset()
+  @signal.advance(@settings.plan, @settings.max_drift, offset, now)
+
+  if @is_reference() or now < @next_poll { return none }
+  @next_poll = now + @settings.poll_interval
+  Request { boot: @boot, sent: now }
+}
+
+// Returns the reading at which `step` next has something to do. Calling it sooner does no harm.
+pub fn Controller.next_deadline(self) -> Int {
+  claim result >= @now
+
+  // A controller that sleeps until then is never coordinated with too much uncertainty.
+  claim every now: Time {
+    if @is_coordinated and @now <= now < result {
+      @knowledge.estimate(now) is some(known) and known.uncertainty <= @settings.uncertainty_limit
+    }
+  }
+
+  var deadline =
+    @signal.since + @signal.length(@settings.plan, @settings.max_drift, @steering_offset())
+  if not @is_reference() { deadline = min(deadline, @next_poll) }
+  if @is_coordinated and @knowledge is :bounded(bounds) {
+    if bounds.first_time_over(@settings.uncertainty_limit) is some(expiry) {
+      deadline = min(deadline, expiry)
+    }
+  }
+
+  // Something may be overdue, such as a spare green that a reply has just cut.
+  max(deadline, @now)
+}
+
+// The reference stamps every request that reaches it, and remembers none of them.
+pub fn Controller.answer(self, request: Request, now: Time) -> Reply {
+  require @is_reference()
+
+  Reply { request, stamp: now }
+}
+
+// Takes in a reply. It may be late, out of order or a repeat, since it's still true that the
+// reference stamped it between the request's leaving and now.
+pub fn Controller.receive(edit self, reply: Reply, now: Time) -> Receipt {
+  require now >= @now, not @is_reference()
+  spec before = old self
+  claim @now == now and @signal == before.signal
+  claim @settings == before.settings and @boot == before.boot
+  claim if reply.request.boot != @boot { @knowledge == before.knowledge }
+  claim @is_coordinated
+    == may_coordinate(@settings, @knowledge.estimate(now), before.is_coordinated)
+
+  is_ours = reply.request.boot == @boot and reply.request.sent <= now
+  known = @knowledge
+  if is_ours {
+    exchange = Exchange { sent: reply.request.sent, stamp: reply.stamp, received: now }
+    @knowledge = known.after(exchange, @settings.max_drift)
+  }
+
+  @is_coordinated = may_coordinate(@settings, @knowledge.estimate(now), @is_coordinated)
+  @now = now
+
+  if not is_ours { return :from_another_boot }
+  if @knowledge == known { return :nothing_new }
+  if @knowledge is :discredited { :contradictory } else { :used }
+}

@@ -1,0 +1,84 @@
+// That a controller's uncertainty covers its error at all times, by induction over its life. What
+// it knows is true when it starts, stays true as time passes and when a reply arrives, and is left
+// alone by `step`. And whenever what it knows is true, its estimate covers its error.
+part of controller
+
+// Being discredited is ruled out too, so a controller never blames clocks that kept to the limit.
+pub spec fn Controller.is_right_at(self, instant: Instant) -> Bool {
+  match @knowledge {
+    :exact => instant.local == instant.reference
+    :nothing => true
+    :bounded(bounds) => bounds.hold_at(instant)
+    :discredited => false
+  }
+}
+
+pub proof fn it_starts_right(settings: Settings, role: Role, boot: Int, now: Time, at: Instant) {
+  require role is :follower or at.local == at.reference
+
+  claim Controller.start(settings, role, boot, now).is_right_at(at)
+}
+
+pub proof fn it_stays_right(controller: Controller, earlier: Instant, later: Instant) {
+  require controller.is_right_at(earlier), can_follow(earlier, later, controller.settings.max_drift)
+  require not controller.is_reference() or later.local == later.reference
+
+  claim controller.is_right_at(later)
+
+  if controller.knowledge is :bounded(bounds) {
+    estimate.bounds_hold_as_time_passes(bounds, earlier, later)
+  }
+}
+
+// A reply to this boot's request has to be genuine. One from another boot may hold anything.
+pub proof fn a_reply_keeps_it_right(
+  controller: Controller,
+  reply: Reply,
+  now: Time,
+  sent: Instant,
+  stamped: Instant,
+  received: Instant,
+) {
+  spec max_drift = controller.settings.max_drift
+
+  require now >= controller.now, not controller.is_reference()
+  require controller.is_right_at(received), reads(received.local, now)
+  require if reply.request.boot == controller.boot {
+    reads(sent.local, reply.request.sent)
+      and can_follow(sent, stamped, max_drift)
+      and reads(stamped.reference, reply.stamp)
+      and can_follow(stamped, received, max_drift)
+  }
+
+  spec after = after_receiving(controller, reply, now)
+  claim after.is_right_at(received)
+  claim if reply.request.boot == controller.boot { after.knowledge.estimate(now) is not none }
+
+  if reply.request.boot == controller.boot and reply.request.sent <= now {
+    spec exchange = Exchange { sent: reply.request.sent, stamp: reply.stamp, received: now }
+    estimate.an_exchange_bounds_the_offset(exchange, max_drift, sent, stamped, received)
+    estimate.the_estimate_covers_the_error(Bounds.from_exchange(exchange, max_drift), now, received)
+    if controller.knowledge is :bounded(bounds) {
+      estimate.narrowed_bounds_hold(bounds, exchange, sent, stamped, received)
+      estimate.the_estimate_covers_the_error(bounds.narrowed_by(exchange), now, received)
+    }
+  }
+}
+
+// A claim can't make a call that edits its argument, so it calls this.
+fn after_receiving(take controller: Controller, reply: Reply, now: Time) -> Controller {
+  require now >= controller.now, not controller.is_reference()
+
+  _ = controller.receive(reply, now)
+  controller
+}
+
+pub proof fn its_uncertainty_covers_its_error(controller: Controller, now: Time, at: Instant) {
+  require controller.is_right_at(at), reads(at.local, now)
+
+  claim if controller.knowledge.estimate(now) is some(known) { known.covers(now, at) }
+
+  if controller.knowledge is :bounded(bounds) {
+    estimate.the_estimate_covers_the_error(bounds, now, at)
+  }
+}
