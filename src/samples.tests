@@ -9,3 +9,23 @@ pub const sample_plan = Plan {
   offset: 10_000,
   max_correction: 20,
 }
+
+// A scenario file with a quiet network. Elm has `sample_plan`.
+pub const sample_file = """
+  \{
+    "duration": 600, "cycle": 60, "max_drift_ppm": 100, "uncertainty_limit": 0.1,
+    "reference": "Oak",
+    "intersections": [
+      \{
+        "name": "Oak", "offset": 0,
+        "main": \{"green": 32, "walk": 7, "flashing": 11, "yellow": 4.5, "all_red": 1.5},
+        "side": \{"green": 18, "walk": 6, "flashing": 12, "yellow": 3.5, "all_red": 0.5}
+      },
+      \{
+        "name": "Elm", "offset": 10,
+        "main": \{"green": 30, "walk": 7, "flashing": 10, "yellow": 4, "all_red": 1},
+        "side": \{"green": 20, "walk": 5, "flashing": 12, "yellow": 3, "all_red": 2}
+      }
+    ]
+  }
+  """

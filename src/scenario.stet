@@ -1,0 +1,152 @@
+// The file that a traffic engineer writes: the corridor's timings and limits, and the trouble to
+// simulate. Its times are in seconds, and a value's `units` are milliseconds.
+import json { Json }
+import ./clock { MaxDrift }
+import ./controller { Settings }
+import ./plan { CorrectionPercent, Plan, Street, Timing }
+
+pub type Seconds = Decimal(3)
+pub type Period = Seconds where 0.001 <= it <= 3_600
+pub type PeriodOrZero = Seconds where 0 <= it <= 3_600
+pub type Span = Seconds where 0 <= it <= 86_400
+pub type RunTime = Seconds where 0 <= it <= 31_622_400  // A leap year.
+pub type Percent = Decimal(2) where 0 <= it <= 100
+pub type Drift = Int where -100_000 <= it <= 100_000
+
+pub type Name = Text
+  where not it.is_blank() and not it.chars.any(c => c.is_unsafe_to_print()),
+    "must be printable, and not blank"
+
+pub data Turn {
+  green: Period,
+  walk: Period,
+  flashing: Period,
+  yellow: Period,
+  all_red: PeriodOrZero,
+} where walk + flashing <= green, "walk and flashing have to fit in the green"
+
+pub data Delay { min: Span, max: Span } where min <= max, "min is above max"
+
+// The path between one controller and the reference.
+pub data Link {
+  to_reference: Delay = Delay { min: 0.01, max: 0.05 },
+  from_reference: Delay = Delay { min: 0.01, max: 0.05 },
+  loss_percent: Percent = 0,
+  repeat_percent: Percent = 0,
+  straggler_percent: Percent = 0,  // A straggler is held up for as much as `straggler_delay` more.
+  straggler_delay: Span = 60,
+}
+
+pub data Window { at: RunTime, lasts: RunTime }
+
+pub data RandomCrashes { mean_uptime: RunTime, lasts: RunTime }
+  where mean_uptime > 0, "mean_uptime has to be above 0"
+
+pub data Intersection {
+  name: Name,
+  offset: Span,
+  main: Turn,
+  side: Turn,
+  drift_ppm: Drift? = none,  // Fixes the clock's rate, even beyond the limit. Otherwise it wanders.
+  network: Link? = none,
+  crashes: List<Window> = [],
+  outages: List<Window> = [],
+}
+
+pub data Scenario {
+  duration: RunTime,
+  seed: Int = 1,
+  cycle: Span,
+  max_drift_ppm: MaxDrift,
+  uncertainty_limit: Span,
+  rejoin_uncertainty: Span? = none,
+  poll_interval: Period = 10,
+  max_correction_percent: CorrectionPercent = 20,
+  reference: Name,
+  network: Link = Link {},
+  random_crashes: RandomCrashes? = none,
+  intersections: List<Intersection>,
+}
+  where (rejoin_uncertainty else 0) <= uncertainty_limit,
+    "rejoin_uncertainty is above uncertainty_limit"
+
+pub Scenario is Json
+
+pub data Invalid { message: Text }
+
+fn Turn.timing(self) -> Timing {
+  Timing {
+    green: @green.units,
+    walk: @walk.units,
+    flashing: @flashing.units,
+    yellow: @yellow.units,
+    all_red: @all_red.units,
+  }
+}
+
+pub fn Intersection.turn(self, street: Street) -> Turn {
+  if street is :main { @main } else { @side }
+}
+
+// What this intersection's controller is told. It knows nothing of the simulated trouble.
+pub fn Scenario.settings(self, intersection: Intersection) -> Settings {
+  limit = @uncertainty_limit.units
+  Settings {
+    plan: Plan {
+      main: intersection.main.timing(),
+      side: intersection.side.timing(),
+      offset: intersection.offset.units,
+      max_correction: @max_correction_percent,
+    },
+    max_drift: @max_drift_ppm,
+    uncertainty_limit: limit,
+    rejoin_uncertainty: @rejoin_uncertainty?.units else (limit * 4 / 5),
+    poll_interval: @poll_interval.units,
+  }
+}
+
+// Returns the position of the intersection with this name.
+pub fn Scenario.find(self, name: Str) -> Int? {
+  @intersections.find_where(intersection => intersection.name == name)
+}
+
+// Returns why this intersection couldn't keep in step with the others, if there's a reason.
+fn Scenario.problem_with(self, intersection: Intersection) -> Text? {
+  plan = @settings(intersection).plan
+  if plan.cycle() != @cycle.units {
+    return "its timings add up to {Seconds.units(plan.cycle())} s, but the cycle is {@cycle} s"
+  }
+
+  if intersection.offset >= @cycle { return "its offset has to be less than the cycle" }
+
+  needed = plan.cut_needed_per_cycle(@max_drift_ppm)
+  if plan.cut_per_cycle() < needed {
+    return "corrections can cut only {Seconds.units(plan.cut_per_cycle())} s of green a cycle, "
+      + "and keeping in step takes {Seconds.units(needed)} s: "
+      + "make a green longer than its walk and flashing, or raise max_correction_percent"
+  }
+
+  none
+}
+
+pub fn parse(source: [u8]) -> Scenario {
+  scenario = json.decode_strict<Scenario>(source) catch e { fail Invalid { message: "{e}" } }
+  if scenario.find(scenario.reference) is none {
+    fail Invalid { message: "the reference, {scenario.reference}, isn't one of the intersections" }
+  }
+
+  var names = Set<Text>()
+  for intersection in scenario.intersections {
+    name = intersection.name
+    if names.has(name) {
+      fail Invalid { message: "two intersections are named {name}" }
+    }
+
+    names.add(name)
+    if scenario.problem_with(intersection) is some(problem) {
+      fail Invalid { message: "{name}: {problem}" }
+    }
+  }
+
+  scenario
+}
