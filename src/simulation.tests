@@ -1,0 +1,81 @@
+import ./samples { sample_file }
+import ./scenario { Delay, Link, Window }
+
+const oak = 0  // The reference.
+const elm = 1
+
+// The sample corridor with perfect clocks, where a request takes 30 ms and a reply 10 ms.
+fn steady_corridor() -> Scenario {
+  var corridor = scenario.parse(sample_file)
+  corridor.network = Link {
+    to_reference: Delay { min: 0.03, max: 0.03 },
+    from_reference: Delay { min: 0.01, max: 0.01 },
+  }
+
+  for edit intersection in corridor.intersections { intersection.drift_ppm = 0 }
+  corridor
+}
+
+fn records_of(corridor: Scenario) -> List<Record> {
+  var records = List<Record>()
+  run(corridor, record => records.push(record))
+  records
+}
+
+// The times at which a node starts, crashes, joins and leaves.
+fn history(corridor: Scenario, node: Int) -> List<(Int, Event)> {
+  records_of(corridor)
+    .filter(record => record.node == node and record.event is :starts | :crashes | :joins | :leaves)
+    .map(record => (record.at, record.event))
+}
+
+test "a follower joins after one round trip, and is off by half the difference in the delays" {
+  expect history(steady_corridor(), elm) == [(0, :starts), (40, :joins)]
+  joined = records_of(steady_corridor()).first_where(r => r.node == elm and r.event is :joins)
+  accuracy = joined?.accuracy else panic("it has joined")
+  expect accuracy.uncertainty == 23
+  expect (accuracy.error - 10 * million).abs() <= million
+}
+
+test "the greens fall into a wave" {
+  greens = records_of(steady_corridor())
+    .filter(record => record.at >= 480_000 and record.event == :enters(:serving(:main, :walk)))
+    .map(record => (record.node, (record.at + 50) / 100))
+  expect greens == [(oak, 4_800), (elm, 4_900), (oak, 5_400), (elm, 5_500)]
+}
+
+test "an outage at either end takes a follower out of coordination until it's over" {
+  var corridor = steady_corridor()
+  corridor.intersections[each(oak, elm)].outages = [Window { at: 5, lasts: 500 }]
+  expect history(corridor, elm) is [(0, :starts), (40, :joins), (left, :leaves), (510_040, :joins)]
+    and 380_000 < left < 400_000
+}
+
+test "a crashed follower comes back when the last of its overlapping crashes ends" {
+  var corridor = steady_corridor()
+  corridor.intersections[elm].crashes = [
+    Window { at: 110, lasts: 5 },
+    Window { at: 100, lasts: 30 },
+  ]
+  expect history(corridor, elm)[2..] == [(100_000, :crashes), (130_000, :starts), (130_040, :joins)]
+}
+
+test "a reply that's in flight across a restart isn't used" {
+  var corridor = steady_corridor()
+  corridor.intersections[elm].crashes = [Window { at: 0.02, lasts: 0 }]
+  expect records_of(corridor).any(r => r.at == 40 and r.event == :hears(:from_another_boot))
+  expect history(corridor, elm) == [(0, :starts), (20, :crashes), (20, :starts), (60, :joins)]
+}
+
+test "followers ride out a short crash of the reference" {
+  var corridor = steady_corridor()
+  corridor.intersections[oak].crashes = [Window { at: 100, lasts: 60 }]
+  expect history(corridor, oak)[2..] == [(100_000, :crashes), (160_000, :starts), (160_000, :joins)]
+  expect history(corridor, elm) == [(0, :starts), (40, :joins)]
+}
+
+test "a seed repeats its run, and another seed doesn't" {
+  corridor = scenario.parse(sample_file)
+  expect records_of(corridor) == records_of(corridor)
+  expect records_of(corridor) != records_of(Scenario { ..corridor, seed: 2 })
+}
