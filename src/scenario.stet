@@ -4,6 +4,7 @@ import json { Json }
 import ./clock { MaxDrift }
 import ./controller { Settings }
 import ./plan { CorrectionPercent, Plan, Street, Timing }
+import ./signal { Interval }
 
 pub type Seconds = Decimal(3)
 pub type Period = Seconds where 0.001 <= it <= 3_600
@@ -84,8 +85,16 @@ fn Turn.timing(self) -> Timing {
   }
 }
 
-pub fn Intersection.turn(self, street: Street) -> Turn {
-  if street is :main { @main } else { @side }
+// The milliseconds that the engineer asked for.
+pub fn Intersection.planned(self, street: Street, interval: Interval) -> Int {
+  turn = if street is :main { @main } else { @side }
+  match interval {
+    :walk => turn.walk.units
+    :flashing => turn.flashing.units
+    :spare_green => (turn.green - turn.walk - turn.flashing).units
+    :yellow => turn.yellow.units
+    :all_red => turn.all_red.units
+  }
 }
 
 // What this intersection's controller is told. It knows nothing of the simulated trouble.

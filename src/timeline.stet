@@ -1,0 +1,164 @@
+// The trace that an engineer reads: one line for each thing that happens at an intersection.
+import unicode
+import ./clock { million }
+import ./controller { Receipt }
+import ./plan { Street }
+import ./scenario { Intersection, Scenario, Seconds }
+import ./signal { Interval, Phase }
+import ./simulation { Record }
+
+// Writes real time as hours, minutes and seconds, such as 1:02:03.450.
+pub fn time_text(at: Int) -> Text {
+  minutes = at / 60_000
+  "{minutes / 60}:{(minutes % 60).zero_pad(2)}:{(at / 1_000 % 60).zero_pad(2)}.{(at % 1_000).zero_pad(3)}"
+}
+
+pub fn seconds_text(milliseconds: Int) -> Text { "{Seconds.units(milliseconds)} s" }
+
+// Writes nanoseconds as milliseconds, dropping what's below a tenth.
+pub fn error_text(nanoseconds: Int) -> Text {
+  tenths = nanoseconds.abs() / (million / 10)
+  "{if nanoseconds < 0 and tenths > 0 { "-" } else { "" }}{tenths / 10}.{tenths % 10} ms"
+}
+
+pub table interval_name(interval: Interval) -> Str {
+  :walk        => "walk"
+  :flashing    => "flashing don't-walk"
+  :spare_green => "spare green"
+  :yellow      => "yellow"
+  :all_red     => "all-red"
+}
+
+fn lights(phase: Phase) -> Text {
+  match phase {
+    :starting | :serving(_, :all_red) => "all red"
+    :serving(street, :walk) => "{street.name} green, walk"
+    :serving(street, :flashing) => "{street.name} green, flashing don't-walk"
+    :serving(street, :spare_green) => "{street.name} green, don't walk"
+    :serving(street, :yellow) => "{street.name} yellow"
+  }
+}
+
+table receipt_text(receipt: Receipt) -> Str {
+  :used              => "uses a reply"
+  :nothing_new       => "learns nothing from a reply"
+  :from_another_boot => "ignores a reply from before its restart"
+  :contradictory     => "gets a reply that shows a clock is beyond the drift limit"
+}
+
+table fate_text(copies: Int) -> Str {
+  0    => " (lost)"
+  1    => ""
+  else => " (repeated)"
+}
+
+// Returns how late main's green is if it begins at this corridor time, or how early if negative.
+fn green_lateness(scenario: Scenario, intersection: Intersection, corridor_time: Int) -> Int {
+  cycle = scenario.cycle.units
+  lateness = (corridor_time - intersection.offset.units).floor_mod(cycle)
+  if lateness * 2 > cycle { lateness - cycle } else { lateness }
+}
+
+type Showing { phase: Phase = :starting, since: Int = 0 }
+
+pub type Timeline {
+  scenario: Scenario,
+  only: Int?,  // The one intersection to show, if the engineer named one.
+  shows_messages: Bool,
+  time_width: Int,
+  name_width: Int,
+  showing: List<Showing>,
+}
+
+pub fn Timeline.new(scenario: Scenario, only: Int?, shows_messages: Bool) -> Timeline {
+  var name_width = "where".size
+  for intersection in scenario.intersections {
+    name_width = max(name_width, unicode.display_width(intersection.name))
+  }
+
+  Timeline {
+    scenario,
+    only,
+    shows_messages,
+    time_width: time_text(scenario.duration.units).size,
+    name_width,
+    showing: List.filled(scenario.intersections.size, Showing {}),
+  }
+}
+
+fn Timeline.row(self, time: Str, name: Str, mode: Str, bound: Str, error: Str, what: Str) -> Text {
+  cells = [
+    time.pad_start(@time_width),
+    unicode.pad_end(name, @name_width),
+    mode.pad_end(11),
+    bound.pad_start(11),
+    error.pad_start(10),
+    Text(what),
+  ]
+  cells.join("  ") + "\n"
+}
+
+pub fn Timeline.header(self) -> Text {
+  @row("time", "where", "mode", "uncertainty", "true error", "event")
+}
+
+// Describes a change of the lights, with how long the last phase took beside its planned time.
+fn Timeline.describe_change(self, record: Record, phase: Phase) -> Text {
+  intersection = @scenario.intersections[record.node]
+  last = @showing[record.node]
+  lasted = seconds_text(record.at - last.since)
+  var text = lights(phase)
+  if phase == :serving(Street.main, :walk) {
+    late = green_lateness(@scenario, intersection, record.corridor_time)
+    text += ", {seconds_text(late.abs())} {if late < 0 { "early" } else { "late" }}"
+  }
+
+  :serving(street, interval) = last.phase else return "{text} (held all red {lasted})"
+  planned = seconds_text(intersection.planned(street, interval))
+  "{text} ({interval_name(interval)} took {lasted} of {planned})"
+}
+
+// Returns none for an event that isn't shown.
+fn Timeline.describe(self, record: Record) -> Text? {
+  match record.event {
+    :starts => "STARTS, all red"
+    :crashes => "CRASHES, flashing red"
+    :enters(phase) => @describe_change(record, phase)
+    :joins => "JOINS coordination"
+    :leaves => "LEAVES coordination"
+    :hears(:contradictory) => receipt_text(:contradictory)
+    :hears(receipt) if @shows_messages => receipt_text(receipt)
+    :asks(copies) if @shows_messages => "asks the time{fate_text(copies)}"
+    :answers(asker, copies) if @shows_messages =>
+      "answers {@scenario.intersections[asker].name}{fate_text(copies)}"
+    :hears(_) | :asks(_) | :answers(_, _) | :observed => none
+  }
+}
+
+// Returns the line for this record, if it has one. Pass it every record, in order.
+pub fn Timeline.line(edit self, record: Record) -> Text? {
+  if @only is some(node) and node != record.node { return none }
+  what = try @describe(record)
+  if record.event is :starts { @showing[record.node] = Showing { since: record.at } }
+  if record.event is :enters(phase) { @showing[record.node] = Showing { phase, since: record.at } }
+
+  mode = if record.event is :crashes {
+    "down"
+  } else if record.is_coordinated {
+    "coordinated"
+  } else {
+    "own cycle"
+  }
+
+  (bound, error) = match record.accuracy {
+    some(accuracy) => ("{accuracy.uncertainty} ms", error_text(accuracy.error))
+    none => (Text("unknown"), Text("-"))
+  }
+
+  @row(time_text(record.at), @scenario.intersections[record.node].name, mode, bound, error, what)
+}
+
+expect time_text(3_723_450) == "1:02:03.450"
+
+expect [-12_340_000, -40_000, 0, 999_999].map(n => error_text(n))
+  == ["-12.3 ms", "0.0 ms", "0.0 ms", "0.9 ms"]

@@ -1,0 +1,33 @@
+import ./samples { sample_file }
+import ./simulation { Accuracy, Event }
+
+fn at_elm(at: Int, event: Event, accuracy: Accuracy?) -> Record {
+  Record { at, node: 1, event, corridor_time: at, is_coordinated: accuracy is not none, accuracy }
+}
+
+test "each line has the mode, the clock's accuracy and what the last phase took" {
+  known = Accuracy { uncertainty: 23, error: -10_250_000 }
+  records = [
+    at_elm(50_000, :starts, none),
+    at_elm(50_000, :asks(0), none),
+    at_elm(60_040, :joins, known),
+    at_elm(67_002, :observed, known),
+    at_elm(67_003, :enters(:serving(:main, :walk)), known),
+    at_elm(74_005, :enters(:serving(:main, :flashing)), known),
+    at_elm(75_000, :crashes, none),
+  ]
+
+  var timeline = Timeline.new(scenario.parse(sample_file), only: none, shows_messages: true)
+  var text = timeline.header()
+  for record in records { text += timeline.line(record) else "" }
+
+  expect text.lines() == [
+    "       time  where  mode         uncertainty  true error  event",
+    "0:00:50.000  Elm    own cycle        unknown           -  STARTS, all red",
+    "0:00:50.000  Elm    own cycle        unknown           -  asks the time (lost)",
+    "0:01:00.040  Elm    coordinated        23 ms    -10.2 ms  JOINS coordination",
+    "0:01:07.003  Elm    coordinated        23 ms    -10.2 ms  main green, walk, 2.997 s early (held all red 17.003 s)",
+    "0:01:14.005  Elm    coordinated        23 ms    -10.2 ms  main green, flashing don't-walk (walk took 7.002 s of 7.000 s)",
+    "0:01:15.000  Elm    down             unknown           -  CRASHES, flashing red",
+  ]
+}
