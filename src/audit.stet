@@ -1,0 +1,127 @@
+// Checks a run against the rules in NOTES.md. It sees real time and true errors, takes its numbers
+// from the scenario file and calls none of the controller's code, so it doesn't share its mistakes.
+import ./clock { million }
+import ./plan { Street }
+import ./scenario { Intersection, Scenario }
+import ./signal { Interval, Phase }
+import ./simulation { Record }
+
+pub table Rule        | broken: Str {
+  protected_time      | "a yellow, an all-red or a crossing was cut short"
+  phase_order         | "the lights changed out of order"
+  covered_error       | "the true error was more than the stated uncertainty"
+  growing_uncertainty | "the uncertainty didn't grow between exchanges"
+  justified_mode      | "it was in coordination while too unsure of the time"
+  own_cycle           | "it changed a green while running its own cycle"
+  restart_hold        | "it gave a green too soon after starting"
+  bounded_phase       | "a phase ran longer, or a green shorter, than the plan allows"
+}
+
+pub data Violation { node: Int, rule: Rule, first_at: Int, count: Int }
+
+// What the audit has seen of a running controller since it started.
+type Watch {
+  phase: Phase = :starting,
+  since: Int,
+  was_steered: Bool = false,          // Whether it has been in coordination during this phase.
+  last_exchange: (Int, Int)? = none,  // The time of the latest, and the uncertainty that it left.
+}
+
+pub type Audit {
+  scenario: Scenario,
+  watches: List<Watch?>,
+  found: Map<(Int, Rule), Violation> = Map(),
+}
+
+pub fn Audit.new(scenario: Scenario) -> Audit {
+  Audit { scenario, watches: List.filled(scenario.intersections.size, none) }
+}
+
+// Returns each rule that an intersection broke, in the order that they were first broken.
+pub fn Audit.violations(self) -> List<Violation> { @found.values() }
+
+fn phase_after(phase: Phase) -> Phase {
+  :serving(street, interval) = phase else return :serving(:main, :walk)
+  if Interval.all.get(Int(interval) + 1) is some(next) { return :serving(street, next) }
+  :serving(if street is :main { Street.side } else { Street.main }, :walk)
+}
+
+fn clearance(intersection: Intersection, street: Street) -> Int {
+  [Interval.flashing, :yellow, :all_red].sum(interval => intersection.planned(street, interval))
+}
+
+// The least and the most real time that a phase may take, and the rule that says so.
+type Allowance { least: Int, most: Int, too_short: Rule, too_long: Rule = :bounded_phase }
+
+fn allowance(scenario: Scenario, intersection: Intersection, watch: Watch) -> Allowance {
+  :serving(street, interval) = watch.phase else {
+    hold = max(clearance(intersection, :main), clearance(intersection, :side))
+    return Allowance { least: hold, most: hold + slack(scenario, hold), too_short: :restart_hold }
+  }
+
+  planned = intersection.planned(street, interval)
+  if interval is not :spare_green {
+    most = planned + slack(scenario, planned)
+    return Allowance { least: planned, most, too_short: :protected_time }
+  }
+
+  green = (if street is :main { intersection.main } else { intersection.side }).green.units
+  change = if watch.was_steered { green * scenario.max_correction_percent / 100 } else { 0 }
+  rule: Rule = if watch.was_steered { :bounded_phase } else { :own_cycle }
+  leeway = change + slack(scenario, planned + change)
+  Allowance { least: planned - leeway, most: planned + leeway, too_short: rule, too_long: rule }
+}
+
+// How far padding, a drifting clock and whole-millisecond readings can move a timed span.
+fn slack(scenario: Scenario, span: Int) -> Int { 3 * scenario.max_drift_ppm * span / million + 5 }
+
+fn check_lights(scenario: Scenario, edit watch: Watch, record: Record, broke: fn(Rule)) {
+  if record.is_coordinated { watch.was_steered = true }
+  allowed = allowance(scenario, scenario.intersections[record.node], watch)
+  lasted = record.at - watch.since
+  if lasted > allowed.most { broke(allowed.too_long) }
+
+  :enters(phase) = record.event else return
+  if lasted < allowed.least { broke(allowed.too_short) }
+  if phase != phase_after(watch.phase) { broke(:phase_order) }
+  watch = Watch { ..watch, phase, since: record.at, was_steered: record.is_coordinated }
+}
+
+fn check_clock(scenario: Scenario, edit watch: Watch, record: Record, broke: fn(Rule)) {
+  accuracy = record.accuracy else {
+    if record.is_coordinated { broke(:justified_mode) }
+    return
+  }
+
+  if accuracy.error.abs() > accuracy.uncertainty * million { broke(:covered_error) }
+  if record.is_coordinated and accuracy.uncertainty > scenario.uncertainty_limit.units {
+    broke(:justified_mode)
+  }
+
+  if scenario.intersections[record.node].name == scenario.reference { return }
+  if record.event is :hears(:used) { watch.last_exchange = (record.at, accuracy.uncertainty) }
+  some((exchanged_at, uncertainty_then)) = watch.last_exchange else {
+    if record.is_coordinated { broke(:justified_mode) }
+    return
+  }
+
+  // It has to allow for its own clock's drift at the very least, less a millisecond for rounding.
+  drifted = (record.at - exchanged_at) * scenario.max_drift_ppm / million
+  if accuracy.uncertainty < uncertainty_then + max(drifted - 1, 0) { broke(:growing_uncertainty) }
+}
+
+// Pass this every record of a run, in order.
+pub fn Audit.check(edit self, record: Record) {
+  node = record.node
+  if record.event is :starts { @watches[node] = Watch { since: record.at } }
+  if record.event is :crashes { @watches[node] = none }
+  edit watch = @watches[node] else return
+
+  var broken = List<Rule>()
+  check_lights(@scenario, edit watch, record, rule => broken.push(rule))
+  check_clock(@scenario, edit watch, record, rule => broken.push(rule))
+  for rule in broken {
+    first = Violation { node, rule, first_at: record.at, count: 0 }
+    @found.get_or_insert((node, rule), first).count += 1
+  }
+}

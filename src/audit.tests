@@ -1,0 +1,75 @@
+// These feed the audit runs that no real controller would make, to show that it objects to each.
+import ./samples { sample_file }
+import ./simulation { Accuracy, Event }
+
+fn free(at: Int, event: Event) -> Record {
+  Record { at, node: 1, event, corridor_time: at, is_coordinated: false, accuracy: none }
+}
+
+fn joined(at: Int, event: Event, uncertainty: Int = 20, error: Int = 0) -> Record {
+  Record { ..free(at, event), is_coordinated: true, accuracy: Accuracy { uncertainty, error } }
+}
+
+fn enters(interval: Interval) -> Event { :enters(:serving(:main, interval)) }
+
+// Returns the rules that Elm breaks, if it starts at time 0 and then does this.
+fn broken_by(records: [Record]) -> List<Rule> {
+  var audit = Audit.new(scenario.parse(sample_file))
+  audit.check(free(0, :starts))
+  for record in records { audit.check(record) }
+  audit.violations().map(violation => violation.rule)
+}
+
+// The same, if Elm first runs its own cycle exactly as far as its spare green, at 34 s.
+fn broken_after_crossing(records: [Record]) -> List<Rule> {
+  opening: List<Record> = [
+    free(17_000, enters(:walk)),
+    free(24_000, enters(:flashing)),
+    free(34_000, enters(:spare_green)),
+  ]
+  broken_by(opening + records)
+}
+
+test "a protected interval may not be a millisecond short" {
+  expect broken_by([free(16_999, enters(:walk))]) == [:restart_hold]
+  expect broken_by([free(17_000, enters(:walk)), free(23_999, enters(:flashing))])
+    == [:protected_time]
+
+  yellow = free(47_000, enters(:yellow))
+  expect broken_after_crossing([yellow, free(51_000, enters(:all_red))]) == []
+  expect broken_after_crossing([yellow, free(50_999, enters(:all_red))]) == [:protected_time]
+}
+
+test "a phase may not be skipped, or go on and on" {
+  expect broken_after_crossing([free(47_000, enters(:all_red))]) == [:phase_order]
+  expect broken_by([free(17_100, :observed)]) == [:bounded_phase]
+}
+
+test "a green may change only in coordination, and only by its share" {
+  expect broken_after_crossing([free(each(46_900, 47_100), enters(:yellow))]) == [:own_cycle]
+
+  reply = joined(35_000, :hears(:used))
+  expect broken_after_crossing([reply, joined(each(41_000, 53_000), enters(:yellow))]) == []
+  expect broken_after_crossing([reply, joined(each(40_900, 53_100), enters(:yellow))])
+    == [:bounded_phase]
+}
+
+test "the error may not be a nanosecond more than the uncertainty" {
+  sign = each(-1, 1)
+  expect broken_by([joined(40, :hears(:used), error: sign * 20_000_000)]) == []
+  expect broken_by([joined(40, :hears(:used), error: sign * 20_000_001)]) == [:covered_error]
+}
+
+test "the uncertainty may neither fall nor stand still without an exchange" {
+  reply = joined(40, :hears(:used))
+  expect broken_by([reply, joined(50, :hears(:nothing_new), 19)]) == [:growing_uncertainty]
+  expect broken_after_crossing([reply, joined(40_000, :observed)]) == [:growing_uncertainty]
+}
+
+test "coordination takes an exchange since the restart, and an uncertainty within the limit" {
+  expect broken_by([joined(40, :hears(:used), 100)]) == []
+  expect broken_by([joined(40, :hears(:used), 101)]) == [:justified_mode]
+
+  restart = [joined(40, :hears(:used)), free(50, :crashes), free(60, :starts), joined(60, :joins)]
+  expect broken_by(restart) == [:justified_mode]
+}
