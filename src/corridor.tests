@@ -1,0 +1,175 @@
+// Whole corridors with generated timings and trouble, judged by the audit.
+import json
+import ./audit { Audit, Violation }
+import ./samples { sample_file }
+import ./scenario {
+  Delay, Intersection, Link, Percent, RandomCrashes, Scenario, Seconds, Turn, Window,
+}
+import ./simulation
+
+// The bounds keep a run short. Times are in milliseconds.
+type Length = Int where 1 <= it <= 20_000
+type LengthOrZero = Int where 0 <= it <= 20_000
+type Lag = Int where 0 <= it <= 2_000
+type When = Int where 0 <= it <= 600_000
+
+// Clocks at the very edge of the limit are the ones most likely to break a bound.
+type Pace = wandering | fastest | slowest
+
+data DrawnTurn { walk: Length, flashing: Length, spare: LengthOrZero, yellow: Length, all_red: Lag }
+
+data DrawnLink {
+  outward: Lag,
+  back: Lag,
+  jitter: Lag,
+  loss: Percent,
+  repeat: Percent,
+  late: Percent,
+}
+
+data DrawnSignal {
+  offset: u16,
+  main: DrawnTurn,
+  side: DrawnTurn,
+  pace: Pace,
+  link: DrawnLink,
+  crashes: [(When, LengthOrZero); 2],
+  outage: (When, When),
+}
+
+data DrawnCorridor {
+  seed: Int,
+  max_drift: Int,
+  limit: Lag,
+  poll: Length,
+  max_correction: Int,
+  crashes_at_random: Bool,
+  signals: [DrawnSignal; 3],
+} where 0 <= max_drift <= 100_000, 1 <= max_correction <= 50
+
+fn seconds(milliseconds: Int) -> Seconds { Seconds.units(milliseconds) }
+
+fn DrawnTurn.total(self) -> Int { @walk + @flashing + @spare + @yellow + @all_red }
+
+fn DrawnTurn.turn(self, more_green: Int) -> Turn {
+  Turn {
+    green: seconds(@walk + @flashing + @spare + more_green),
+    walk: seconds(@walk),
+    flashing: seconds(@flashing),
+    yellow: seconds(@yellow),
+    all_red: seconds(@all_red),
+  }
+}
+
+fn DrawnLink.link(self) -> Link {
+  Link {
+    to_reference: Delay { min: seconds(@outward), max: seconds(@outward + @jitter) },
+    from_reference: Delay { min: seconds(@back), max: seconds(@back + @jitter) },
+    loss_percent: @loss,
+    repeat_percent: @repeat,
+    straggler_percent: @late,
+  }
+}
+
+fn window(times: (Int, Int)) -> Window { Window { at: seconds(times.0), lasts: seconds(times.1) } }
+
+// Main's green takes up whatever each signal needs to fill the common cycle.
+fn DrawnCorridor.scenario(self) -> Scenario {
+  var cycle = 20_000
+  for signal in @signals {
+    cycle = max(cycle, signal.main.total() + signal.side.total() + 1_000)
+  }
+
+  var intersections = List<Intersection>()
+  for index, signal in @signals {
+    intersections.push(Intersection {
+      name: "signal {index}",
+      offset: seconds(Int(signal.offset) % cycle),
+      main: signal.main.turn(cycle - signal.main.total() - signal.side.total()),
+      side: signal.side.turn(0),
+      drift_ppm: match signal.pace {
+        :wandering => none
+        :fastest => @max_drift
+        :slowest => -@max_drift
+      },
+      network: signal.link.link(),
+      crashes: signal.crashes.map(((at, lasts)) => window((at, lasts))),
+      outages: [window((signal.outage.0, signal.outage.1))],
+    })
+  }
+
+  Scenario {
+    duration: 600,
+    seed: @seed,
+    cycle: seconds(cycle),
+    max_drift_ppm: @max_drift,
+    uncertainty_limit: seconds(@limit),
+    poll_interval: seconds(@poll + 500),
+    max_correction_percent: @max_correction,
+    reference: "signal 1",
+    random_crashes: if @crashes_at_random {
+      RandomCrashes { mean_uptime: 150, lasts: 1 }
+    } else {
+      none
+    },
+    intersections,
+  }
+}
+
+fn violations_in(corridor: Scenario) -> List<Violation> {
+  var audit = Audit.new(corridor)
+  simulation.run(corridor, record => audit.check(record))
+  audit.violations()
+}
+
+// This doesn't go through `parse`, since the rules hold even for a plan that can't keep in step.
+test "no timings and no trouble break a rule" (drawn: DrawnCorridor) {
+  set_time_limit(120s)
+  expect violations_in(drawn.scenario()) == []
+}
+
+test "once the trouble is over, any plan that's accepted gets in step" (drawn: DrawnCorridor) {
+  set_time_limit(120s)
+  var corridor = Scenario { ..drawn.scenario(), random_crashes: none, poll_interval: 10 }
+  corridor.uncertainty_limit = seconds(200 + corridor.max_drift_ppm / 10)
+  for edit intersection in corridor.intersections { intersection.network = none }
+  _ = scenario.parse(json.encode(corridor)) catch e {
+    expect e.message.contains("corrections can cut only")
+    return
+  }
+
+  // The last outage ends by 1,200 s. Corrections then net at least half of what they may change.
+  plans = corridor.intersections.map(intersection => corridor.settings(intersection).plan)
+  cycle = corridor.cycle.units
+  var settled_at = 0, tolerance = 0
+  for plan in plans {
+    reach = plan.cut_per_cycle() + plan.max_stretch(:main) + plan.max_stretch(:side)
+    settled_at = max(settled_at, 1_220_000 + cycle * (2 * cycle / reach + 4))
+    tolerance =
+      corridor.uncertainty_limit.units + plan.cut_needed_per_cycle(corridor.max_drift_ppm) / 2
+  }
+
+  corridor.duration = seconds(settled_at + 5 * cycle)
+  var greens = 0
+  simulation.run(corridor, record => {
+    if record.at >= settled_at and record.event == :enters(:serving(:main, :walk)) {
+      lateness = (record.corridor_time - plans[record.node].offset).floor_mod(cycle)
+      expect record.is_coordinated and min(lateness, cycle - lateness) <= tolerance
+      greens += 1
+    }
+  })
+
+  expect greens >= 3 * 4
+}
+
+test "a clock that's far beyond the limit is reported, and takes itself out of coordination" {
+  var corridor = scenario.parse(sample_file)
+  corridor.intersections[1].drift_ppm = 20_000
+  broken = violations_in(corridor).map(violation => (violation.node, violation.rule))
+  expect broken.has((1, :covered_error)) and broken.has((1, :protected_time))
+  expect broken.all(((node, _)) => node == 1)
+
+  simulation.run(corridor, record => {
+    if record.node == 1 and record.at > 11_000 { expect not record.is_coordinated }
+  })
+}
