@@ -12,7 +12,7 @@ pub table Rule        | broken: Str {
   covered_error       | "the true error was more than the stated uncertainty"
   growing_uncertainty | "the uncertainty didn't grow between exchanges"
   justified_mode      | "it was in coordination while too unsure of the time"
-  own_cycle           | "it changed a green while running its own cycle"
+  own_cycle           | "a green strayed from the plan while it ran its own cycle"
   restart_hold        | "it gave a green too soon after starting"
   bounded_phase       | "a phase ran longer, or a green shorter, than the plan allows"
 }

@@ -1,11 +1,14 @@
 // corridor SCENARIO
 //
-// Simulates the signals in a scenario file, and prints a trace of what each one does.
+// Simulates the signals in a scenario file, and prints a trace of what each one does. It exits
+// with 1 if a rule was broken, and with 2 if the scenario or the command line is refused.
 import cli
 import io
 import system
+import ./audit { Audit }
 import ./scenario { Invalid, Scenario }
 import ./simulation
+import ./summary { Summary }
 import ./timeline { Timeline }
 
 // Simulates traffic signals that keep their clocks in step over an unreliable network.
@@ -14,6 +17,7 @@ data Options {
   seed: Int?,      // use this seed in place of the file's
   only: Text?,     // trace just this intersection
   messages: Bool,  // trace the timestamp exchanges too
+  summary: Bool,   // leave out the trace
 }
 
 Options is cli.Cli { file as "SCENARIO", only as "--only NAME" }
@@ -29,13 +33,22 @@ fn load(options: Options) -> Scenario {
   corridor
 }
 
-fn simulate_and_print(corridor: Scenario, options: Options, add: fn([u8]) fails io.Error) {
+// Returns whether every rule held.
+fn simulate_and_print(corridor: Scenario, options: Options, add: fn([u8]) fails io.Error) -> Bool {
   only = if options.only is some(name) { corridor.find(name) } else { none }
   var lines = Timeline.new(corridor, only, options.messages)
-  add(lines.header())
+  var audit = Audit.new(corridor), totals = Summary.new(corridor)
+  if not options.summary { add(lines.header()) }
   simulation.run(corridor, record => {
-    if lines.line(record) is some(line) { add(line) }
+    audit.check(record)
+    totals.add(record)
+    if not options.summary and lines.line(record) is some(line) { add(line) }
   })
+
+  if not options.summary { add("\n") }
+  violations = audit.violations()
+  add("{totals.table_text()}\n{summary.verdict(corridor, violations)}")
+  violations.is_empty()
 }
 
 fn main() -> u8 {
@@ -44,9 +57,10 @@ fn main() -> u8 {
     return io.report(2, "corridor: {system.unquoted_line(e.message)}")
   }
 
-  io.with_stdout(add => simulate_and_print(corridor, options, add)) catch e {
+  var rules_held = false
+  io.with_stdout(add => rules_held = simulate_and_print(corridor, options, add)) catch e {
     return io.report(101, "corridor: the output is incomplete: {e}")
   }
 
-  0
+  if rules_held { 0 } else { 1 }
 }

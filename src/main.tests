@@ -2,13 +2,14 @@
 import server/scenarios { CommandResult, run_command, start_command }
 import ./samples { sample_file }
 
-// Runs a test's commands on a machine that has the sample scenario, and one with a bad cycle.
+// Runs a test's commands on a machine that has the sample scenario, and two variations on it.
 fn with_tool(scene: fn()) {
   bad_file = sample_file.replace(`"cycle": 60`, `"cycle": 70`)
+  fast_file = sample_file.replace(`"offset": 10`, `"offset": 10, "drift_ppm": 900`)
   scenarios.run(
     main,
     autostart: false,
-    files: [("sample.json", sample_file), ("bad.json", bad_file)],
+    files: [("sample.json", sample_file), ("bad.json", bad_file), ("fast.json", fast_file)],
     scene,
   )
 }
@@ -26,6 +27,28 @@ test "the options choose what's traced" with scenarios {
     expect run_command("sample.json --messages").stdout.count("asks the time") == 60
     expect run_command("sample.json --seed 1") == whole
     expect run_command("sample.json --seed 2") != whole
+  })
+}
+
+test "a run ends with a summary and a verdict, which can be had alone" with scenarios {
+  with_tool(() => {
+    alone = run_command("sample.json --summary")
+    expect alone.exit_code == 0 and alone.stdout.starts_with("where  crashes")
+    expect alone.stdout.ends_with("\n\nEvery rule held.\n")
+    expect run_command("sample.json").stdout.ends_with("\n\n{alone.stdout}")
+  })
+}
+
+test "a broken rule is reported and exits with 1, even where it isn't traced" with scenarios {
+  with_tool(() => {
+    result = run_command("fast.json --only Oak")
+    expect result.exit_code == 1
+    expect result.stdout.contains(
+      "BROKEN at Elm: the true error was more than the stated uncertainty"
+    )
+    expect result.stdout.ends_with(
+      "Elm's clock drifts by 900 ppm, and the rules count on at most 100.\n"
+    )
   })
 }
 

@@ -13,7 +13,7 @@ pub fn time_text(at: Int) -> Text {
   "{minutes / 60}:{(minutes % 60).zero_pad(2)}:{(at / 1_000 % 60).zero_pad(2)}.{(at % 1_000).zero_pad(3)}"
 }
 
-pub fn seconds_text(milliseconds: Int) -> Text { "{Seconds.units(milliseconds)} s" }
+fn seconds_text(milliseconds: Int) -> Text { "{Seconds.units(milliseconds)} s" }
 
 // Writes nanoseconds as milliseconds, dropping what's below a tenth.
 pub fn error_text(nanoseconds: Int) -> Text {
@@ -21,7 +21,7 @@ pub fn error_text(nanoseconds: Int) -> Text {
   "{if nanoseconds < 0 and tenths > 0 { "-" } else { "" }}{tenths / 10}.{tenths % 10} ms"
 }
 
-pub table interval_name(interval: Interval) -> Str {
+table interval_name(interval: Interval) -> Str {
   :walk        => "walk"
   :flashing    => "flashing don't-walk"
   :spare_green => "spare green"
@@ -53,7 +53,7 @@ table fate_text(copies: Int) -> Str {
 }
 
 // Returns how late main's green is if it begins at this corridor time, or how early if negative.
-fn green_lateness(scenario: Scenario, intersection: Intersection, corridor_time: Int) -> Int {
+pub fn green_lateness(scenario: Scenario, intersection: Intersection, corridor_time: Int) -> Int {
   cycle = scenario.cycle.units
   lateness = (corridor_time - intersection.offset.units).floor_mod(cycle)
   if lateness * 2 > cycle { lateness - cycle } else { lateness }

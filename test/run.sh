@@ -23,6 +23,10 @@ expect_exit 0 "$PROGRAM" "$scenarios/bad-day.json"
 expect_text out 'Elm .* 201 ms .* LEAVES coordination'
 expect_text out '^0:35:.* Elm .* JOINS coordination'
 expect_text out '^0:16:40.000  Maple .* CRASHES'
+expect_text out '^Every rule held.$'
+
+expect_exit 1 "$PROGRAM" "$scenarios/bad-clock.json" --summary
+expect_text out '^BROKEN at Elm'
 
 expect_exit 2 "$PROGRAM" missing.json
 expect_text err 'no such file or folder'

@@ -1,0 +1,104 @@
+// The table and the verdict that end a run.
+import unicode
+import ./audit { Violation }
+import ./scenario { Scenario }
+import ./simulation { Record }
+import ./timeline { error_text, green_lateness, time_text }
+
+// A green that's this close to its place in the cycle, in milliseconds, counts as on time.
+const on_time = 1_000
+
+type Tally {
+  crashes: Int = 0,
+  departures: Int = 0,
+  coordinated_time: Int = 0,
+  worst_error: Int? = none,  // In coordination, as is the worst uncertainty.
+  worst_uncertainty: Int? = none,
+  greens: Int = 0,
+  greens_on_time: Int = 0,
+  is_coordinated: Bool = false,
+  counted_until: Int = 0,
+}
+
+fn Tally.coordinated_by(self, at: Int) -> Int {
+  @coordinated_time + if @is_coordinated { at - @counted_until } else { 0 }
+}
+
+pub type Summary { scenario: Scenario, tallies: List<Tally> }
+
+pub fn Summary.new(scenario: Scenario) -> Summary {
+  Summary { scenario, tallies: List.filled(scenario.intersections.size, Tally {}) }
+}
+
+// Pass this every record of a run, in order.
+pub fn Summary.add(edit self, record: Record) {
+  edit tally = @tallies[record.node]
+  tally.coordinated_time = tally.coordinated_by(record.at)
+  tally.counted_until = record.at
+  tally.is_coordinated = record.is_coordinated
+
+  if record.event is :crashes { tally.crashes += 1 }
+  if record.event is :leaves { tally.departures += 1 }
+  if record.event is :enters(:serving(:main, :walk)) {
+    intersection = @scenario.intersections[record.node]
+    tally.greens += 1
+    if green_lateness(@scenario, intersection, record.corridor_time).abs() <= on_time {
+      tally.greens_on_time += 1
+    }
+  }
+
+  if record.is_coordinated and record.accuracy is some(accuracy) {
+    tally.worst_error = max(tally.worst_error else 0, accuracy.error.abs())
+    tally.worst_uncertainty = max(tally.worst_uncertainty else 0, accuracy.uncertainty)
+  }
+}
+
+fn percent_text(part: Int, whole: Int) -> Text {
+  if whole == 0 { return "-" }
+  tenths = part * 1_000 / whole
+  "{tenths / 10}.{tenths % 10}%"
+}
+
+pub fn Summary.table_text(self) -> Text {
+  duration = @scenario.duration.units
+  var rows: List<List<Text>> = [
+    [
+      "where", "crashes", "left", "coordinated", "worst uncertainty", "worst error",
+      "greens on time",
+    ],
+  ]
+  for node, tally in @tallies {
+    rows.push([
+      @scenario.intersections[node].name,
+      "{tally.crashes}",
+      "{tally.departures}",
+      percent_text(tally.coordinated_by(duration), duration),
+      tally.worst_uncertainty.map(worst => "{worst} ms") else "-",
+      tally.worst_error.map(worst => error_text(worst)) else "-",
+      "{tally.greens_on_time} of {tally.greens}",
+    ])
+  }
+
+  unicode.format_table(rows, [:left, :right, :right, :right, :right, :right, :right])
+}
+
+pub fn verdict(scenario: Scenario, violations: [Violation]) -> Text {
+  if violations.is_empty() { return "Every rule held.\n" }
+
+  var text = ""
+  for violation in violations {
+    name = scenario.intersections[violation.node].name
+    text += "BROKEN at {name}: {violation.rule.broken}, first at {time_text(violation.first_at)} "
+    text += "(seen {violation.count.with_noun("time", "times")})\n"
+  }
+
+  // The likeliest cause, which the engineer may have chosen on purpose.
+  for intersection in scenario.intersections {
+    if intersection.drift_ppm is some(drift) and drift.abs() > scenario.max_drift_ppm {
+      text += "{intersection.name}'s clock drifts by {drift} ppm, "
+      text += "and the rules count on at most {scenario.max_drift_ppm}.\n"
+    }
+  }
+
+  text
+}
