@@ -7,6 +7,8 @@ import ./signal { Signal }
 
 part proofs/controller
 
+must only panic explicitly
+
 pub data Settings {
   plan: Plan,
   max_drift: MaxDrift,
@@ -132,6 +134,9 @@ pub fn Controller.step(edit self, now: Time) -> Request? {
 // Returns the reading at which `step` next has something to do. Calling it sooner does no harm.
 pub fn Controller.next_deadline(self) -> Int {
   claim result >= @now
+  claim result == @now
+    or result
+      <= @signal.since + @signal.length(@settings.plan, @settings.max_drift, @steering_offset())
 
   // A controller that sleeps until then is never coordinated with too much uncertainty.
   claim every now: Time {
@@ -171,6 +176,19 @@ pub fn Controller.receive(edit self, reply: Reply, now: Time) -> Receipt {
   claim @is_coordinated
     == may_coordinate(@settings, @knowledge.estimate(now), before.is_coordinated)
 
+  // A reply only ever narrows the bounds, which is why a repeat of it adds nothing.
+  claim if reply.request.boot == @boot
+      and @knowledge is :bounded(bounds)
+      and reply.request.sent <= now {
+    heard = Exchange { sent: reply.request.sent, stamp: reply.stamp, received: now }
+    if before.knowledge is :bounded(earlier) {
+      bounds == earlier.narrowed_by(heard)
+    } else {
+      bounds == Bounds.from_exchange(heard, @settings.max_drift)
+    }
+  }
+
+  // A request from the future can't be from this boot, whatever number it has.
   is_ours = reply.request.boot == @boot and reply.request.sent <= now
   known = @knowledge
   if is_ours {

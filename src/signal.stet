@@ -19,6 +19,19 @@ pub table Phase.next(self) -> Phase {
   :serving(street, :all_red)     => :serving(street.other(), :walk)
 }
 
+// Nothing that warns or clears the street is ever skipped.
+pub proof fn no_warning_is_skipped(phase: Phase) {
+  claim if phase is :serving(street, :walk) { phase.next() == :serving(street, :flashing) }
+  claim if phase is :serving(street, :flashing | :spare_green) {
+    phase.next() is :serving(same, :spare_green | :yellow) and same == street
+  }
+
+  claim if phase is :serving(street, :yellow) { phase.next() == :serving(street, :all_red) }
+  claim if phase is :serving(street, :all_red) {
+    phase.next() is :serving(other, :walk) and other != street
+  }
+}
+
 // The real time that people are owed in a phase, in the words of the rules and not of the code.
 pub spec fn time_owed(plan: Plan, phase: Phase) -> Int {
   match phase {
