@@ -1,10 +1,15 @@
 // What a controller may assume about a clock: it's read in whole milliseconds, and it runs fast or
 // slow by no more than a known rate. Every guarantee about real time rests on this model.
 
+must only panic explicitly
+
 pub const million = 1_000_000  // Both the parts in a ppm rate and the nanoseconds in a millisecond.
 
 // A clock's reading in milliseconds. The range is 31 years, so that nanoseconds fit in an Int.
 pub type Time = Int where 0 <= it <= 1_000_000_000_000
+
+// How far corridor time is ahead of a clock's reading, in milliseconds.
+pub type Offset = Int where -2_000_000_000_000 <= it <= 2_000_000_000_000
 
 // A length of time in milliseconds, up to a day.
 pub type Span = Int where 0 <= it <= 86_400_000

@@ -1,6 +1,6 @@
 // The rules that each controller follows. They use no ports: whoever drives a controller passes in
 // its clock's reading, carries its messages and calls `step` again by `next_deadline`.
-import ./clock { Instant, MaxDrift, Span, Time, can_follow, reads }
+import ./clock { Instant, MaxDrift, Offset, Span, Time, can_follow, reads }
 import ./estimate { Bounds, Estimate, Exchange }
 import ./plan { Period, Plan }
 import ./signal { Signal }
@@ -95,7 +95,7 @@ pub fn Controller.start(settings: Settings, role: Role, boot: Int, now: Time) ->
 pub fn Controller.is_reference(self) -> Bool { @knowledge is :exact }
 
 // The offset that the signal steers by, or none while it runs its own cycle.
-pub fn Controller.steering_offset(self) -> Int? {
+pub fn Controller.steering_offset(self) -> Offset? {
   claim (result is not none) == @is_coordinated
 
   if @is_coordinated { @knowledge.estimate(@now)?.offset } else { none }

@@ -4,15 +4,17 @@
 // the stamp when the request left, and at least the stamp when the reply arrived. That's true
 // however the delay is split between the two directions. Each bound then loosens as fast as two
 // clocks can drift apart, and a controller keeps the tightest of each that it has seen.
-import ./clock { Instant, MaxDrift, Time, can_follow, million, reads, relative_drift }
+import ./clock { Instant, MaxDrift, Offset, Time, can_follow, million, reads, relative_drift }
 
 part proofs/estimate
+
+must only panic explicitly
 
 // One round trip. `stamp` is from the reference's clock, and the others are from the local one.
 pub data Exchange { sent: Time, stamp: Time, received: Time } where sent <= received
 
 // Corridor time is within `uncertainty` of the local clock's reading plus `offset`.
-pub data Estimate { offset: Int, uncertainty: Int }
+pub data Estimate { offset: Offset, uncertainty: Int }
 
 type Nanoseconds = Int where -2_000_000_000_000_000_000 <= it <= 2_000_000_000_000_000_000
 
@@ -76,7 +78,7 @@ pub fn Bounds.are_contradictory(self, now: Time) -> Bool {
 }
 
 // The middle of the bounds, in milliseconds. They spread evenly, so time alone doesn't move it.
-pub fn Bounds.offset(self) -> Int { (@low + @high).floor_div(2 * million) }
+pub fn Bounds.offset(self) -> Offset { (@low + @high).floor_div(2 * million) }
 
 // The uncertainty in nanoseconds, as it would be at local time 0.
 fn Bounds.base_uncertainty(self) -> Int {

@@ -2,6 +2,8 @@
 // All times are in milliseconds.
 import ./clock { MaxDrift, Span, million }
 
+must only panic explicitly
+
 pub type Street = main | side
 
 pub fn Street.other(self) -> Street {
@@ -61,6 +63,7 @@ pub fn Plan.cut_needed_per_cycle(self, max_drift: MaxDrift) -> Int {
 // Returns how far behind the plan a street's spare green is if it begins at this corridor time.
 // Being a little early is the same as being almost a whole cycle late.
 pub fn Plan.lateness(self, street: Street, corridor_time: Int) -> Int {
+  require corridor_time >= -2_000_000_000_000  // No reading plus an offset is less.
   claim 0 <= result < @cycle()
 
   turn_starts = @offset + if street is :main { 0 } else { @main.total() }

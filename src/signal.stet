@@ -1,8 +1,10 @@
 // The lights of one intersection. Every interval is timed on the controller's own clock, which is
 // never adjusted. Corridor time only chooses how long a spare green is, so no correction can reach
 // a yellow or a crossing.
-import ./clock { Instant, MaxDrift, Time, can_follow, million, padded, reads }
+import ./clock { Instant, MaxDrift, Offset, Time, can_follow, million, padded, reads }
 import ./plan { Plan, Street }
+
+must only panic explicitly
 
 // The parts of a street's turn, in order. The first three are green for its traffic.
 pub type Interval = walk | flashing | spare_green | yellow | all_red
@@ -67,7 +69,7 @@ fn padded_clearance(timing: plan.Timing, max_drift: MaxDrift) -> Int {
 
 // Returns how long the phase lasts on the local clock. `offset` is how far corridor time is ahead
 // of that clock, or none for a controller that's running its own cycle.
-pub fn Signal.length(self, plan: Plan, max_drift: MaxDrift, offset: Int?) -> Int {
+pub fn Signal.length(self, plan: Plan, max_drift: MaxDrift, offset: Offset?) -> Int {
   claim if @phase is :serving(street, :spare_green) {
     timing = plan.timing(street)
     change = timing.walk + timing.flashing + result - timing.green
@@ -106,7 +108,7 @@ pub spec fn Signal.has_paid(self, plan: Plan, max_drift: Int, now: Int) -> Bool 
 
 // Moves to the next phase if this one is over. That phase is timed from `now`, so a late call
 // lengthens one phase and takes nothing from the next.
-pub fn Signal.advance(edit self, plan: Plan, max_drift: MaxDrift, offset: Int?, now: Time) {
+pub fn Signal.advance(edit self, plan: Plan, max_drift: MaxDrift, offset: Offset?, now: Time) {
   spec before = old self
   claim if now - before.since >= before.length(plan, max_drift, offset) {
     @phase == before.phase.next() and @since == now and before.has_paid(plan, max_drift, now)

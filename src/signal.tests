@@ -1,7 +1,7 @@
 import ./samples { sample_plan }
 
 // Returns each phase and its length, for a signal that starts at local time 0.
-fn phases(count: Int, offset: Int?) -> List<(Phase, Int)> {
+fn phases(count: Int, offset: Offset?) -> List<(Phase, Int)> {
   var signal = Signal.new(0), seen = List<(Phase, Int)>()
   for _ in 0..count {
     length = signal.length(sample_plan, 100, offset)
