@@ -82,7 +82,8 @@ pub proof fn clocks_stay_close(earlier: Instant, later: Instant, max_drift: MaxD
   spec real = later.real - earlier.real
   spec drift = relative_drift(max_drift)
   mul_monotonic(real * (million - max_drift), counted * million, drift)
-  mul_monotonic(2 * max_drift * million, drift * (million - max_drift), real)
+
+  // The clocks part by at most twice the limit in real time, and `drift` covers that in local time.
   prove 2 * max_drift * real <= drift * counted
 }
 

@@ -57,8 +57,8 @@ pub proof fn a_reply_keeps_it_right(
   if reply.request.boot == controller.boot and reply.request.sent <= now {
     spec exchange = Exchange { sent: reply.request.sent, stamp: reply.stamp, received: now }
     estimate.an_exchange_bounds_the_offset(exchange, max_drift, sent, stamped, received)
-    estimate.the_estimate_covers_the_error(Bounds.from_exchange(exchange, max_drift), now, received)
     if controller.knowledge is :bounded(bounds) {
+      // The narrowed bounds still hold, so they can't be contradictory.
       estimate.narrowed_bounds_hold(bounds, exchange, sent, stamped, received)
       estimate.the_estimate_covers_the_error(bounds.narrowed_by(exchange), now, received)
     }
@@ -77,8 +77,4 @@ pub proof fn its_uncertainty_covers_its_error(controller: Controller, now: Time,
   require controller.is_right_at(at), reads(at.local, now)
 
   claim if controller.knowledge.estimate(now) is some(known) { known.covers(now, at) }
-
-  if controller.knowledge is :bounded(bounds) {
-    estimate.the_estimate_covers_the_error(bounds, now, at)
-  }
 }

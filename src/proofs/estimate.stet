@@ -24,7 +24,6 @@ pub proof fn an_exchange_bounds_the_offset(
   clock.clocks_stay_close(sent, stamped, max_drift)
   clock.clocks_stay_close(stamped, received, max_drift)
   mul_monotonic(exchange.sent * million, sent.local, relative_drift(max_drift))
-  mul_monotonic(exchange.received * million, received.local, relative_drift(max_drift))
 }
 
 pub proof fn narrowed_bounds_hold(
@@ -46,8 +45,6 @@ pub proof fn the_estimate_covers_the_error(bounds: Bounds, now: Time, instant: I
 
   claim bounds.estimate(now).covers(now, instant)
   claim not bounds.are_contradictory(now)
-
-  mul_monotonic(instant.local, (now + 1) * million, relative_drift(bounds.max_drift))
 }
 
 // Left alone, the uncertainty grows as fast as two clocks can move apart, give or take rounding.
@@ -57,9 +54,6 @@ pub proof fn uncertainty_grows(bounds: Bounds, earlier: Time, later: Time) {
   spec growth = bounds.estimate(later).uncertainty - bounds.estimate(earlier).uncertainty
   claim growth >= 2 * bounds.max_drift * (later - earlier) / million
   claim growth <= 3 * bounds.max_drift * (later - earlier) / million + 1
-
-  mul_monotonic(2 * bounds.max_drift, relative_drift(bounds.max_drift), later - earlier)
-  mul_monotonic(relative_drift(bounds.max_drift), 3 * bounds.max_drift, later - earlier)
 }
 
 // Once bounds have taken in an exchange, a later copy of its reply changes nothing, whatever other
@@ -78,8 +72,6 @@ pub proof fn a_repeated_reply_adds_nothing(
   claim if bounds.narrowed_by(repeat) == bounds {
     bounds.narrowed_by(other).narrowed_by(repeat) == bounds.narrowed_by(other)
   }
-
-  mul_monotonic(relative_drift(bounds.max_drift), million, repeat.received - first.received)
 }
 
 // The uncertainty isn't just safely large: after an exchange it's about half the round trip.
