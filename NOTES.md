@@ -12,3 +12,13 @@
 4. A controller whose uncertainty is over the limit, or that has had no exchange since it restarted, runs its own cycle with the engineer's timings.
 5. After a restart, nobody gets a green until a person who had just stepped off the curb has had time to cross.
 6. No street waits for ever: a correction changes a green only by a bounded share, and a controller that knows the time gets back in step.
+
+## Other rules that a user would notice
+- A controller whose replies contradict each other has caught some clock beyond the drift limit. It leaves coordination and stays out until it restarts.
+- A plan is refused if its greens have too little to cut to win back what padding and drift lose each cycle, since it could never stay in step.
+- A protected interval runs a few milliseconds long, and more at a high drift limit, so a signal on its own cycle slowly falls behind the plan.
+- A spare green may last no time at all, and still gets a line in the trace.
+- Every controller, the reference included, powers up at time 0 and has to work its way into step. The reference's clock starts at 0, and any other comes up at an arbitrary time at each start.
+- When crashes overlap, the controller is down until the last one ends.
+- An outage drops what its controller sends or would receive while it lasts. One at the reference cuts everybody off.
+- `--only` narrows the trace, but the summary and the verdict always cover the whole corridor.
