@@ -162,6 +162,9 @@ pub fn Controller.next_deadline(self) -> Int {
 pub fn Controller.answer(self, request: Request, now: Time) -> Reply {
   require @is_reference()
 
+  // Every follower's bounds rest on both of these.
+  claim result.request == request and result.stamp == now
+
   Reply { request, stamp: now }
 }
 

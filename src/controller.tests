@@ -36,7 +36,8 @@ test "the reference asks nobody, and joins on its first step" {
   expect not reference.is_coordinated
   expect reference.step(700) is none
   expect reference.is_coordinated and reference.signal.phase == :starting
-  expect reference.answer(Request { boot: 2, sent: 3 }, 900).stamp == 900
+  request = Request { boot: 2, sent: 3 }
+  expect reference.answer(request, 900) == Reply { request, stamp: 900 }
 }
 
 test "a reply to a request from before the restart is ignored" {

@@ -65,7 +65,47 @@ pub proof fn a_reply_keeps_it_right(
   }
 }
 
-// A claim can't make a call that edits its argument, so it calls this.
+// The whole exchange, with the messages that the two controllers really make. `asker` is the
+// follower as it was when it asked, which may have been in an earlier boot.
+pub proof fn the_references_answer_keeps_it_right(
+  asker: Controller,
+  reference: Controller,
+  controller: Controller,
+  asked_at: Time,
+  answered_at: Time,
+  now: Time,
+  sent: Instant,
+  stamped: Instant,
+  received: Instant,
+) {
+  require reference.is_reference(), not controller.is_reference()
+  require asked_at >= asker.now, now >= controller.now
+  require controller.is_right_at(received), reads(received.local, now)
+  require if asker.boot == controller.boot {
+    reads(sent.local, asked_at)
+      and can_follow(sent, stamped, controller.settings.max_drift)
+      and reads(stamped.reference, answered_at)
+      and can_follow(stamped, received, controller.settings.max_drift)
+  }
+
+  claim if request_of(asker, asked_at) is some(request) {
+    after_receiving(controller, reference.answer(request, answered_at), now).is_right_at(received)
+  }
+
+  if request_of(asker, asked_at) is some(request) {
+    spec reply = reference.answer(request, answered_at)
+    a_reply_keeps_it_right(controller, reply, now, sent, stamped, received)
+  }
+}
+
+// A claim can't make a call that edits its argument, so it calls these.
+fn request_of(controller: Controller, now: Time) -> Request? {
+  require now >= controller.now
+
+  var asker = copy controller
+  asker.step(now)
+}
+
 fn after_receiving(take controller: Controller, reply: Reply, now: Time) -> Controller {
   require now >= controller.now, not controller.is_reference()
 
