@@ -58,6 +58,15 @@ fn may_coordinate(settings: Settings, estimate: Estimate?, was_coordinated: Bool
   estimate is some(known) and known.uncertainty <= bar
 }
 
+// Whether a controller is in the mode that the rules call for, given the mode that it was in
+// before.
+pub spec fn Controller.has_right_mode(self, was_coordinated: Bool) -> Bool {
+  known = @knowledge.estimate(@now) else return not @is_coordinated
+  if known.uncertainty > @settings.uncertainty_limit { return not @is_coordinated }
+  if known.uncertainty <= @settings.rejoin_uncertainty { return @is_coordinated }
+  @is_coordinated == was_coordinated
+}
+
 pub type Controller {
   pub readonly settings: Settings,
   pub readonly boot: Int,
@@ -65,7 +74,7 @@ pub type Controller {
   pub readonly knowledge: Knowledge,
   pub readonly is_coordinated: Bool,
   pub readonly signal: Signal,
-  next_poll: Int,
+  pub readonly next_poll: Int,
 }
   claim if @knowledge is :bounded(bounds) { bounds.max_drift == @settings.max_drift }
 
@@ -74,12 +83,18 @@ pub type Controller {
     @knowledge.estimate(@now) is some(known) and known.uncertainty <= @settings.uncertainty_limit
   }
 
+  // And no follower stays out once it's sure enough to join.
+  claim if not @is_coordinated and @knowledge is :bounded(bounds) {
+    bounds.estimate(@now).uncertainty > @settings.rejoin_uncertainty
+  }
+
 // Powers a controller up. `boot` has to differ from that of each earlier start, so it's the one
 // thing that a follower keeps through a crash.
 pub fn Controller.start(settings: Settings, role: Role, boot: Int, now: Time) -> Controller {
   claim not result.is_coordinated and result.signal == Signal.new(now)
   claim result.knowledge == if role is :reference { Knowledge.exact } else { Knowledge.nothing }
   claim result.settings == settings and result.boot == boot
+  claim result.now == now and result.next_poll == now
 
   Controller {
     settings,
@@ -107,9 +122,17 @@ pub fn Controller.step(edit self, now: Time) -> Request? {
   spec before = old self
   claim @now == now and @knowledge == before.knowledge
   claim @settings == before.settings and @boot == before.boot
-  claim if result is some(request) { request == Request { boot: @boot, sent: now } }
-  claim @is_coordinated
-    == may_coordinate(@settings, @knowledge.estimate(now), before.is_coordinated)
+  claim @has_right_mode(before.is_coordinated)
+
+  // Waiting never brings a follower back. Only a reply can.
+  claim if @is_coordinated { before.is_coordinated or @knowledge is :exact }
+
+  // A follower goes on asking at each poll interval, whatever it knows.
+  claim if @knowledge is not :exact and now >= before.next_poll {
+    result == Request { boot: @boot, sent: now } and @next_poll == now + @settings.poll_interval
+  } else {
+    result is none and @next_poll == before.next_poll
+  }
 
   // The lights change exactly when the phase has run its length, and never before it has been paid.
   claim if now - before.signal.since
@@ -137,6 +160,7 @@ pub fn Controller.next_deadline(self) -> Int {
   claim result == @now
     or result
       <= @signal.since + @signal.length(@settings.plan, @settings.max_drift, @steering_offset())
+  claim @knowledge is :exact or result <= max(@next_poll, @now)
 
   // A controller that sleeps until then is never coordinated with too much uncertainty.
   claim every now: Time {
@@ -173,11 +197,17 @@ pub fn Controller.answer(self, request: Request, now: Time) -> Reply {
 pub fn Controller.receive(edit self, reply: Reply, now: Time) -> Receipt {
   require now >= @now, not @is_reference()
   spec before = old self
-  claim @now == now and @signal == before.signal
+  claim @now == now and @signal == before.signal and @next_poll == before.next_poll
   claim @settings == before.settings and @boot == before.boot
-  claim if reply.request.boot != @boot { @knowledge == before.knowledge }
-  claim @is_coordinated
-    == may_coordinate(@settings, @knowledge.estimate(now), before.is_coordinated)
+  claim if reply.request.boot != @boot or reply.request.sent > now {
+    @knowledge == before.knowledge
+  }
+
+  claim @has_right_mode(before.is_coordinated)
+
+  // A reply that tells it nothing doesn't bring it back. Nor does any, once it's discredited.
+  claim if @knowledge == before.knowledge and @is_coordinated { before.is_coordinated }
+  claim if before.knowledge is :discredited { @knowledge is :discredited }
 
   // A reply only ever narrows the bounds, which is why a repeat of it adds nothing.
   claim if reply.request.boot == @boot
