@@ -1,6 +1,6 @@
 // The rules that each controller follows. They use no ports: whoever drives a controller passes in
 // its clock's reading, carries its messages and calls `step` again by `next_deadline`.
-import ./clock { Instant, MaxDrift, Offset, Span, Time, can_follow, reads }
+import ./clock { Instant, MaxDrift, Offset, Span, Time, can_follow, million, reads }
 import ./estimate { Bounds, Estimate, Exchange }
 import ./plan { Period, Plan }
 import ./signal { Signal }
@@ -76,7 +76,9 @@ pub type Controller {
   pub readonly signal: Signal,
   pub readonly next_poll: Int,
 }
-  claim if @knowledge is :bounded(bounds) { bounds.max_drift == @settings.max_drift }
+  claim if @knowledge is :bounded(bounds) {
+    bounds.max_drift == @settings.max_drift and not bounds.are_contradictory(@now)
+  }
 
   // No controller is in coordination while it's too unsure of the time.
   claim if @is_coordinated {

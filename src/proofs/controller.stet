@@ -98,6 +98,76 @@ pub proof fn the_references_answer_keeps_it_right(
   }
 }
 
+pub proof fn its_uncertainty_covers_its_error(controller: Controller, now: Time, at: Instant) {
+  require controller.is_right_at(at), reads(at.local, now)
+
+  claim if controller.knowledge.estimate(now) is some(known) { known.covers(now, at) }
+}
+
+// In real time too, a silent follower's uncertainty grows as fast as two clocks can move apart. The
+// millisecond that's taken off is for rounding.
+pub proof fn its_uncertainty_grows(
+  knowledge: Knowledge,
+  earlier: Instant,
+  earlier_reading: Time,
+  later: Instant,
+  later_reading: Time,
+  max_drift: MaxDrift,
+) {
+  require knowledge is :bounded(bounds) and bounds.max_drift == max_drift
+  require can_follow(earlier, later, max_drift)
+  require reads(earlier.local, earlier_reading), reads(later.local, later_reading)
+
+  spec parted = 2 * max_drift * (later.real - earlier.real) / million / million
+  claim knowledge.estimate(earlier_reading) is some(first)
+    and knowledge.estimate(later_reading) is some(second)
+    and second.uncertainty - first.uncertainty >= max(parted - 1, 0)
+
+  spec drift = clock.relative_drift(max_drift)
+  spec real = later.real - earlier.real
+  spec counted = later.local - earlier.local
+  mul_monotonic(real * (million - max_drift), counted * million, drift)
+  prove 2 * max_drift * real <= drift * counted
+  mul_monotonic(counted, (later_reading - earlier_reading + 1) * million, drift)
+  mul_monotonic(earlier_reading, later_reading, drift)
+}
+
+// Whether hearing this reply at any time from now on would tell the controller nothing.
+pub spec fn Controller.has_heard(self, reply: Reply) -> Bool {
+  if reply.request.boot != @boot { return true }
+  if reply.request.sent > @now { return false }
+  match @knowledge {
+    :nothing => false
+    :bounded(bounds) => bounds.narrowed_by(Exchange {
+      sent: reply.request.sent,
+      stamp: reply.stamp,
+      received: @now,
+    }) == bounds
+    :exact | :discredited => true
+  }
+}
+
+// Once a controller has taken a reply in, no copy of it brings the uncertainty down, however much
+// time has passed and whatever it has heard since.
+pub proof fn an_old_reply_changes_nothing(
+  controller: Controller,
+  reply: Reply,
+  other: Reply,
+  now: Time,
+) {
+  require now >= controller.now, not controller.is_reference()
+
+  spec after = after_receiving(controller, reply, now)
+  claim if reply.request.sent <= now { after.has_heard(reply) }
+  claim if controller.has_heard(reply) {
+    after_stepping(controller, now).has_heard(reply)
+      and after_receiving(controller, other, now).has_heard(reply)
+      and after.knowledge == controller.knowledge
+  }
+
+  mul_monotonic(controller.now, now, million - clock.relative_drift(controller.settings.max_drift))
+}
+
 // A claim can't make a call that edits its argument, so it calls these.
 fn request_of(controller: Controller, now: Time) -> Request? {
   require now >= controller.now
@@ -106,15 +176,16 @@ fn request_of(controller: Controller, now: Time) -> Request? {
   asker.step(now)
 }
 
+fn after_stepping(take controller: Controller, now: Time) -> Controller {
+  require now >= controller.now
+
+  _ = controller.step(now)
+  controller
+}
+
 fn after_receiving(take controller: Controller, reply: Reply, now: Time) -> Controller {
   require now >= controller.now, not controller.is_reference()
 
   _ = controller.receive(reply, now)
   controller
-}
-
-pub proof fn its_uncertainty_covers_its_error(controller: Controller, now: Time, at: Instant) {
-  require controller.is_right_at(at), reads(at.local, now)
-
-  claim if controller.knowledge.estimate(now) is some(known) { known.covers(now, at) }
 }
