@@ -114,6 +114,7 @@ pub fn Controller.is_reference(self) -> Bool { @knowledge is :exact }
 // The offset that the signal steers by, or none while it runs its own cycle.
 pub fn Controller.steering_offset(self) -> Offset? {
   claim (result is not none) == @is_coordinated
+  claim if @is_coordinated { result == @knowledge.estimate(@now)?.offset }
 
   if @is_coordinated { @knowledge.estimate(@now)?.offset } else { none }
 }

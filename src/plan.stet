@@ -41,13 +41,27 @@ pub fn Plan.timing(self, street: Street) -> Timing {
   if street is :main { @main } else { @side }
 }
 
-pub fn Plan.cycle(self) -> Int { @main.total() + @side.total() }
+pub fn Plan.cycle(self) -> Int {
+  claim result
+    == @main.green + @main.yellow + @main.all_red + @side.green + @side.yellow + @side.all_red
+
+  @main.total() + @side.total()
+}
 
 pub fn Plan.max_stretch(self, street: Street) -> Int {
+  // It's the whole share, to the millisecond.
+  claim result * 100 <= @timing(street).green * @max_correction < (result + 1) * 100
+
   @timing(street).green * @max_correction / 100
 }
 
 pub fn Plan.max_cut(self, street: Street) -> Int {
+  // It's the whole share too, unless that would reach into the crossing.
+  spec timing = @timing(street)
+  claim 0 <= result <= @max_stretch(street)
+    and timing.green - result >= timing.walk + timing.flashing
+  claim result == @max_stretch(street) or timing.green - result == timing.walk + timing.flashing
+
   min(@max_stretch(street), @timing(street).spare_green())
 }
 
@@ -60,11 +74,22 @@ pub fn Plan.cut_needed_per_cycle(self, max_drift: MaxDrift) -> Int {
   2 * (rounding + (4 * max_drift * @cycle()).ceil_div(million))
 }
 
+// The corridor time at which a street's spare green is due in the first cycle.
+pub spec fn Plan.spare_green_due(self, street: Street) -> Int {
+  match street {
+    :main => @offset + @main.walk + @main.flashing
+    :side => @offset + @main.green + @main.yellow + @main.all_red + @side.walk + @side.flashing
+  }
+}
+
 // Returns how far behind the plan a street's spare green is if it begins at this corridor time.
 // Being a little early is the same as being almost a whole cycle late.
 pub fn Plan.lateness(self, street: Street, corridor_time: Int) -> Int {
   require corridor_time >= -2_000_000_000_000  // No reading plus an offset is less.
   claim 0 <= result < @cycle()
+
+  // Had it begun this much sooner, it would have been due, give or take whole cycles.
+  claim (corridor_time - result - @spare_green_due(street)).floor_mod(@cycle()) == 0
 
   turn_starts = @offset + if street is :main { 0 } else { @main.total() }
   timing = @timing(street)

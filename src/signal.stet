@@ -80,6 +80,12 @@ pub fn Signal.length(self, plan: Plan, max_drift: MaxDrift, offset: Offset?) -> 
     result == padded(time_owed(plan, @phase), max_drift)
   }
 
+  // In coordination, a green is corrected for how late it is by the offset that was passed in.
+  claim if @phase is :serving(street, :spare_green) and offset is some(ahead) {
+    lateness = (@since + ahead - plan.spare_green_due(street)).floor_mod(plan.cycle())
+    result == plan.timing(street).spare_green() + plan.correction(street, lateness)
+  }
+
   :serving(street, interval) = @phase
     else return max(padded_clearance(plan.main, max_drift), padded_clearance(plan.side, max_drift))
 

@@ -104,6 +104,18 @@ pub proof fn its_uncertainty_covers_its_error(controller: Controller, now: Time,
   claim if controller.knowledge.estimate(now) is some(known) { known.covers(now, at) }
 }
 
+// The lights are never timed from a corridor time that's wrong by more than the engineer's limit.
+pub proof fn it_steers_within_the_limit(controller: Controller, at: Instant) {
+  require controller.is_right_at(at), reads(at.local, controller.now)
+
+  spec limit = controller.settings.uncertainty_limit * million
+  claim if controller.steering_offset() is some(offset) {
+    -limit <= (controller.now + offset) * million - at.reference <= limit
+  }
+
+  its_uncertainty_covers_its_error(controller, controller.now, at)
+}
+
 // In real time too, a silent follower's uncertainty grows as fast as two clocks can move apart. The
 // millisecond that's taken off is for rounding.
 pub proof fn its_uncertainty_grows(
