@@ -2,6 +2,8 @@
 // All times are in milliseconds.
 import ./clock { MaxDrift, Span, million }
 
+part proofs/plan
+
 must only panic explicitly
 
 pub type Street = main | side
@@ -67,6 +69,8 @@ pub fn Plan.max_cut(self, street: Street) -> Int {
 
 pub fn Plan.cut_per_cycle(self) -> Int { @max_cut(:main) + @max_cut(:side) }
 
+pub fn Plan.stretch_per_cycle(self) -> Int { @max_stretch(:main) + @max_stretch(:side) }
+
 // Padding and a slow clock make a cycle run long, and coordination has to win that time back. This
 // is twice what a cycle can lose, so that a late signal gains on the plan at a useful pace.
 pub fn Plan.cut_needed_per_cycle(self, max_drift: MaxDrift) -> Int {
@@ -112,8 +116,7 @@ pub fn Plan.correction(self, street: Street, lateness: Int) -> Int {
   claim if lateness == 0 { result == 0 }
 
   earliness = @cycle() - lateness
-  stretch_per_cycle = @max_stretch(:main) + @max_stretch(:side)
-  if lateness * stretch_per_cycle <= earliness * @cut_per_cycle() {
+  if lateness * @stretch_per_cycle() <= earliness * @cut_per_cycle() {
     -min(lateness, @max_cut(street))
   } else {
     min(earliness, @max_stretch(street))
