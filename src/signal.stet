@@ -2,7 +2,9 @@
 // never adjusted. Corridor time only chooses how long a spare green is, so no correction can reach
 // a yellow or a crossing.
 import ./clock { Instant, MaxDrift, Offset, Time, can_follow, million, padded, reads }
-import ./plan { Plan, Street }
+import ./plan { Plan, Slips, Street, Timing, it_arrives, it_stays_on_course }
+
+part proofs/signal
 
 must only panic explicitly
 
@@ -63,7 +65,7 @@ pub fn Signal.new(now: Time) -> Signal {
   Signal { phase: :starting, since: now }
 }
 
-fn padded_clearance(timing: plan.Timing, max_drift: MaxDrift) -> Int {
+fn padded_clearance(timing: Timing, max_drift: MaxDrift) -> Int {
   padded(timing.flashing + timing.yellow + timing.all_red, max_drift)
 }
 
