@@ -1,10 +1,10 @@
 // The file that a traffic engineer writes: the corridor's timings and limits, and the trouble to
 // simulate. Its times are in seconds, and a value's `units` are milliseconds.
 import json { Json }
-import ./clock { MaxDrift }
+import ./clock { MaxDrift, million }
 import ./controller { Settings }
 import ./plan { CorrectionPercent, Plan, Street, Timing }
-import ./signal { Interval }
+import ./signal { Interval, cycle_padding, time_owed }
 
 pub type Seconds = Decimal(3)
 pub type Period = Seconds where 0.001 <= it <= 3_600
@@ -99,6 +99,20 @@ pub fn Intersection.planned(self, street: Street, interval: Interval) -> Int {
 
 // What this intersection's controller is told. It knows nothing of the simulated trouble.
 pub fn Scenario.settings(self, intersection: Intersection) -> Settings {
+  // What's proved of a controller is about these, so they have to be the engineer's own numbers.
+  claim every street: Street, interval: Interval {
+    if interval is :spare_green {
+      result.plan.timing(street).spare_green() == intersection.planned(street, interval)
+    } else {
+      time_owed(result.plan, :serving(street, interval)) == intersection.planned(street, interval)
+    }
+  }
+
+  claim result.plan.offset == intersection.offset.units
+  claim result.plan.max_correction == @max_correction_percent
+  claim result.max_drift == @max_drift_ppm and result.uncertainty_limit == @uncertainty_limit.units
+  claim if @rejoin_uncertainty is some(given) { result.rejoin_uncertainty == given.units }
+
   limit = @uncertainty_limit.units
   Settings {
     plan: Plan {
@@ -119,8 +133,19 @@ pub fn Scenario.find(self, name: Str) -> Int? {
   @intersections.find_where(intersection => intersection.name == name)
 }
 
+// Whether a plan has the common cycle, and can cut enough for `signal.it_gets_in_step` to apply
+// even if every phase overruns by a millisecond and the estimate moves at three times the drift
+// limit.
+pub spec fn Scenario.can_keep_in_step(self, plan: Plan) -> Bool {
+  upset = 10 + 3 * @max_drift_ppm * plan.cycle() / million
+  plan.cycle() == @cycle.units
+    and 2 * (cycle_padding(plan, @max_drift_ppm) + upset) <= plan.cut_per_cycle()
+}
+
 // Returns why this intersection couldn't keep in step with the others, if there's a reason.
 fn Scenario.problem_with(self, intersection: Intersection) -> Text? {
+  claim if result is none { @can_keep_in_step(@settings(intersection).plan) }
+
   plan = @settings(intersection).plan
   if plan.cycle() != @cycle.units {
     return "its timings add up to {Seconds.units(plan.cycle())} s, but the cycle is {@cycle} s"
@@ -139,6 +164,12 @@ fn Scenario.problem_with(self, intersection: Intersection) -> Text? {
 }
 
 pub fn parse(source: [u8]) -> Scenario {
+  claim if succeeds {
+    every intersection in result.intersections {
+      result.can_keep_in_step(result.settings(intersection).plan)
+    }
+  }
+
   scenario = json.decode_strict<Scenario>(source) catch e { fail Invalid { message: "{e}" } }
   if scenario.find(scenario.reference) is none {
     fail Invalid { message: "the reference, {scenario.reference}, isn't one of the intersections" }
