@@ -25,6 +25,7 @@ type Watch {
   since: Int,
   was_steered: Bool = false,          // Whether it has been in coordination during this phase.
   last_exchange: (Int, Int)? = none,  // The time of the latest, and the uncertainty that it left.
+  uncertainty: Int = 0,               // As last stated.
 }
 
 pub type Audit {
@@ -99,7 +100,15 @@ fn check_clock(scenario: Scenario, edit watch: Watch, record: Record, broke: fn(
   }
 
   if scenario.intersections[record.node].name == scenario.reference { return }
-  if record.event is :hears(:used) { watch.last_exchange = (record.at, accuracy.uncertainty) }
+
+  // Only the simulator knows whether a reply is fresh, so the controller's receipt is ignored.
+  if record.event is :hears(_, :fresh) {
+    watch.last_exchange = (record.at, accuracy.uncertainty)
+  } else if accuracy.uncertainty < watch.uncertainty {
+    broke(:growing_uncertainty)
+  }
+
+  watch.uncertainty = accuracy.uncertainty
   some((exchanged_at, uncertainty_then)) = watch.last_exchange else {
     if record.is_coordinated { broke(:justified_mode) }
     return

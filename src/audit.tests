@@ -1,6 +1,9 @@
 // These feed the audit runs that no real controller would make, to show that it objects to each.
+import ./controller { Receipt }
 import ./samples { sample_file }
-import ./simulation { Accuracy, Event }
+import ./simulation { Accuracy, Event, Freshness }
+
+const fresh_reply: Event = :hears(:used, :fresh)
 
 fn free(at: Int, event: Event) -> Record {
   Record { at, node: 1, event, corridor_time: at, is_coordinated: false, accuracy: none }
@@ -48,7 +51,7 @@ test "a phase may not be skipped, or go on and on" {
 test "a green may change only in coordination, and only by its share" {
   expect broken_after_crossing([free(each(46_900, 47_100), enters(:yellow))]) == [:own_cycle]
 
-  reply = joined(35_000, :hears(:used))
+  reply = joined(35_000, fresh_reply)
   expect broken_after_crossing([reply, joined(each(41_000, 53_000), enters(:yellow))]) == []
   expect broken_after_crossing([reply, joined(each(40_900, 53_100), enters(:yellow))])
     == [:bounded_phase]
@@ -56,20 +59,31 @@ test "a green may change only in coordination, and only by its share" {
 
 test "the error may not be a nanosecond more than the uncertainty" {
   sign = each(-1, 1)
-  expect broken_by([joined(40, :hears(:used), error: sign * 20_000_000)]) == []
-  expect broken_by([joined(40, :hears(:used), error: sign * 20_000_001)]) == [:covered_error]
+  expect broken_by([joined(40, fresh_reply, error: sign * 20_000_000)]) == []
+  expect broken_by([joined(40, fresh_reply, error: sign * 20_000_001)]) == [:covered_error]
 }
 
 test "the uncertainty may neither fall nor stand still without an exchange" {
-  reply = joined(40, :hears(:used))
-  expect broken_by([reply, joined(50, :hears(:nothing_new), 19)]) == [:growing_uncertainty]
+  reply = joined(40, fresh_reply)
+  expect broken_by([reply, joined(50, :hears(:nothing_new, :heard_before), 19)])
+    == [:growing_uncertainty]
   expect broken_after_crossing([reply, joined(40_000, :observed)]) == [:growing_uncertainty]
 }
 
-test "coordination takes an exchange since the restart, and an uncertainty within the limit" {
-  expect broken_by([joined(40, :hears(:used), 100)]) == []
-  expect broken_by([joined(40, :hears(:used), 101)]) == [:justified_mode]
+test "an old reply may not bring the uncertainty down, whatever the controller says of it" {
+  grown = [joined(40, fresh_reply), joined(9_000, :observed, 30)]
+  receipt = each(Receipt.all)
+  old_reply: Event = :hears(receipt, each(Freshness.heard_before, :asked_before_restart))
+  expect broken_by(grown + [joined(9_001, :hears(receipt, :fresh), 20)]) == []
+  expect broken_by(grown + [joined(9_001, old_reply, 30)]) == []
+  expect broken_by(grown + [joined(9_001, old_reply, 29)]) == [:growing_uncertainty]
+}
 
-  restart = [joined(40, :hears(:used)), free(50, :crashes), free(60, :starts), joined(60, :joins)]
+test "coordination takes an exchange since the restart, and an uncertainty within the limit" {
+  expect broken_by([joined(40, fresh_reply, 100)]) == []
+  expect broken_by([joined(40, fresh_reply, 101)]) == [:justified_mode]
+
+  restart = [joined(40, fresh_reply), free(50, :crashes), free(60, :starts), joined(60, :joins)]
   expect broken_by(restart) == [:justified_mode]
+  expect broken_by([joined(40, :hears(:used, :asked_before_restart))]) == [:justified_mode]
 }

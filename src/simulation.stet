@@ -8,6 +8,9 @@ import ./oscillator { Oscillator }
 import ./scenario { Drift, Scenario }
 import ./signal { Phase }
 
+// What a reply really is to the controller that hears it, whatever that controller makes of it.
+pub type Freshness = fresh | heard_before | asked_before_restart
+
 pub type Event =
   | starts
   | crashes
@@ -16,7 +19,7 @@ pub type Event =
   | leaves
   | asks(copies: Int)  // How many copies of the request got onto the network.
   | answers(asker: Int, copies: Int)
-  | hears(Receipt)
+  | hears(Receipt, Freshness)
   | observed  // Nothing happened. This is the last millisecond before something might.
 
 // A controller's stated uncertainty in milliseconds, and its true error in nanoseconds.
@@ -32,13 +35,15 @@ pub data Record {
   accuracy: Accuracy?,  // This is none for a controller that's down or has no estimate.
 }
 
+// Actions carry what the simulator knows of a message beside it, so that nothing that a controller
+// writes decides whether a reply is fresh. `boot` is the asker's when it asked.
 type Action =
   | boot(node: Int)
   | crash(node: Int, lasts: Int)
   | crash_at_random(node: Int)
   | wake(node: Int)
-  | deliver_request(from: Int, Request)
-  | deliver_reply(to: Int, Reply)
+  | deliver_request(from: Int, boot: Int, Request)
+  | deliver_reply(to: Int, boot: Int, is_repeat: Bool, Reply)
   | wander
 
 // `order` breaks ties, so that actions due together happen in the order they were scheduled.
@@ -126,16 +131,33 @@ fn Simulation.observe(edit self, node: Int) {
   @nodes[node].observed_until = @now
 }
 
-fn Simulation.is_cut_off(self, node: Int) -> Bool {
-  network.is_cut_off(@scenario.intersections[node].outages, @now)
+fn Simulation.is_cut_off(self, node: Int, at: Int) -> Bool {
+  network.is_cut_off(@scenario.intersections[node].outages, at)
 }
 
 // Sends a message over a follower's link, and returns how many copies of it are on their way.
-fn Simulation.send(edit self, follower: Int, direction: Direction, delivery: Action) -> Int {
-  if @is_cut_off(if direction is :to_reference { follower } else { @reference }) { return 0 }
+// `delivery` is told whether an earlier copy will have got through.
+fn Simulation.send(
+  edit self,
+  follower: Int,
+  direction: Direction,
+  delivery: fn(Bool) -> Action,
+) -> Int {
+  (sender, receiver) = if direction is :to_reference {
+    (follower, @reference)
+  } else {
+    (@reference, follower)
+  }
+
+  if @is_cut_off(sender, @now) { return 0 }
   link = @scenario.intersections[follower].network else @scenario.network
-  delays = network.draw_delays(link, direction, edit @rng)
-  for delay in delays { @schedule(@now + delay, delivery) }
+  var delays = network.draw_delays(link, direction, edit @rng), is_repeat = false
+  delays.sort()
+  for delay in delays {
+    @schedule(@now + delay, delivery(is_repeat))
+    if not @is_cut_off(receiver, @now + delay) { is_repeat = true }
+  }
+
   delays.size
 }
 
@@ -159,7 +181,8 @@ fn Simulation.step(edit self, node: Int) {
   @record_mode_change(node, was_coordinated, is_coordinated)
   if phase != old_phase { @record(node, :enters(phase)) }
   if request is some(asked) {
-    copies = @send(node, :to_reference, :deliver_request(node, asked))
+    boot = @nodes[node].boots
+    copies = @send(node, :to_reference, _ => :deliver_request(node, boot, asked))
     @record(node, :asks(copies))
   }
 
@@ -194,17 +217,17 @@ fn Simulation.crash(edit self, node: Int, lasts: Int) {
   if @nodes[node].controller.take() is not none { @record(node, :crashes) }
 }
 
-fn Simulation.deliver_request(edit self, from: Int, request: Request) {
-  if @is_cut_off(@reference) { return }
+fn Simulation.deliver_request(edit self, from: Int, boot: Int, request: Request) {
+  if @is_cut_off(@reference, @now) { return }
   @observe(@reference)
   running = @nodes[@reference].controller else return
   reply = running.answer(request, @nodes[@reference].oscillator.reading(@now))
-  copies = @send(from, :from_reference, :deliver_reply(from, reply))
+  copies = @send(from, :from_reference, is_repeat => :deliver_reply(from, boot, is_repeat, reply))
   @record(@reference, :answers(from, copies))
 }
 
-fn Simulation.deliver_reply(edit self, node: Int, reply: Reply) {
-  if @is_cut_off(node) { return }
+fn Simulation.deliver_reply(edit self, node: Int, boot: Int, is_repeat: Bool, reply: Reply) {
+  if @is_cut_off(node, @now) { return }
   @observe(node)
   reading = @nodes[node].oscillator.reading(@now)
   edit running = @nodes[node].controller else return
@@ -212,7 +235,9 @@ fn Simulation.deliver_reply(edit self, node: Int, reply: Reply) {
   receipt = running.receive(reply, reading)
   is_coordinated = running.is_coordinated
 
-  @record(node, :hears(receipt))
+  var freshness: Freshness = if is_repeat { :heard_before } else { :fresh }
+  if boot != @nodes[node].boots { freshness = :asked_before_restart }
+  @record(node, :hears(receipt, freshness))
   @record_mode_change(node, was_coordinated, is_coordinated)
   @step(node)
 }
@@ -247,8 +272,8 @@ fn Simulation.perform(edit self, action: Action) {
       @observe(node)
       @step(node)
     }
-    :deliver_request(from, request) => @deliver_request(from, request)
-    :deliver_reply(to, reply) => @deliver_reply(to, reply)
+    :deliver_request(from, boot, request) => @deliver_request(from, boot, request)
+    :deliver_reply(to, boot, is_repeat, reply) => @deliver_reply(to, boot, is_repeat, reply)
     :wander => @wander()
   }
 }

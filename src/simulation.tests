@@ -1,5 +1,5 @@
 import ./samples { sample_file }
-import ./scenario { Delay, Link, Window }
+import ./scenario { Delay, Link, Seconds, Window }
 
 const oak = 0  // The reference.
 const elm = 1
@@ -63,8 +63,36 @@ test "a crashed follower comes back when the last of its overlapping crashes end
 test "a reply that's in flight across a restart isn't used" {
   var corridor = steady_corridor()
   corridor.intersections[elm].crashes = [Window { at: 0.02, lasts: 0 }]
-  expect records_of(corridor).any(r => r.at == 40 and r.event == :hears(:from_another_boot))
+  expect records_of(corridor)
+    .any(r => r.at == 40 and r.event == :hears(:from_another_boot, :asked_before_restart))
   expect history(corridor, elm) == [(0, :starts), (20, :crashes), (20, :starts), (60, :joins)]
+}
+
+// When Elm hears each reply in the first ten seconds, and what that reply really is.
+fn replies(corridor: Scenario) -> List<(Int, Freshness)> {
+  records_of(Scenario { ..corridor, duration: 10 }).filter_map(record => {
+    if record.event is :hears(_, freshness) { (record.at, freshness) } else { none }
+  })
+}
+
+test "a reply is fresh only the first time that it's heard" {
+  // The request arrives twice, and each of its two replies does too.
+  var corridor = steady_corridor()
+  corridor.network.repeat_percent = 100
+  expect replies(corridor) == [(40, :fresh), (40, :heard_before), (40, :fresh), (40, :heard_before)]
+}
+
+test "if an outage swallows a reply, its later copy is fresh" (seed: Int) {
+  var corridor = Scenario { ..steady_corridor(), seed }
+  corridor.network.repeat_percent = 100
+  corridor.network.from_reference = Delay { min: 0.01, max: 9 }
+  heard = replies(corridor)
+  expect heard.size == 4 and heard[0].1 == :fresh and heard[3].1 == :heard_before
+  if heard[0].0 == heard[1].0 { return }
+
+  corridor.intersections[elm].outages = [Window { at: Seconds.units(heard[0].0), lasts: 0.001 }]
+  expect replies(corridor).size == 3
+  expect replies(corridor).count(((_, freshness)) => freshness == :fresh) == 2
 }
 
 test "followers ride out a short crash of the reference" {

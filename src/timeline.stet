@@ -126,12 +126,12 @@ fn Timeline.describe(self, record: Record) -> Text? {
     :enters(phase) => @describe_change(record, phase)
     :joins => "JOINS coordination"
     :leaves => "LEAVES coordination"
-    :hears(:contradictory) => receipt_text(:contradictory)
-    :hears(receipt) if @shows_messages => receipt_text(receipt)
+    :hears(:contradictory, _) => receipt_text(:contradictory)
+    :hears(receipt, _) if @shows_messages => receipt_text(receipt)
     :asks(copies) if @shows_messages => "asks the time{fate_text(copies)}"
     :answers(asker, copies) if @shows_messages =>
       "answers {@scenario.intersections[asker].name}{fate_text(copies)}"
-    :hears(_) | :asks(_) | :answers(_, _) | :observed => none
+    :hears(_, _) | :asks(_) | :answers(_, _) | :observed => none
   }
 }
 
