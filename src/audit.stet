@@ -10,7 +10,7 @@ pub table Rule        | broken: Str {
   protected_time      | "a yellow, an all-red or a crossing was cut short"
   phase_order         | "the lights changed out of order"
   covered_error       | "the true error was more than the stated uncertainty"
-  growing_uncertainty | "the uncertainty didn't grow between exchanges"
+  growing_uncertainty | "the uncertainty didn't grow enough between fresh exchanges"
   justified_mode      | "it was in coordination while too unsure of the time"
   own_cycle           | "a green strayed from the plan while it ran its own cycle"
   restart_hold        | "it gave a green too soon after starting"
@@ -114,8 +114,8 @@ fn check_clock(scenario: Scenario, edit watch: Watch, record: Record, broke: fn(
     return
   }
 
-  // It has to allow for its own clock's drift at the very least, less a millisecond for rounding.
-  drifted = (record.at - exchanged_at) * scenario.max_drift_ppm / million
+  // Its own clock and the reference's may drift opposite ways. A millisecond is left for rounding.
+  drifted = 2 * (record.at - exchanged_at) * scenario.max_drift_ppm / million
   if accuracy.uncertainty < uncertainty_then + max(drifted - 1, 0) { broke(:growing_uncertainty) }
 }
 

@@ -52,8 +52,8 @@ test "a green may change only in coordination, and only by its share" {
   expect broken_after_crossing([free(each(46_900, 47_100), enters(:yellow))]) == [:own_cycle]
 
   reply = joined(35_000, fresh_reply)
-  expect broken_after_crossing([reply, joined(each(41_000, 53_000), enters(:yellow))]) == []
-  expect broken_after_crossing([reply, joined(each(40_900, 53_100), enters(:yellow))])
+  expect broken_after_crossing([reply, joined(each(41_000, 53_000), enters(:yellow), 24)]) == []
+  expect broken_after_crossing([reply, joined(each(40_900, 53_100), enters(:yellow), 24)])
     == [:bounded_phase]
 }
 
@@ -68,6 +68,13 @@ test "the uncertainty may neither fall nor stand still without an exchange" {
   expect broken_by([reply, joined(50, :hears(:nothing_new, :heard_before), 19)])
     == [:growing_uncertainty]
   expect broken_after_crossing([reply, joined(40_000, :observed)]) == [:growing_uncertainty]
+}
+
+test "the uncertainty has to grow as fast as two clocks can part" {
+  // In 40 s, clocks that are each 100 ppm out can part by 8 ms.
+  reply = joined(40, fresh_reply)
+  expect broken_after_crossing([reply, joined(40_040, :observed, 27)]) == []
+  expect broken_after_crossing([reply, joined(40_040, :observed, 26)]) == [:growing_uncertainty]
 }
 
 test "an old reply may not bring the uncertainty down, whatever the controller says of it" {
