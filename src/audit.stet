@@ -8,6 +8,7 @@ import ./simulation { Record }
 
 pub table Rule        | broken: Str {
   protected_time      | "a yellow, an all-red or a crossing was cut short"
+  enough_padding      | "a yellow, an all-red or a crossing wasn't padded enough for the fastest clock"
   phase_order         | "the lights changed out of order"
   covered_error       | "the true error was more than the stated uncertainty"
   growing_uncertainty | "the uncertainty didn't grow enough between fresh exchanges"
@@ -23,6 +24,7 @@ pub data Violation { node: Int, rule: Rule, first_at: Int, count: Int }
 type Watch {
   phase: Phase = :starting,
   since: Int,
+  since_reading: Int,
   was_steered: Bool = false,          // Whether it has been in coordination during this phase.
   last_exchange: (Int, Int)? = none,  // The time of the latest, and the uncertainty that it left.
   uncertainty: Int = 0,               // As last stated.
@@ -76,6 +78,13 @@ fn allowance(scenario: Scenario, intersection: Intersection, watch: Watch) -> Al
 // How far padding, a drifting clock and whole-millisecond readings can move a timed span.
 fn slack(scenario: Scenario, span: Int) -> Int { 3 * scenario.max_drift_ppm * span / million + 5 }
 
+// The simulator acts on whole milliseconds, which would hide a phase that's short by less than one.
+// So this takes the worst that the same readings allow: a phase that began just before its clock
+// ticked and ended just as it did, on the fastest clock. It compares nanoseconds of that clock.
+fn surely_lasts(scenario: Scenario, ticks: Int, span: Int) -> Bool {
+  (ticks - 1) * million >= span * (million + scenario.max_drift_ppm)
+}
+
 fn check_lights(scenario: Scenario, edit watch: Watch, record: Record, broke: fn(Rule)) {
   if record.is_coordinated { watch.was_steered = true }
   allowed = allowance(scenario, scenario.intersections[record.node], watch)
@@ -84,8 +93,20 @@ fn check_lights(scenario: Scenario, edit watch: Watch, record: Record, broke: fn
 
   :enters(phase) = record.event else return
   if lasted < allowed.least { broke(allowed.too_short) }
+  is_protected = watch.phase is not :serving(_, :spare_green)
+  if is_protected
+      and not surely_lasts(scenario, record.reading - watch.since_reading, allowed.least) {
+    broke(:enough_padding)
+  }
+
   if phase != phase_after(watch.phase) { broke(:phase_order) }
-  watch = Watch { ..watch, phase, since: record.at, was_steered: record.is_coordinated }
+  watch = Watch {
+    ..watch,
+    phase,
+    since: record.at,
+    since_reading: record.reading,
+    was_steered: record.is_coordinated,
+  }
 }
 
 fn check_clock(scenario: Scenario, edit watch: Watch, record: Record, broke: fn(Rule)) {
@@ -122,7 +143,10 @@ fn check_clock(scenario: Scenario, edit watch: Watch, record: Record, broke: fn(
 // Pass this every record of a run, in order.
 pub fn Audit.check(edit self, record: Record) {
   node = record.node
-  if record.event is :starts { @watches[node] = Watch { since: record.at } }
+  if record.event is :starts {
+    @watches[node] = Watch { since: record.at, since_reading: record.reading }
+  }
+
   if record.event is :crashes { @watches[node] = none }
   edit watch = @watches[node] else return
 

@@ -5,8 +5,11 @@ import ./simulation { Accuracy, Event, Freshness }
 
 const fresh_reply: Event = :hears(:used, :fresh)
 
+// Its clock runs 1% fast, so a phase always has enough ticks, and only its real time is in
+// question.
 fn free(at: Int, event: Event) -> Record {
-  Record { at, node: 1, event, corridor_time: at, is_coordinated: false, accuracy: none }
+  reading = at + at / 100
+  Record { at, node: 1, event, corridor_time: at, reading, is_coordinated: false, accuracy: none }
 }
 
 fn joined(at: Int, event: Event, uncertainty: Int = 20, error: Int = 0) -> Record {
@@ -41,6 +44,19 @@ test "a protected interval may not be a millisecond short" {
   yellow = free(47_000, enters(:yellow))
   expect broken_after_crossing([yellow, free(51_000, enters(:all_red))]) == []
   expect broken_after_crossing([yellow, free(50_999, enters(:all_red))]) == [:protected_time]
+}
+
+test "a protected interval may not risk being short by less than a millisecond" {
+  // At 100 ppm, 17 s takes 17,001.7 ms of the fastest clock, and 4 s takes 4,000.4 ms.
+  walk = free(17_000, enters(:walk))
+  expect broken_by([Record { ..walk, reading: 17_003 }]) == []
+  expect broken_by([Record { ..walk, reading: 17_002 }]) == [:enough_padding]
+
+  yellow = free(47_000, enters(:yellow))
+  red = free(51_001, enters(:all_red))
+  expect broken_after_crossing([yellow, Record { ..red, reading: yellow.reading + 4_002 }]) == []
+  expect broken_after_crossing([yellow, Record { ..red, reading: yellow.reading + 4_001 }])
+    == [:enough_padding]
 }
 
 test "a phase may not be skipped, or go on and on" {

@@ -31,6 +31,7 @@ pub data Record {
   node: Int,  // The intersection's position in the scenario.
   event: Event,
   corridor_time: Int,
+  reading: Int,  // What the intersection's own clock shows.
   is_coordinated: Bool,
   accuracy: Accuracy?,  // This is none for a controller that's down or has no estimate.
 }
@@ -108,10 +109,10 @@ fn Simulation.schedule_random_crash(edit self, node: Int) {
 
 fn Simulation.record_at(edit self, at: Int, node: Int, take event: Event) {
   corridor_clock = @nodes[@reference].oscillator
+  reading = @nodes[node].oscillator.reading(at)
   var is_coordinated = false, accuracy: Accuracy? = none
   if @nodes[node].controller is some(running) {
     is_coordinated = running.is_coordinated
-    reading = @nodes[node].oscillator.reading(at)
     accuracy = running.knowledge.estimate(reading).map(estimate => Accuracy {
       uncertainty: estimate.uncertainty,
       error: (reading + estimate.offset) * million - corridor_clock.exact(at),
@@ -119,7 +120,7 @@ fn Simulation.record_at(edit self, at: Int, node: Int, take event: Event) {
   }
 
   corridor_time = corridor_clock.reading(at)
-  @records.push(Record { at, node, event, corridor_time, is_coordinated, accuracy })
+  @records.push(Record { at, node, event, corridor_time, reading, is_coordinated, accuracy })
 }
 
 fn Simulation.record(edit self, node: Int, take event: Event) { @record_at(@now, node, event) }

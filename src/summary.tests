@@ -3,7 +3,7 @@ import ./simulation { Accuracy, Event }
 
 fn at_elm(at: Int, event: Event, is_coordinated: Bool, uncertainty: Int, error: Int) -> Record {
   accuracy = Accuracy { uncertainty, error }
-  Record { at, node: 1, event, corridor_time: at, is_coordinated, accuracy }
+  Record { at, node: 1, event, corridor_time: at, reading: at, is_coordinated, accuracy }
 }
 
 test "the worst figures are from the time in coordination, which counts to the end of the run" {

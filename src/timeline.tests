@@ -2,7 +2,15 @@ import ./samples { sample_file }
 import ./simulation { Accuracy, Event }
 
 fn at_elm(at: Int, event: Event, accuracy: Accuracy?) -> Record {
-  Record { at, node: 1, event, corridor_time: at, is_coordinated: accuracy is not none, accuracy }
+  Record {
+    at,
+    node: 1,
+    event,
+    corridor_time: at,
+    reading: at,
+    is_coordinated: accuracy is not none,
+    accuracy,
+  }
 }
 
 test "each line has the mode, the clock's accuracy and what the last phase took" {
