@@ -13,6 +13,7 @@ pub table Rule        | broken: Str {
   covered_error       | "the true error was more than the stated uncertainty"
   growing_uncertainty | "the uncertainty didn't grow enough between fresh exchanges"
   justified_mode      | "it was in coordination while too unsure of the time"
+  prompt_joining      | "it was out of coordination when it could have known the time well enough"
   own_cycle           | "a green strayed from the plan while it ran its own cycle"
   restart_hold        | "it gave a green too soon after starting"
   bounded_phase       | "a phase ran longer, or a green shorter, than the plan allows"
@@ -22,9 +23,11 @@ pub data Violation { node: Int, rule: Rule, first_at: Int, count: Int }
 
 // What the audit has seen of a running controller since it started.
 type Watch {
+  has_bad_clock: Bool,  // Whether its clock or the reference's is set to drift beyond the limit.
   phase: Phase = :starting,
   since: Int,
   since_reading: Int,
+  is_coordinated: Bool = false,
   was_steered: Bool = false,          // Whether it has been in coordination during this phase.
   last_exchange: (Int, Int)? = none,  // The time of the latest, and the uncertainty that it left.
   uncertainty: Int = 0,               // As last stated.
@@ -32,12 +35,14 @@ type Watch {
 
 pub type Audit {
   scenario: Scenario,
+  reference: Int,
   watches: List<Watch?>,
   found: Map<(Int, Rule), Violation> = Map(),
 }
 
 pub fn Audit.new(scenario: Scenario) -> Audit {
-  Audit { scenario, watches: List.filled(scenario.intersections.size, none) }
+  reference = scenario.find(scenario.reference) else panic("parse checks the reference")
+  Audit { scenario, reference, watches: List.filled(scenario.intersections.size, none) }
 }
 
 // Returns each rule that an intersection broke, in the order that they were first broken.
@@ -109,17 +114,34 @@ fn check_lights(scenario: Scenario, edit watch: Watch, record: Record, broke: fn
   }
 }
 
-fn check_clock(scenario: Scenario, edit watch: Watch, record: Record, broke: fn(Rule)) {
+fn check_mode(scenario: Scenario, edit watch: Watch, record: Record, broke: fn(Rule)) {
+  was_coordinated = replace(edit watch.is_coordinated, record.is_coordinated)
   accuracy = record.accuracy else {
     if record.is_coordinated { broke(:justified_mode) }
+
+    // Only a bad clock excuses having no estimate after an exchange.
+    has_exchanged = watch.last_exchange is not none or record.event is :hears(_, :fresh)
+    if has_exchanged and not watch.has_bad_clock { broke(:prompt_joining) }
     return
   }
 
-  if accuracy.error.abs() > accuracy.uncertainty * million { broke(:covered_error) }
-  if record.is_coordinated and accuracy.uncertainty > scenario.uncertainty_limit.units {
-    broke(:justified_mode)
+  limit = scenario.uncertainty_limit.units
+  bar = if was_coordinated {
+    limit
+  } else {
+    scenario.rejoin_uncertainty?.units else (limit * 80 / 100)
   }
 
+  if record.is_coordinated {
+    if accuracy.uncertainty > bar { broke(:justified_mode) }
+  } else if accuracy.uncertainty <= bar and record.event is not :starts {
+    broke(:prompt_joining)
+  }
+}
+
+fn check_clock(scenario: Scenario, edit watch: Watch, record: Record, broke: fn(Rule)) {
+  accuracy = record.accuracy else return
+  if accuracy.error.abs() > accuracy.uncertainty * million { broke(:covered_error) }
   if scenario.intersections[record.node].name == scenario.reference { return }
 
   // Only the simulator knows whether a reply is fresh, so the controller's receipt is ignored.
@@ -140,11 +162,16 @@ fn check_clock(scenario: Scenario, edit watch: Watch, record: Record, broke: fn(
   if accuracy.uncertainty < uncertainty_then + max(drifted - 1, 0) { broke(:growing_uncertainty) }
 }
 
+fn Audit.is_beyond_limit(self, node: Int) -> Bool {
+  @scenario.intersections[node].drift_ppm is some(drift) and drift.abs() > @scenario.max_drift_ppm
+}
+
 // Pass this every record of a run, in order.
 pub fn Audit.check(edit self, record: Record) {
   node = record.node
   if record.event is :starts {
-    @watches[node] = Watch { since: record.at, since_reading: record.reading }
+    has_bad_clock = @is_beyond_limit(node) or @is_beyond_limit(@reference)
+    @watches[node] = Watch { has_bad_clock, since: record.at, since_reading: record.reading }
   }
 
   if record.event is :crashes { @watches[node] = none }
@@ -152,6 +179,7 @@ pub fn Audit.check(edit self, record: Record) {
 
   var broken = List<Rule>()
   check_lights(@scenario, edit watch, record, rule => broken.push(rule))
+  check_mode(@scenario, edit watch, record, rule => broken.push(rule))
   check_clock(@scenario, edit watch, record, rule => broken.push(rule))
   for rule in broken {
     first = Violation { node, rule, first_at: record.at, count: 0 }

@@ -103,10 +103,28 @@ test "an old reply may not bring the uncertainty down, whatever the controller s
 }
 
 test "coordination takes an exchange since the restart, and an uncertainty within the limit" {
-  expect broken_by([joined(40, fresh_reply, 100)]) == []
-  expect broken_by([joined(40, fresh_reply, 101)]) == [:justified_mode]
+  expect broken_by([joined(40, fresh_reply), joined(50, :observed, 100)]) == []
+  expect broken_by([joined(40, fresh_reply), joined(50, :observed, 101)]) == [:justified_mode]
 
   restart = [joined(40, fresh_reply), free(50, :crashes), free(60, :starts), joined(60, :joins)]
   expect broken_by(restart) == [:justified_mode]
   expect broken_by([joined(40, :hears(:used, :asked_before_restart))]) == [:justified_mode]
+}
+
+fn unsure(at: Int, event: Event, uncertainty: Int) -> Record {
+  Record { ..joined(at, event, uncertainty), is_coordinated: false }
+}
+
+test "a controller joins at the rejoin threshold, neither sooner nor later" {
+  expect broken_by([joined(40, fresh_reply, 80)]) == []
+  expect broken_by([joined(40, fresh_reply, 81)]) == [:justified_mode]
+  expect broken_by([unsure(40, fresh_reply, 81)]) == []
+  expect broken_by([unsure(40, fresh_reply, 80)]) == [:prompt_joining]
+}
+
+test "a controller may not leave within the limit, or make nothing of a fresh reply" {
+  expect broken_by([joined(40, fresh_reply), unsure(50, :leaves, 101)]) == []
+  expect broken_by([joined(40, fresh_reply), unsure(50, :leaves, 100)]) == [:prompt_joining]
+  expect broken_by([joined(40, fresh_reply), free(50, :leaves)]) == [:prompt_joining]
+  expect broken_by([free(40, :hears(each(Receipt.all), :fresh))]) == [:prompt_joining]
 }

@@ -162,12 +162,19 @@ test "once the trouble is over, any plan that's accepted gets in step" (drawn: D
   expect greens >= 3 * 4
 }
 
+test "a follower isn't blamed for leaving when the reference's clock is beyond the limit" {
+  var corridor = scenario.parse(sample_file)
+  corridor.intersections[0].drift_ppm = -20_000
+  broken = violations_in(corridor).map(violation => (violation.node, violation.rule))
+  expect broken.has((1, :covered_error)) and not broken.has((1, :prompt_joining))
+}
+
 test "a clock that's far beyond the limit is reported, and takes itself out of coordination" {
   var corridor = scenario.parse(sample_file)
   corridor.intersections[1].drift_ppm = 20_000
   broken = violations_in(corridor).map(violation => (violation.node, violation.rule))
   expect broken.has((1, :covered_error)) and broken.has((1, :protected_time))
-  expect broken.all(((node, _)) => node == 1)
+  expect broken.all(((node, rule)) => node == 1 and rule != :prompt_joining)
 
   simulation.run(corridor, record => {
     if record.node == 1 and record.at > 11_000 { expect not record.is_coordinated }
