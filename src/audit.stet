@@ -1,6 +1,7 @@
 // Checks a run against the rules in NOTES.md. It sees real time and true errors, takes its numbers
 // from the scenario file and calls none of the controller's code, so it doesn't share its mistakes.
 import ./clock { million }
+import ./pace { Pace }
 import ./plan { Street }
 import ./scenario { Intersection, Scenario }
 import ./signal { Interval, Phase }
@@ -17,6 +18,7 @@ pub table Rule        | broken: Str {
   own_cycle           | "a green strayed from the plan while it ran its own cycle"
   restart_hold        | "it gave a green too soon after starting"
   bounded_phase       | "a phase ran longer, or a green shorter, than the plan allows"
+  getting_in_step     | "it was in coordination, but didn't get in step or stay there"
 }
 
 pub data Violation { node: Int, rule: Rule, first_at: Int, count: Int }
@@ -28,6 +30,7 @@ type Watch {
   since: Int,
   since_reading: Int,
   is_coordinated: Bool = false,
+  pace: Pace? = none,                 // This is none while it runs its own cycle.
   was_steered: Bool = false,          // Whether it has been in coordination during this phase.
   last_exchange: (Int, Int)? = none,  // The time of the latest, and the uncertainty that it left.
   uncertainty: Int = 0,               // As last stated.
@@ -162,6 +165,16 @@ fn check_clock(scenario: Scenario, edit watch: Watch, record: Record, broke: fn(
   if accuracy.uncertainty < uncertainty_then + max(drifted - 1, 0) { broke(:growing_uncertainty) }
 }
 
+fn check_pace(scenario: Scenario, edit watch: Watch, record: Record, broke: fn(Rule)) {
+  if record.is_coordinated and record.accuracy is some(accuracy) {
+    var pace = watch.pace else Pace.new(accuracy)
+    if not pace.check(scenario, record, accuracy) { broke(:getting_in_step) }
+    watch.pace = pace
+  } else {
+    watch.pace = none
+  }
+}
+
 fn Audit.is_beyond_limit(self, node: Int) -> Bool {
   @scenario.intersections[node].drift_ppm is some(drift) and drift.abs() > @scenario.max_drift_ppm
 }
@@ -181,6 +194,7 @@ pub fn Audit.check(edit self, record: Record) {
   check_lights(@scenario, edit watch, record, rule => broken.push(rule))
   check_mode(@scenario, edit watch, record, rule => broken.push(rule))
   check_clock(@scenario, edit watch, record, rule => broken.push(rule))
+  check_pace(@scenario, edit watch, record, rule => broken.push(rule))
   for rule in broken {
     first = Violation { node, rule, first_at: record.at, count: 0 }
     @found.get_or_insert((node, rule), first).count += 1

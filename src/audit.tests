@@ -13,7 +13,11 @@ fn free(at: Int, event: Event) -> Record {
 }
 
 fn joined(at: Int, event: Event, uncertainty: Int = 20, error: Int = 0) -> Record {
-  Record { ..free(at, event), is_coordinated: true, accuracy: Accuracy { uncertainty, error } }
+  Record {
+    ..free(at, event),
+    is_coordinated: true,
+    accuracy: Accuracy { offset: 0, uncertainty, error },
+  }
 }
 
 fn enters(interval: Interval) -> Event { :enters(:serving(:main, interval)) }

@@ -128,6 +128,16 @@ test "no timings and no trouble break a rule" (drawn: DrawnCorridor) {
   expect violations_in(drawn.scenario()) == []
 }
 
+// Rare polls over a jittery link make the estimate jump, which can knock a signal out of step.
+test "no rule is broken in a long run with few exchanges" (drawn: DrawnCorridor) {
+  set_time_limit(120s)
+  var corridor = Scenario { ..drawn.scenario(), random_crashes: none }
+  corridor.duration = corridor.cycle * 60
+  corridor.poll_interval = seconds(10_000 + drawn.poll * 10)
+  corridor.uncertainty_limit = seconds(drawn.limit * 20)
+  expect violations_in(corridor) == []
+}
+
 test "once the trouble is over, any plan that's accepted gets in step" (drawn: DrawnCorridor) {
   set_time_limit(120s)
   var corridor = Scenario { ..drawn.scenario(), random_crashes: none, poll_interval: 10 }
@@ -150,8 +160,9 @@ test "once the trouble is over, any plan that's accepted gets in step" (drawn: D
   }
 
   corridor.duration = seconds(settled_at + 5 * cycle)
-  var greens = 0
+  var greens = 0, audit = Audit.new(corridor)
   simulation.run(corridor, record => {
+    audit.check(record)
     if record.at >= settled_at and record.event == :enters(:serving(:main, :walk)) {
       lateness = (record.corridor_time - plans[record.node].offset).floor_mod(cycle)
       expect record.is_coordinated and min(lateness, cycle - lateness) <= tolerance
@@ -160,6 +171,16 @@ test "once the trouble is over, any plan that's accepted gets in step" (drawn: D
   })
 
   expect greens >= 3 * 4
+  expect audit.violations() == []
+}
+
+test "a signal that keeps in step with the wrong plan is reported" {
+  corridor = Scenario { ..scenario.parse(sample_file), duration: 900 }
+  var intended = copy corridor
+  intended.intersections[1].offset = 10.1
+  var audit = Audit.new(intended)
+  simulation.run(corridor, record => audit.check(record))
+  expect audit.violations().map(found => (found.node, found.rule)) == [(1, :getting_in_step)]
 }
 
 test "a follower isn't blamed for leaving when the reference's clock is beyond the limit" {

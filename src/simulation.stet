@@ -22,8 +22,8 @@ pub type Event =
   | hears(Receipt, Freshness)
   | observed  // Nothing happened. This is the last millisecond before something might.
 
-// A controller's stated uncertainty in milliseconds, and its true error in nanoseconds.
-pub data Accuracy { uncertainty: Int, error: Int }
+// A controller's stated offset and uncertainty in milliseconds, and its true error in nanoseconds.
+pub data Accuracy { offset: Int, uncertainty: Int, error: Int }
 
 // An event at one intersection, and how things stood just after it.
 pub data Record {
@@ -114,6 +114,7 @@ fn Simulation.record_at(edit self, at: Int, node: Int, take event: Event) {
   if @nodes[node].controller is some(running) {
     is_coordinated = running.is_coordinated
     accuracy = running.knowledge.estimate(reading).map(estimate => Accuracy {
+      offset: estimate.offset,
       uncertainty: estimate.uncertainty,
       error: (reading + estimate.offset) * million - corridor_clock.exact(at),
     })

@@ -2,7 +2,7 @@ import ./samples { sample_file }
 import ./simulation { Accuracy, Event }
 
 fn at_elm(at: Int, event: Event, is_coordinated: Bool, uncertainty: Int, error: Int) -> Record {
-  accuracy = Accuracy { uncertainty, error }
+  accuracy = Accuracy { offset: 0, uncertainty, error }
   Record { at, node: 1, event, corridor_time: at, reading: at, is_coordinated, accuracy }
 }
 

@@ -14,7 +14,7 @@ fn at_elm(at: Int, event: Event, accuracy: Accuracy?) -> Record {
 }
 
 test "each line has the mode, the clock's accuracy and what the last phase took" {
-  known = Accuracy { uncertainty: 23, error: -10_250_000 }
+  known = Accuracy { offset: 0, uncertainty: 23, error: -10_250_000 }
   records = [
     at_elm(50_000, :starts, none),
     at_elm(50_000, :asks(0), none),

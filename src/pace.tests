@@ -1,0 +1,62 @@
+// Elm can cut 9 s a cycle and stretch 10 s, so it's allowed 10 cycles. Each loses up to 36 ms.
+import ./samples { sample_file }
+import ./simulation { Event }
+
+// Elm's record of an event at this corridor time, when its estimate of that time is `error` ahead.
+fn at_elm(at: Int, event: Event, error: Int) -> Record {
+  accuracy = Accuracy { offset: 500 + error, uncertainty: 100, error: error * million }
+  Record {
+    at,
+    node: 1,
+    event,
+    corridor_time: at,
+    reading: at - 500,
+    is_coordinated: true,
+    accuracy,
+  }
+}
+
+// Returns the first cycle that's objected to, in a run of 30 whose greens are this late.
+fn first_objection(lateness: fn(Int) -> Int, error: fn(Int) -> Int) -> Int? {
+  corridor = scenario.parse(sample_file)
+  var pace = Pace { offset: 500 + error(1) }
+  for cycle in 1..=30 {
+    start = cycle * 60_000 + 10_000 + lateness(cycle)
+    records = [
+      at_elm(start, :enters(:serving(:main, :walk)), error(cycle)),
+      at_elm(start + 30_000, :enters(:serving(:main, :yellow)), error(cycle)),
+      at_elm(start + 55_000, :enters(:serving(:side, :yellow)), error(cycle)),
+    ]
+    for record in records {
+      accuracy = record.accuracy else panic("it has an estimate")
+      if not pace.check(corridor, record, accuracy) { return cycle }
+    }
+  }
+
+  none
+}
+
+test "a signal has to get within a cycle's loss of the plan, early or late" {
+  sign = each(-1, 1)
+  expect first_objection(_ => sign * 36, _ => 0) is none
+  expect first_objection(_ => sign * 37, _ => 0) == 10
+  expect first_objection(cycle => if cycle < 10 { sign * 25_000 } else { 0 }, _ => 0) is none
+}
+
+test "it's judged by its own estimate, if that holds still" {
+  expect first_objection(_ => -90, _ => 90) is none
+  expect first_objection(_ => 0, _ => 90) == 10
+}
+
+test "once it's in step, only a move of its estimate excuses a slip" {
+  expect first_objection(cycle => if cycle == 20 { 86 } else { 0 }, _ => 0) == 20
+  expect first_objection(_ => 0, cycle => if cycle == 20 { 86 } else { 0 }) is none
+}
+
+test "an estimate that never settles doesn't excuse staying away from the plan" {
+  // With 100 ms of uncertainty and 60 ms of loss, it's allowed 11 cycles to come within 160 ms.
+  sign = each(-1, 1)
+  expect first_objection(_ => sign * 160, cycle => cycle % 2 * 5_000) is none
+  expect first_objection(_ => sign * 161, cycle => cycle % 2 * 5_000) == 12
+  expect first_objection(cycle => cycle % 12 * 1_000, cycle => cycle % 2 * 5_000) is none
+}
