@@ -1,5 +1,5 @@
 import ./samples { sample_file }
-import ./scenario { Delay, Link, Seconds, Window }
+import ./scenario { Delay, Link, RandomCrashes, Seconds, Window }
 
 const oak = 0  // The reference.
 const elm = 1
@@ -100,6 +100,67 @@ test "followers ride out a short crash of the reference" {
   corridor.intersections[oak].crashes = [Window { at: 100, lasts: 60 }]
   expect history(corridor, oak)[2..] == [(100_000, :crashes), (160_000, :starts), (160_000, :joins)]
   expect history(corridor, elm) == [(0, :starts), (40, :joins)]
+}
+
+// A verdict means little if the trouble never happens, or nobody is looking when it does.
+test "a clock's rate wanders right across the limit, and never beyond it" {
+  var simulation = Simulation.new(scenario.parse(sample_file)), rates = List<Int>()
+  for _ in 0..5_000 {
+    simulation.wander()
+    rates.push(simulation.nodes[elm].oscillator.drift)
+  }
+
+  expect rates.min() == -100 and rates.max() == 100
+}
+
+test "clocks start at rates across the limit, and change them as the run goes on" {
+  corridor = Scenario { ..scenario.parse(sample_file), max_drift_ppm: 10_000 }
+  var first_gains = List<Int>(), changes = 0
+  for seed in 0..40 {
+    readings = records_of(Scenario { ..corridor, seed, duration: 120 })
+      .filter(record => record.node == oak and (record.at + 1) % 60_000 == 0)
+      .map(record => record.reading)
+    first_gains.push(readings[0] - 59_999)
+    if (readings[readings.size - 1] - 2 * readings[0]).abs() > 5 { changes += 1 }
+  }
+
+  // The limit is 600 ms a minute.
+  expect first_gains.any(gain => gain < -450) and first_gains.any(gain => gain > 450)
+  expect first_gains.all(gain => gain.abs() <= 600) and changes > 30
+}
+
+test "random crashes go on all through a run, and only the reference's clock survives them" {
+  random_crashes = RandomCrashes { mean_uptime: 25, lasts: 5 }
+  records = records_of(Scenario { ..steady_corridor(), duration: 3_000, random_crashes })
+  node = each(oak, elm)
+  starts = records.filter(record => record.node == node and record.event is :starts)
+  expect 85 <= starts.size <= 115
+
+  clock_errors = Set.of(starts.map(record => record.reading - record.at))
+  expect clock_errors.size == if node == oak { 1 } else { starts.size }
+}
+
+test "an intersection's own network replaces the corridor's" {
+  var corridor = steady_corridor()
+  corridor.intersections[elm].network = Link {
+    to_reference: Delay { min: 0.005, max: 0.005 },
+    from_reference: Delay { min: 0.002, max: 0.002 },
+  }
+
+  expect history(corridor, elm) == [(0, :starts), (7, :joins)]
+}
+
+test "a controller is looked at just before each thing that happens to it, and at the end" {
+  var corridor = scenario.parse(sample_file)
+  node = each(oak, elm)
+  corridor.intersections[node].crashes = [Window { at: 100, lasts: 30 }]
+  var last_seen = 0
+  for record in records_of(corridor).filter(record => record.node == node) {
+    if record.event is not :observed { expect record.at - last_seen <= 1 }
+    last_seen = record.at
+  }
+
+  expect last_seen == 599_999
 }
 
 test "a seed repeats its run, and another seed doesn't" {
