@@ -8,13 +8,15 @@
 ## Rules that must always hold
 1. No clock correction shortens a yellow, an all-red, a walk or a flashing don't-walk. Each lasts at least as long as the engineer asked, in real time, and none is skipped.
 2. A controller's clock is never further from corridor time than it says, however messages are lost, delayed in either direction, reordered or repeated.
-3. Uncertainty grows while no fresh exchange succeeds. Hearing an old reply again doesn't bring it down.
-4. A controller whose uncertainty is over the limit, or that has had no exchange since it restarted, runs its own cycle with the engineer's timings.
+3. Uncertainty grows while no fresh exchange succeeds, as fast as two clocks can part, which is twice the maximum drift. Hearing an old reply again doesn't bring it down.
+4. A controller whose uncertainty is over the limit, or that has had no exchange since it restarted, runs its own cycle with the engineer's timings. It joins when its uncertainty is down to `rejoin_uncertainty`, and no sooner.
 5. After a restart, nobody gets a green until a person who had just stepped off the curb has had time to cross.
 6. No street waits for ever: a correction changes a green only by a bounded share, and a controller that knows the time gets back in step.
 
 ## Other rules that a user would notice
 - A controller whose replies contradict each other has caught some clock beyond the drift limit. It leaves coordination and stays out until it restarts.
+- A reply is fresh the first time that it's heard, however late, if its request was sent since the last restart. A repeated request gets two replies, and each is fresh.
+- If a plan has little green to cut, a jump in the estimate can send its signal the long way round the cycle, by stretching, to get back in step.
 - A plan is refused if its greens have too little to cut to win back what padding and drift lose each cycle, since it could never stay in step.
 - A protected interval runs a few milliseconds long, and more at a high drift limit, so a signal on its own cycle slowly falls behind the plan.
 - A spare green may last no time at all, and still gets a line in the trace.

@@ -52,21 +52,35 @@ It's JSON, as in [scenarios/bad-day.json](scenarios/bad-day.json). Times are in 
 A `network` has delays `to_reference` and `from_reference` (each `{"min", "max"}`, by default 0.01 to 0.05), and `loss_percent`, `repeat_percent` and `straggler_percent` (by default 0). A straggler is delayed by up to `straggler_delay` (60) more.
 
 ## What's proved and what's tested
-The proofs are about one controller. They assume that every clock keeps within the maximum drift, that messages aren't altered or misdelivered, and that each restart has a new boot number. They assume nothing about delays.
+The proofs are about one controller and its exchanges with the reference. They assume that every clock keeps within the maximum drift, that a controller is handed its own clock's true reading, that messages aren't altered or misdelivered, and that each restart has a new boot number. They assume nothing about delays. The numbers are those of the rules in NOTES.md.
 
 **Proved**
-- A running controller never ends a yellow, an all-red, a walk or a flashing don't-walk before its full real time, and never skips one. Their lengths don't depend on the clock estimate.
-- After a start, it holds all red for at least the longer street's flashing, yellow and all-red.
-- Its stated uncertainty covers its true error. An exchange leaves it at no more than about half the round trip.
-- Between exchanges the uncertainty grows at twice the maximum drift or a little more, and a repeated reply or one from before a restart doesn't lower it.
-- It starts out of coordination, and is never in it without an estimate that's within the limit. It asks to be woken no later than the limit passes.
-- Out of coordination, spare green is as planned. In it, a green changes by no more than the allowed share.
-- Its arithmetic can't overflow.
+1. A running controller never ends a yellow, an all-red, a walk or a flashing don't-walk before its full real time, and never skips one. Their lengths don't depend on the clock estimate.
+2. Its stated uncertainty covers its true error. The reference's reply carries the request unchanged, and the reading that the reference was handed. An exchange leaves the uncertainty at no more than about half the round trip.
+3. Between exchanges a follower's uncertainty grows at twice the maximum drift or a little more, give or take a millisecond. A repeated reply, or one from before a restart, changes nothing that it knows.
+4. After a start it's out of coordination. It joins exactly when its uncertainty is down to `rejoin_uncertainty`, which for a follower takes a reply. It leaves exactly when the uncertainty is over the limit or its replies contradict each other, and asks to be woken by the time the limit passes. Out of coordination, spare green is as planned, on its own clock.
+5. After a start, it holds all red for at least the longer street's flashing, yellow and all-red.
+6. A green changes by no more than the allowed share, and a follower keeps polling. A coordinated signal steers by its estimate's own offset, which is within the uncertainty limit of the truth. From any lateness it gets into step and stays there, as long as it stays in coordination and no cycle *slips* by more than half of what its greens can cut.
+
+A cycle's slip is its padding, the time by which its phases overrun and the distance that the estimate moves. In step means that each main green begins within the largest such slip of the engineer's offset, by the controller's estimate. Getting there takes at most 1 + 2 × cycle / (cut + stretch) cycles, rounded up, where cut and stretch are what one cycle's corrections may take and add.
+
+It's also proved that a controller is given the scenario's own timings and limits, and that its arithmetic can't overflow. Every plan that's accepted has room to slip by its padding, a millisecond in each phase and three times the maximum drift.
 
 **Only tested**
-- That the signals get into step and form a wave, and that rejoining waits for `rejoin_uncertainty`.
-- Polling and the reference's replies, the simulator that drives the controllers, the scenario reader and the output.
+- That a signal gets back in step when its estimate jumps by more than its plan has room for.
+- The simulator: that it keeps to the proofs' assumptions, wakes each controller on time and makes the trouble that the scenario asks for.
+- Reading the JSON, that a good scenario is accepted, the output and the audit itself.
 
-**Checked on every run.** An audit that calls none of the controller's code measures phase lengths, errors, uncertainty and modes against the scenario, and gives the verdict. The tests also run it on corridors with generated timings and faults.
+**Checked on every run.** An audit (src/audit.stet, src/pace.stet) gives the verdict. It takes its numbers from the scenario, and calls none of the controller's code. The tests feed it runs that break each rule, and run it on corridors with generated timings and faults.
+
+| Rule | What the audit checks |
+|-|-|
+| 1, 5 | The order of the phases, and each one's real time. That's in whole milliseconds, so it also checks, to the nanosecond, that the clock's readings would have been enough on the fastest clock allowed |
+| 2 | The true error, at each event and the millisecond before it. Only the proof covers the moments between |
+| 3 | The uncertainty falls only at a fresh reply, and otherwise grows at twice the maximum drift, less a millisecond. The simulator says which replies are fresh, and not the controller |
+| 4 | Joining and leaving, against both thresholds and neither early nor late, and the greens of its own cycle |
+| 6 | Each green's share. After two more cycles than the proof needs, with no more slip than it allows, every main green is in step. With any slip, a green ends near the plan in true corridor time, give or take the uncertainty limit, within a bounded number of cycles |
+
+The count of cycles starts again each time a controller joins. So the verdict doesn't judge getting into step in a short run, or in a short spell of coordination. The summary's *greens on time* shows how those went.
 
 A year of four intersections takes about 5 seconds with `--summary`, and so does a day of a thousand.
