@@ -112,8 +112,6 @@ pub proof fn it_steers_within_the_limit(controller: Controller, at: Instant) {
   claim if controller.steering_offset() is some(offset) {
     -limit <= (controller.now + offset) * million - at.reference <= limit
   }
-
-  its_uncertainty_covers_its_error(controller, controller.now, at)
 }
 
 // In real time too, a silent follower's uncertainty grows as fast as two clocks can move apart. The
@@ -141,7 +139,6 @@ pub proof fn its_uncertainty_grows(
   mul_monotonic(real * (million - max_drift), counted * million, drift)
   prove 2 * max_drift * real <= drift * counted
   mul_monotonic(counted, (later_reading - earlier_reading + 1) * million, drift)
-  mul_monotonic(earlier_reading, later_reading, drift)
 }
 
 // Whether hearing this reply at any time from now on would tell the controller nothing.

@@ -117,7 +117,6 @@ proof fn enough_to_go_either_way(plan: Plan, cycles: Int) {
 
   spec reach = plan.cut_per_cycle() + plan.stretch_per_cycle()
   mul_monotonic(2 * plan.cycle(), cycles * reach, plan.cut_per_cycle())
-  mul_monotonic(2 * plan.cycle(), cycles * reach, plan.stretch_per_cycle())
 }
 
 pub proof fn it_arrives(plan: Plan, lateness: Int, max_slip: Int) {

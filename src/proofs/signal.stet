@@ -90,6 +90,8 @@ pub proof fn it_gets_in_step(run: [Cycle], plan: Plan, max_drift: MaxDrift, max_
   } by {
     if plan.are_enough(n) {
       it_is_on_course(run, n, n, plan, max_drift, max_upset)
+
+      // On course with no cycles left to go is in step.
       it_arrives(plan, run[n].lateness(plan), max_slip)
     }
   }
@@ -176,6 +178,8 @@ proof fn a_cycle_slips(cycle: Cycle, next: Cycle, plan: Plan, max_drift: MaxDrif
   spec at_side = cycle.side.spare_green.start() - plan.spare_green_due(:side)
   spec main_change = plan.correction(:main, at_main.floor_mod(length)) + slips.before_side
   spec side_change = plan.correction(:side, at_side.floor_mod(length)) + slips.after_side
+
+  // Each stretch of the cycle adds just its correction and its slip.
   prove at_side == at_main + main_change
   prove next.main.walk.start() - plan.offset == at_side + side_change + length
   whole_cycles_drop_out(cycle.main.walk.start() - plan.offset, slips.before_main, length)
