@@ -83,4 +83,4 @@ It's also proved that a controller is given the scenario's own timings and limit
 
 The count of cycles starts again each time a controller joins. So the verdict doesn't judge getting into step in a short run, or in a short spell of coordination. The summary's *greens on time* shows how those went.
 
-A year of four intersections takes about 5 seconds with `--summary`, and so does a day of a thousand.
+A year of four intersections takes 5 to 10 seconds with `--summary`, and so does a day of a thousand.
