@@ -122,10 +122,24 @@ fn violations_in(corridor: Scenario) -> List<Violation> {
   audit.violations()
 }
 
-// This doesn't go through `parse`, since the rules hold even for a plan that can't keep in step.
+fn refusal_of(corridor: Scenario) -> Text? {
+  _ = scenario.parse(json.encode(corridor)) catch e { return e.message }
+  none
+}
+
+// Only a plan that would be refused is let off getting in step. Every other rule holds even for it.
+fn unexcused_violations(corridor: Scenario) -> List<Violation> {
+  violations_in(corridor).filter(found => {
+    intersection = corridor.intersections[found.node]
+    alone = Scenario { ..corridor, reference: intersection.name, intersections: [intersection] }
+    is_refused = refusal_of(alone) is some(why) and why.contains("corrections can cut only")
+    not (found.rule is :getting_in_step and is_refused)
+  })
+}
+
 test "no timings and no trouble break a rule" (drawn: DrawnCorridor) {
   set_time_limit(120s)
-  expect violations_in(drawn.scenario()) == []
+  expect unexcused_violations(drawn.scenario()) == []
 }
 
 // Rare polls over a jittery link make the estimate jump, which can knock a signal out of step.
@@ -135,7 +149,7 @@ test "no rule is broken in a long run with few exchanges" (drawn: DrawnCorridor)
   corridor.duration = corridor.cycle * 60
   corridor.poll_interval = seconds(10_000 + drawn.poll * 10)
   corridor.uncertainty_limit = seconds(drawn.limit * 20)
-  expect violations_in(corridor) == []
+  expect unexcused_violations(corridor) == []
 }
 
 test "once the trouble is over, any plan that's accepted gets in step" (drawn: DrawnCorridor) {
@@ -172,6 +186,31 @@ test "once the trouble is over, any plan that's accepted gets in step" (drawn: D
 
   expect greens >= 3 * 4
   expect audit.violations() == []
+}
+
+// Padding takes back nearly all that this plan can cut, so it gains only 77 ms a cycle.
+test "a plan that's refused for too little to cut really would be too slow to get in step" {
+  oak = Intersection {
+    name: "Oak",
+    offset: 0,
+    main: Turn { green: 10.251, walk: 0.238, flashing: 0.001, yellow: 0.001, all_red: 0 },
+    side: Turn { green: 1.208, walk: 0.001, flashing: 0.001, yellow: 8.539, all_red: 0.001 },
+    drift_ppm: 54_691,
+  }
+
+  corridor = Scenario {
+    duration: 1_200,
+    cycle: 20,
+    max_drift_ppm: 54_691,
+    uncertainty_limit: 0.02,
+    max_correction_percent: 5,
+    reference: "Oak",
+    intersections: [oak],
+  }
+
+  refusal = refusal_of(corridor) else ""
+  expect refusal.starts_with("Oak: corrections can cut only 0.572 s")
+  expect violations_in(corridor).map(found => found.rule) == [:getting_in_step]
 }
 
 test "a signal that keeps in step with the wrong plan is reported" {
