@@ -6,6 +6,7 @@ import ./scenario {
   Delay, Intersection, Link, Percent, RandomCrashes, Scenario, Seconds, Turn, Window,
 }
 import ./simulation
+import ./summary
 
 // The bounds keep a run short. Times are in milliseconds.
 type Length = Int where 1 <= it <= 20_000
@@ -239,4 +240,22 @@ test "a clock that's far beyond the limit is reported, and takes itself out of c
   simulation.run(corridor, record => {
     if record.node == 1 and record.at > 11_000 { expect not record.is_coordinated }
   })
+}
+
+// Late in each minute, Elm's error is over its uncertainty by a fraction of a millisecond.
+test "a run isn't said to keep every rule if its first minute alone breaks one" {
+  instant = Delay { min: 0, max: 0 }
+  var corridor = Scenario {
+    ..scenario.parse(sample_file),
+    duration: 59.573,
+    poll_interval: 60,
+    network: Link { to_reference: instant, from_reference: instant },
+  }
+
+  corridor.intersections[0].drift_ppm = -100
+  corridor.intersections[1].drift_ppm = 145
+  expect violations_in(corridor).map(found => found.rule) == [:covered_error]
+
+  corridor.duration = 600
+  expect not summary.verdict(corridor, violations_in(corridor)).contains("Every rule held")
 }
