@@ -1,5 +1,7 @@
+import ./audit { Audit, Violation }
 import ./samples { sample_file }
 import ./scenario { Delay, Link, RandomCrashes, Seconds, Window }
+import ./summary
 
 const oak = 0  // The reference.
 const elm = 1
@@ -167,4 +169,56 @@ test "a seed repeats its run, and another seed doesn't" {
   corridor = scenario.parse(sample_file)
   expect records_of(corridor) == records_of(corridor)
   expect records_of(corridor) != records_of(Scenario { ..corridor, seed: 2 })
+}
+
+// A slow model of a run's audit, which looks at every controller in every millisecond.
+fn violations_at_any_millisecond(corridor: Scenario) -> List<Violation> {
+  var simulation = Simulation.new(corridor), audit = Audit.new(corridor)
+  for now in 0..corridor.duration.units {
+    simulation.now = now
+    while simulation.queue.peek()?.at == now and simulation.queue.pop(is_sooner) is some(next) {
+      simulation.perform(next.action)
+    }
+
+    for node in 0..simulation.nodes.size { simulation.record(node, :observed) }
+    for record in simulation.records { audit.check(record) }
+    simulation.records.clear()
+  }
+
+  audit.violations()
+}
+
+type Limit = Int where 0 <= it <= 20_000
+type Lag = Int where 0 <= it <= 2
+type Excess = Int where -1_000 <= it <= 1_000
+
+// The lapses that are easiest to miss come from a quick link, and two clocks that part at about the
+// fastest rate allowed. Either clock may be the fast one, and either may be beyond the limit.
+test "if the verdict is that every rule held, it held in every millisecond" (
+  seed: Int,
+  limit: Limit,
+  lag: Lag,
+  excess: Excess,
+) {
+  set_time_limit(120s)
+  delay = Delay { min: 0, max: Seconds.units(lag) }
+  var corridor = Scenario {
+    ..scenario.parse(sample_file),
+    seed,
+    duration: 20,
+    max_drift_ppm: limit,
+    poll_interval: 4,
+    network: Link { to_reference: delay, from_reference: delay },
+  }
+
+  sign = each(-1, 1)
+  (first, second) = each((oak, elm), (elm, oak))
+  corridor.intersections[first].drift_ppm = sign * (limit + excess)
+  corridor.intersections[second].drift_ppm = -sign * limit
+
+  var audit = Audit.new(corridor)
+  run(corridor, record => audit.check(record))
+  all_held = summary.verdict(corridor, audit.violations()).contains("Every rule held")
+  if all_held { expect violations_at_any_millisecond(corridor) == [] }
+  if (limit + excess).abs() <= limit { expect all_held }
 }
