@@ -8,7 +8,7 @@ Simulates traffic signal controllers that keep their clocks in step over an unre
     tmp/main scenarios/bad-day.json --summary --seed 7     # another run, without the trace
     tmp/main scenarios/bad-clock.json --summary            # a clock beyond the limit breaks rules
 
-It exits with 0 if every rule held, 1 if one was broken, and 2 if the input is refused. Here are a few lines of Elm's trace, as it corrects a green and then loses its link for 25 minutes:
+It exits with 0 if it saw no rule broken, 1 if it saw one, 2 if the input is refused and 101 if the output couldn't be written. Here are a few lines of Elm's trace, as it corrects a green and then loses its link for 25 minutes:
 
            time  where  mode         uncertainty  true error  event
     0:00:00.000  Elm    own cycle        unknown           -  STARTS, all red
@@ -80,6 +80,8 @@ It's also proved that a controller is given the scenario's own timings and limit
 | 3 | The uncertainty falls only at a fresh reply, and otherwise grows at twice the maximum drift, less a millisecond. The simulator says which replies are fresh, and not the controller |
 | 4 | Joining and leaving, against both thresholds and neither early nor late, and the greens of its own cycle |
 | 6 | Each green's share. After two more cycles than the proof needs, with no more slip than it allows, every main green is in step. With any slip, a green ends near the plan in true corridor time, give or take the uncertainty limit, within a bounded number of cycles |
+
+The proofs don't cover a clock that's set to drift beyond the limit, and a lapse of a millisecond or two can hide between events. So such a run never ends with "Every rule held". At best it says that no broken rule was seen, and names the clock. With clocks within the limit, a test compares the verdict with an audit of every millisecond.
 
 The count of cycles starts again each time a controller joins. So the verdict doesn't judge getting into step in a short run, or in a short spell of coordination. The summary's *greens on time* shows how those went.
 

@@ -1,7 +1,7 @@
 // corridor SCENARIO
 //
 // Simulates the signals in a scenario file, and prints a trace of what each one does. It exits
-// with 1 if a rule was broken, and with 2 if the scenario or the command line is refused.
+// with 1 if it sees a rule broken, and with 2 if the scenario or the command line is refused.
 import cli
 import io
 import system
@@ -33,7 +33,7 @@ fn load(options: Options) -> Scenario {
   corridor
 }
 
-// Returns whether every rule held.
+// Returns false if a rule was seen to be broken.
 fn simulate_and_print(corridor: Scenario, options: Options, add: fn([u8]) fails io.Error) -> Bool {
   only = if options.only is some(name) { corridor.find(name) } else { none }
   var lines = Timeline.new(corridor, only, options.messages)
@@ -57,10 +57,10 @@ fn main() -> u8 {
     return io.report(2, "corridor: {system.unquoted_line(e.message)}")
   }
 
-  var rules_held = false
-  io.with_stdout(add => rules_held = simulate_and_print(corridor, options, add)) catch e {
+  var has_passed = false
+  io.with_stdout(add => has_passed = simulate_and_print(corridor, options, add)) catch e {
     return io.report(101, "corridor: the output is incomplete: {e}")
   }
 
-  if rules_held { 0 } else { 1 }
+  if has_passed { 0 } else { 1 }
 }

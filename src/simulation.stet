@@ -126,8 +126,8 @@ fn Simulation.record_at(edit self, at: Int, node: Int, take event: Event) {
 
 fn Simulation.record(edit self, node: Int, take event: Event) { @record_at(@now, node, event) }
 
-// Call this before anything changes at a node. Its error and its uncertainty have moved in straight
-// lines since the last change, so the last millisecond is where they'd have gone furthest wrong.
+// Call this before anything changes at a node. Apart from rounding, its error and its uncertainty
+// have moved in straight lines since the last change, so the last millisecond is about their worst.
 fn Simulation.observe(edit self, node: Int) {
   if @nodes[node].observed_until < @now { @record_at(@now - 1, node, :observed) }
   @nodes[node].observed_until = @now

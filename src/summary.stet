@@ -82,23 +82,29 @@ pub fn Summary.table_text(self) -> Text {
   unicode.format_table(rows, [:left, :right, :right, :right, :right, :right, :right])
 }
 
+// The audit leaves the moments between events to the proofs, which count on the drift limit. So
+// with a clock beyond it, seeing no broken rule doesn't show that every rule held.
 pub fn verdict(scenario: Scenario, violations: [Violation]) -> Text {
-  if violations.is_empty() { return "Every rule held.\n" }
+  var bad_clocks = ""
+  for intersection in scenario.intersections {
+    if intersection.drift_ppm is some(drift) and drift.abs() > scenario.max_drift_ppm {
+      bad_clocks += "{intersection.name}'s clock drifts by {drift} ppm, "
+      bad_clocks += "and the rules count on at most {scenario.max_drift_ppm}.\n"
+    }
+  }
+
+  if violations.is_empty() {
+    if bad_clocks.is_empty() { return "Every rule held.\n" }
+    return "No broken rule was seen, but a small lapse may have been missed.\n{bad_clocks}"
+  }
 
   var text = ""
   for violation in violations {
     name = scenario.intersections[violation.node].name
-    text += "BROKEN at {name}: {violation.rule.broken}, first at {time_text(violation.first_at)} "
-    text += "(seen {violation.count.with_noun("time", "times")})\n"
+    text += "BROKEN at {name}: {violation.rule.broken}, "
+    text += "first seen at {time_text(violation.first_at)} "
+    text += "({violation.count.with_noun("time", "times")} in all)\n"
   }
 
-  // The likeliest cause, which the engineer may have chosen on purpose.
-  for intersection in scenario.intersections {
-    if intersection.drift_ppm is some(drift) and drift.abs() > scenario.max_drift_ppm {
-      text += "{intersection.name}'s clock drifts by {drift} ppm, "
-      text += "and the rules count on at most {scenario.max_drift_ppm}.\n"
-    }
-  }
-
-  text
+  text + bad_clocks
 }

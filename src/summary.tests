@@ -22,3 +22,20 @@ test "the worst figures are from the time in coordination, which counts to the e
     "Elm          1     1        35.0%             100 ms      25.5 ms          1 of 2",
   ]
 }
+
+test "the verdict names a clock that's beyond the limit, whether or not a rule was seen broken" {
+  var corridor = scenario.parse(sample_file)
+  corridor.intersections[1].drift_ppm = -100
+  expect verdict(corridor, []) == "Every rule held.\n"
+
+  corridor.intersections[1].drift_ppm = -101
+  cause = "Elm's clock drifts by -101 ppm, and the rules count on at most 100."
+  expect verdict(corridor, []).lines()
+    == ["No broken rule was seen, but a small lapse may have been missed.", cause]
+
+  lapse = Violation { node: 1, rule: :restart_hold, first_at: 16_969, count: 2 }
+  expect verdict(corridor, [lapse]).lines() == [
+    "BROKEN at Elm: it gave a green too soon after starting, first seen at 0:00:16.969 (2 times in all)",
+    cause,
+  ]
+}
