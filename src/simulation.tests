@@ -53,6 +53,20 @@ test "an outage at either end takes a follower out of coordination until it's ov
     and 380_000 < left < 400_000
 }
 
+type Tick = Int where 0 <= it <= 20
+
+// The times are small, so that outages often overlap, touch, repeat or last no time.
+test "a controller is cut off just while one of its outages lasts" (outages: List<(Tick, Tick)>) {
+  var corridor = steady_corridor()
+  corridor.intersections[elm].outages =
+    outages.map(((at, lasts)) => Window { at: Seconds.units(at), lasts: Seconds.units(lasts) })
+  simulation = Simulation.new(corridor)
+  for now in 0..=41 {
+    expect simulation.is_cut_off(elm, now) == outages.any(((at, lasts)) => at <= now < at + lasts)
+    expect not simulation.is_cut_off(oak, now)
+  }
+}
+
 test "a crashed follower comes back when the last of its overlapping crashes ends" {
   var corridor = steady_corridor()
   corridor.intersections[elm].crashes = [
