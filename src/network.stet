@@ -26,7 +26,18 @@ pub fn draw_delays(link: Link, direction: Direction, edit rng: Rng) -> List<Int>
   delays
 }
 
-// Whether a controller with these outages can neither send nor receive at this real time.
-pub fn is_cut_off(outages: [Window], at: Int) -> Bool {
-  outages.any(outage => outage.at.units <= at < outage.at.units + outage.lasts.units)
+// When one controller's outages begin and end. Each list is sorted, since every message searches
+// it.
+pub type Outages { starts: List<Int>, ends: List<Int> }
+
+pub fn Outages.new(windows: [Window]) -> Outages {
+  Outages {
+    starts: windows.map(window => window.at.units).sorted(),
+    ends: windows.map(window => window.at.units + window.lasts.units).sorted(),
+  }
+}
+
+// Whether it can neither send nor receive at this real time: more outages have begun than ended.
+pub fn Outages.cover(self, at: Int) -> Bool {
+  @starts.partition_point(start => start <= at) > @ends.partition_point(end => end <= at)
 }

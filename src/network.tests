@@ -32,7 +32,7 @@ test "messages are lost, repeated and held up about as often as asked" {
 }
 
 test "an outage includes its start and not its end" {
-  outages = [Window { at: 50, lasts: 1 }, Window { at: 2, lasts: 3 }]
-  expect [1_999, 2_000, 4_999, 5_000, 50_500].map(at => is_cut_off(outages, at))
+  outages = Outages.new([Window { at: 50, lasts: 1 }, Window { at: 2, lasts: 3 }])
+  expect [1_999, 2_000, 4_999, 5_000, 50_500].map(at => outages.cover(at))
     == [false, true, true, false, true]
 }

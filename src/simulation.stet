@@ -3,7 +3,7 @@
 import random { Rng }
 import ./clock { million }
 import ./controller { Controller, Receipt, Reply, Request }
-import ./network { Direction }
+import ./network { Direction, Outages }
 import ./oscillator { Oscillator }
 import ./scenario { Drift, Scenario }
 import ./signal { Phase }
@@ -54,6 +54,7 @@ fn is_sooner(a: Scheduled, b: Scheduled) -> Bool { (a.at, a.order) < (b.at, b.or
 
 type Node {
   oscillator: Oscillator,
+  outages: Outages,
   controller: Controller? = none,  // This is none while it's down.
   boots: Int = 0,
   down_until: Int = 0,
@@ -81,7 +82,8 @@ fn Simulation.new(scenario: Scenario) -> Simulation {
   for node, intersection in scenario.intersections {
     limit = scenario.max_drift_ppm
     drift: Drift = intersection.drift_ppm else simulation.rng.between(-limit, limit)
-    simulation.nodes.push(Node { oscillator: Oscillator.new(0, 0, drift) })
+    outages = Outages.new(intersection.outages)
+    simulation.nodes.push(Node { oscillator: Oscillator.new(0, 0, drift), outages })
     simulation.schedule(0, :boot(node))
     for crash in intersection.crashes {
       simulation.schedule(crash.at.units, :crash(node, crash.lasts.units))
@@ -133,9 +135,7 @@ fn Simulation.observe(edit self, node: Int) {
   @nodes[node].observed_until = @now
 }
 
-fn Simulation.is_cut_off(self, node: Int, at: Int) -> Bool {
-  network.is_cut_off(@scenario.intersections[node].outages, at)
-}
+fn Simulation.is_cut_off(self, node: Int, at: Int) -> Bool { @nodes[node].outages.cover(at) }
 
 // Sends a message over a follower's link, and returns how many copies of it are on their way.
 // `delivery` is told whether an earlier copy will have got through.
