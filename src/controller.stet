@@ -85,6 +85,9 @@ pub type Controller {
     @knowledge.estimate(@now) is some(known) and known.uncertainty <= @settings.uncertainty_limit
   }
 
+  // Nor while it has had no exchange, or has caught a clock breaking the drift limit.
+  claim if @is_coordinated { @knowledge is :exact | :bounded(_) }
+
   // And no follower stays out once it's sure enough to join.
   claim if not @is_coordinated and @knowledge is :bounded(bounds) {
     bounds.estimate(@now).uncertainty > @settings.rejoin_uncertainty
@@ -212,15 +215,23 @@ pub fn Controller.receive(edit self, reply: Reply, now: Time) -> Receipt {
   claim if @knowledge == before.knowledge and @is_coordinated { before.is_coordinated }
   claim if before.knowledge is :discredited { @knowledge is :discredited }
 
-  // A reply only ever narrows the bounds, which is why a repeat of it adds nothing.
-  claim if reply.request.boot == @boot
-      and @knowledge is :bounded(bounds)
-      and reply.request.sent <= now {
+  // No reply makes a follower take its own clock for corridor time.
+  claim not @is_reference()
+
+  // A reply narrows the bounds, which is why a repeat of it adds nothing, unless it leaves no room
+  // between them.
+  claim if reply.request.boot == @boot and reply.request.sent <= now {
     heard = Exchange { sent: reply.request.sent, stamp: reply.stamp, received: now }
     if before.knowledge is :bounded(earlier) {
-      bounds == earlier.narrowed_by(heard)
+      narrowed = earlier.narrowed_by(heard)
+      if narrowed.are_contradictory(now) {
+        @knowledge is :discredited
+      } else {
+        @knowledge == :bounded(narrowed)
+      }
     } else {
-      bounds == Bounds.from_exchange(heard, @settings.max_drift)
+      before.knowledge is :discredited
+        or @knowledge == :bounded(Bounds.from_exchange(heard, @settings.max_drift))
     }
   }
 

@@ -114,6 +114,26 @@ pub proof fn it_steers_within_the_limit(controller: Controller, at: Instant) {
   }
 }
 
+// If a reply's stamp can't be squared with what a follower says of its own clock, the follower
+// gives up coordinating. This assumes nothing about the clocks, since it's there for one that's
+// faulty.
+pub proof fn an_impossible_reply_takes_it_out(controller: Controller, reply: Reply, now: Time) {
+  require now >= controller.now, not controller.is_reference()
+  require reply.request.boot == controller.boot, reply.request.sent <= now
+
+  spec after = after_receiving(controller, reply, now)
+  spec drifted = 3 * controller.settings.max_drift * (now - reply.request.sent) / million
+  claim if controller.knowledge.estimate(now) is some(known) {
+    earliest = reply.request.sent + known.offset - known.uncertainty - drifted - 2
+    latest = now + known.offset + known.uncertainty
+    earliest <= reply.stamp <= latest
+      or (after.knowledge is :discredited and not after.is_coordinated)
+  }
+
+  spec max_drift = controller.settings.max_drift
+  mul_monotonic(clock.relative_drift(max_drift), 3 * max_drift, now - reply.request.sent)
+}
+
 // In real time too, a silent follower's uncertainty grows as fast as two clocks can move apart. The
 // millisecond that's taken off is for rounding.
 pub proof fn its_uncertainty_grows(
