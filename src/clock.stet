@@ -67,6 +67,9 @@ pub fn relative_drift(max_drift: MaxDrift) -> Int {
   claim 2 * max_drift <= result <= 3 * max_drift
   claim result * (million - max_drift) >= 2 * max_drift * million
 
+  // It's no more than it has to be, or controllers would leave coordination too soon.
+  claim (result - 1) * (million - max_drift) < 2 * max_drift * million
+
   (2 * max_drift * million).ceil_div(million - max_drift)
 }
 

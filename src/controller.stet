@@ -130,6 +130,9 @@ pub fn Controller.step(edit self, now: Time) -> Request? {
   claim @settings == before.settings and @boot == before.boot
   claim @has_right_mode(before.is_coordinated)
 
+  // The reference has nothing to wait for, if any uncertainty at all is allowed.
+  claim if @knowledge is :exact and @settings.rejoin_uncertainty > 0 { @is_coordinated }
+
   // Waiting never brings a follower back. Only a reply can.
   claim if @is_coordinated { before.is_coordinated or @knowledge is :exact }
 
@@ -167,6 +170,12 @@ pub fn Controller.next_deadline(self) -> Int {
     or result
       <= @signal.since + @signal.length(@settings.plan, @settings.max_drift, @steering_offset())
   claim @knowledge is :exact or result <= max(@next_poll, @now)
+
+  // It asks to be woken at once only if the lights or a poll are due, so time can move on.
+  claim result > @now
+    or @now - @signal.since
+      >= @signal.length(@settings.plan, @settings.max_drift, @steering_offset())
+    or (@knowledge is not :exact and @now >= @next_poll)
 
   // A controller that sleeps until then is never coordinated with too much uncertainty.
   claim every now: Time {

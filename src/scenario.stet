@@ -111,7 +111,9 @@ pub fn Scenario.settings(self, intersection: Intersection) -> Settings {
   claim result.plan.offset == intersection.offset.units
   claim result.plan.max_correction == @max_correction_percent
   claim result.max_drift == @max_drift_ppm and result.uncertainty_limit == @uncertainty_limit.units
-  claim if @rejoin_uncertainty is some(given) { result.rejoin_uncertainty == given.units }
+  claim result.rejoin_uncertainty
+    == (@rejoin_uncertainty?.units else (@uncertainty_limit.units * 80 / 100))
+  claim result.poll_interval == @poll_interval.units
 
   limit = @uncertainty_limit.units
   Settings {

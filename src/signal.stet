@@ -25,6 +25,7 @@ pub table Phase.next(self) -> Phase {
 
 // Nothing that warns or clears the street is ever skipped.
 pub proof fn no_warning_is_skipped(phase: Phase) {
+  claim if phase is :starting { phase.next() is :serving(_, :walk) }
   claim if phase is :serving(street, :walk) { phase.next() == :serving(street, :flashing) }
   claim if phase is :serving(street, :flashing | :spare_green) {
     phase.next() is :serving(same, :spare_green | :yellow) and same == street

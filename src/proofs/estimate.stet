@@ -53,7 +53,7 @@ pub proof fn uncertainty_grows(bounds: Bounds, earlier: Time, later: Time) {
 
   spec growth = bounds.estimate(later).uncertainty - bounds.estimate(earlier).uncertainty
   claim growth >= 2 * bounds.max_drift * (later - earlier) / million
-  claim growth <= 3 * bounds.max_drift * (later - earlier) / million + 1
+  claim growth <= relative_drift(bounds.max_drift) * (later - earlier) / million + 1
 }
 
 // Once bounds have taken in an exchange, a later copy of its reply changes nothing, whatever other
