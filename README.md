@@ -1,6 +1,6 @@
 # Corridor signal clock sync
 
-Simulates traffic signal controllers that keep their clocks in step over an unreliable network. You give it signal timings, a maximum drift rate and an uncertainty limit. It prints a trace of each intersection, a summary, and whether every rule in [NOTES.md](NOTES.md) held.
+Simulates traffic signal controllers that keep their clocks in step over an unreliable network. You give it signal timings, a maximum drift rate and an uncertainty limit. It prints a trace of each intersection, a summary, and a verdict on the rules in [NOTES.md](NOTES.md).
 
     stet build                                             # writes tmp/main
     tmp/main scenarios/bad-day.json                        # an hour of loss, an outage and crashes
@@ -19,7 +19,7 @@ It exits with 0 if it saw no rule broken, 1 if it saw one, 2 if the input is ref
     0:22:21.028  Elm    own cycle         201 ms    -62.3 ms  LEAVES coordination
     0:35:10.128  Elm    coordinated        88 ms    -72.8 ms  JOINS coordination
 
-*Uncertainty* is what the controller says of its clock, and *true error* is what only the simulator knows. In the summary, *left* counts the times it left coordination, the worst figures are from its time in coordination, and a main-street green is on time if it starts within a second of the plan.
+*Uncertainty* is what the controller says of its clock, and *true error* is what only the simulator knows. In the summary, *left* counts the times it left coordination other than by crashing, the worst figures are the worst that the audit saw while it was in coordination, and a main-street green is on time if it starts within a second of the plan.
 
 ## How it works
 - **Estimating the time** (src/estimate.stet). The reference stamps its reply somewhere within the round trip, which bounds the clock offset from both sides however the delay is split. A controller keeps the tightest bound on each side and uses the middle. The bounds spread as fast as two clocks can drift apart.
@@ -46,7 +46,7 @@ It's JSON, as in [scenarios/bad-day.json](scenarios/bad-day.json). Times are in 
 | . `name`, `offset` | Main's green starts `offset` into each cycle of corridor time | |
 | . `main`, `side` | `{"green", "walk", "flashing", "yellow", "all_red"}`, each up to an hour. Walk and flashing are part of the green | |
 | . `drift_ppm` | Fixes this clock's rate, even beyond the maximum | wanders within it |
-| . `network` | Replaces the whole of `network` for this link | |
+| . `network` | Replaces the whole of `network` for this link. The reference has no link, so its own is ignored | |
 | . `crashes`, `outages` | Lists of `{"at", "lasts"}`. An outage cuts it off from the network | none |
 
 A `network` has delays `to_reference` and `from_reference` (each `{"min", "max"}`, by default 0.01 to 0.05), and `loss_percent`, `repeat_percent` and `straggler_percent` (by default 0). A straggler is delayed by up to `straggler_delay` (60) more.
@@ -58,7 +58,7 @@ The proofs are about one controller and its exchanges with the reference. They a
 1. A running controller never ends a yellow, an all-red, a walk or a flashing don't-walk before its full real time, and never skips one. Their lengths don't depend on the clock estimate.
 2. Its stated uncertainty covers its true error. The reference's reply carries the request unchanged, and the reading that the reference was handed. An exchange leaves the uncertainty at no more than about half the round trip.
 3. Between exchanges a follower's uncertainty grows at twice the maximum drift or a little more, give or take a millisecond. A repeated reply, or one from before a restart, changes nothing that it knows.
-4. After a start it's out of coordination. It joins exactly when its uncertainty is down to `rejoin_uncertainty`, which for a follower takes a reply. It leaves exactly when the uncertainty is over the limit or its replies contradict each other, and asks to be woken by the time the limit passes. Out of coordination, spare green is as planned, on its own clock.
+4. After a start it's out of coordination. It joins exactly when its uncertainty is down to `rejoin_uncertainty`, which for a follower takes a reply. It leaves exactly when the uncertainty is over the limit or its replies contradict each other, and asks to be woken by the time the limit passes. A reply whose stamp is clearly outside what its stated uncertainty allows counts as a contradiction, whatever the clocks are doing. Out of coordination, spare green is as planned, on its own clock.
 5. After a start, it holds all red for at least the longer street's flashing, yellow and all-red.
 6. A green changes by no more than the allowed share, and a follower keeps polling. A coordinated signal steers by its estimate's own offset, which is within the uncertainty limit of the truth. From any lateness it gets into step and stays there, as long as it stays in coordination and no cycle *slips* by more than half of what its greens can cut.
 
@@ -76,7 +76,7 @@ It's also proved that a controller is given the scenario's own timings and limit
 | Rule | What the audit checks |
 |-|-|
 | 1, 5 | The order of the phases, and each one's real time. That's in whole milliseconds, so it also checks, to the nanosecond, that the clock's readings would have been enough on the fastest clock allowed |
-| 2 | The true error, at each event and the millisecond before it. Only the proof covers the moments between |
+| 2 | The true error, at each event and the millisecond before it. The proof covers the moments between |
 | 3 | The uncertainty falls only at a fresh reply, and otherwise grows at twice the maximum drift, less a millisecond. The simulator says which replies are fresh, and not the controller |
 | 4 | Joining and leaving, against both thresholds and neither early nor late, and the greens of its own cycle |
 | 6 | Each green's share. After two more cycles than the proof needs, with no more slip than it allows, every main green is in step. With any slip, a green ends near the plan in true corridor time, give or take the uncertainty limit, within a bounded number of cycles |
