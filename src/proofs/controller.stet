@@ -158,7 +158,6 @@ pub proof fn its_uncertainty_grows(
   spec counted = later.local - earlier.local
   mul_monotonic(real * (million - max_drift), counted * million, drift)
   prove 2 * max_drift * real <= drift * counted
-  mul_monotonic(counted, (later_reading - earlier_reading + 1) * million, drift)
 }
 
 // Whether hearing this reply at any time from now on would tell the controller nothing.
