@@ -1,23 +1,27 @@
 # Notes
 
 ## Open questions about the spec
-- **Must a signal that keeps leaving and rejoining get in step?** We correct a green only if the controller is in coordination as that green ends, since otherwise it has to run its own cycle. With a poll once a cycle and a tight limit, it can be out at that point in every cycle. It then stays seconds late for hours, though it's coordinated most of the time, and the verdict is that every rule held. The alternative is to finish, on its own cycle, a correction that it worked out while coordinated.
-- **May a small jump in the estimate put a signal far out of step?** We go whichever way takes fewer cycles. With only a tenth or two of a second of spare green, a jump of under a second can send a coordinated signal the long way round, up to half a cycle from the plan. The alternative is always to cut when it's only a little late, which takes longer but stays close.
-- **What should a `network` on the reference's own intersection do?** The reference has no link to itself, so we ignore it, even at 100% loss. That lets an engineer change `reference` and nothing else. The alternatives are to refuse it, or to apply it to every link, as we do the reference's outages.
-- **What is the "true" time?** Every clock drifts, the reference's too. We take *corridor time* to be the reference's clock, and measure a controller's error against that. Yellow and pedestrian intervals are measured in real time.
-- **What does a restarted reference have to justify?** We assume that its clock has a battery and runs through a crash. Its clock is still corridor time, so it rejoins at once, after the same all-red hold as any other controller. Nobody takes over while it's down.
-- **May a crash cut a yellow or a crossing short?** A dead controller can't time anything, so we assume that its cabinet falls back to flashing red, an all-way stop, and the verdict doesn't count the interval that was cut. Rule 5 covers the restart.
+- **Is there a day before the run?** If a controller's only reply was stamped in the run's first milliseconds and arrives just as a main green begins, its estimate less its uncertainty can be just before time 0. We take that as the end of the day before, as on any other midnight, so it runs the last entry's plan for a cycle even if there's an entry at 00:00. The alternative is to take it as time 0.
 
 ## Rules that must always hold
-1. No clock correction shortens a yellow, an all-red, a walk or a flashing don't-walk. Each lasts at least as long as the engineer asked, in real time, and none is skipped.
+Each holds under every plan, and across every change of plan. *Corridor time* is the reference's clock, and a controller's error is measured against that. Yellow and pedestrian intervals are measured in real time.
+
+1. No clock correction or change of plan shortens a yellow, an all-red, a walk or a flashing don't-walk. Each lasts at least as long as the engineer asked, in real time, and none is skipped. Only a crash may cut one short: the cabinet falls back to flashing red, an all-way stop, and the verdict doesn't count that interval.
 2. A controller's clock is never further from corridor time than it says, however messages are lost, delayed in either direction, reordered or repeated.
 3. Uncertainty grows while no fresh exchange succeeds, as fast as two clocks can part, which is twice the maximum drift. Hearing an old reply again doesn't bring it down.
-4. A controller whose uncertainty is over the limit, or that has had no exchange since it restarted, runs its own cycle with the engineer's timings. It joins when its uncertainty is down to `rejoin_uncertainty`, and no sooner.
+4. A controller whose uncertainty is over the limit, or that has had no exchange since it restarted, runs its own cycle: the greens of the plan that it's on, with no correction. It joins when its uncertainty is down to `rejoin_uncertainty`, and no sooner.
 5. After a restart, nobody gets a green until a person who had just stepped off the curb has had time to cross.
-6. No street waits for ever: a correction changes a green only by a bounded share, and a controller that stays in coordination gets back in step.
+6. No street waits for ever: a correction changes a green only by a bounded share, and a controller that stays in coordination gets in step with any plan that lasts long enough.
+7. A controller starts and restarts on `base`, and changes plan only as a main green begins. It then takes the plan that's due at its estimate less its stated uncertainty, in coordination or not, or `base` if it has no estimate.
+8. While clocks keep to the drift limit, no signal changes to a plan before its entry's time has truly come, or goes back to an earlier entry except by restarting.
+9. A change of plan alone never gives a BROKEN verdict.
 
 ## Other rules that a user would notice
-- A controller whose replies contradict each other has caught some clock beyond the drift limit. It leaves coordination and stays out until it restarts.
+- A green is corrected only if the controller is in coordination as that green ends. So a signal that drops out at that point in every cycle can stay out of step, with no rule broken.
+- A correction goes whichever way takes fewer cycles. With very little spare green, a small jump in the estimate can send a coordinated signal the long way round, up to half a cycle from the plan.
+- A `network` on the reference's own intersection is ignored, even at 100% loss.
+- The reference's clock runs through a crash, so a restarted reference rejoins at once, after the same all-red hold as any other controller. Nobody takes over while it's down.
+- A controller whose replies contradict each other has caught some clock beyond the drift limit. It leaves coordination and stays out until it restarts. It has no estimate, so it goes to `base` at its next main green, which doesn't count as going back.
 - A reply is fresh the first time that it's heard, however late, if its request was sent since the last restart. A repeated request gets two replies, and each is fresh.
 - The reference states an uncertainty of 1 ms, so with a `rejoin_uncertainty` of 0 nobody joins.
 - With a maximum drift of 0, the uncertainty never grows.
@@ -28,3 +32,7 @@
 - When crashes overlap, the controller is down until the last one ends.
 - An outage drops what its controller sends or would receive while it lasts. One at the reference cuts everybody off.
 - `--only` narrows the trace, but the summary and the verdict always cover the whole corridor.
+- Plans are told apart by name. An entry for the plan that a signal is already running adds no `BEGINS` line, though it starts a new wait, and nor does a restart's return to `base`.
+- A plan's cycles don't start again at midnight, even if they don't divide a day.
+- An entry whose time is the very moment that the run ends never came, so the entry before it isn't missed.
+- The hours before the first day's first entry start no wait.
