@@ -3,7 +3,7 @@
 import ./clock { million }
 import ./pace { Pace }
 import ./plan { Street }
-import ./scenario { Intersection, Scenario }
+import ./scenario { Scenario, Timings }
 import ./signal { Interval, Phase }
 import ./simulation { Record }
 
@@ -26,6 +26,7 @@ pub data Violation { node: Int, rule: Rule, first_at: Int, count: Int }
 // What the audit has seen of a running controller since it started.
 type Watch {
   has_bad_clock: Bool,  // Whether its clock or the reference's is set to drift beyond the limit.
+  timings: Timings,
   phase: Phase = :starting,
   since: Int,
   since_reading: Int,
@@ -57,26 +58,27 @@ fn phase_after(phase: Phase) -> Phase {
   :serving(if street is :main { Street.side } else { Street.main }, :walk)
 }
 
-fn clearance(intersection: Intersection, street: Street) -> Int {
-  [Interval.flashing, :yellow, :all_red].sum(interval => intersection.planned(street, interval))
+fn clearance(timings: Timings, street: Street) -> Int {
+  [Interval.flashing, :yellow, :all_red].sum(interval => timings.planned(street, interval))
 }
 
 // The least and the most real time that a phase may take, and the rule that says so.
 type Allowance { least: Int, most: Int, too_short: Rule, too_long: Rule = :bounded_phase }
 
-fn allowance(scenario: Scenario, intersection: Intersection, watch: Watch) -> Allowance {
+fn allowance(scenario: Scenario, watch: Watch) -> Allowance {
+  timings = watch.timings
   :serving(street, interval) = watch.phase else {
-    hold = max(clearance(intersection, :main), clearance(intersection, :side))
+    hold = max(clearance(timings, :main), clearance(timings, :side))
     return Allowance { least: hold, most: hold + slack(scenario, hold), too_short: :restart_hold }
   }
 
-  planned = intersection.planned(street, interval)
+  planned = timings.planned(street, interval)
   if interval is not :spare_green {
     most = planned + slack(scenario, planned)
     return Allowance { least: planned, most, too_short: :protected_time }
   }
 
-  green = (if street is :main { intersection.main } else { intersection.side }).green.units
+  green = (if street is :main { timings.main } else { timings.side }).green.units
   change = if watch.was_steered { green * scenario.max_correction_percent / 100 } else { 0 }
   rule: Rule = if watch.was_steered { :bounded_phase } else { :own_cycle }
   leeway = change + slack(scenario, planned + change)
@@ -95,7 +97,7 @@ fn surely_lasts(scenario: Scenario, ticks: Int, span: Int) -> Bool {
 
 fn check_lights(scenario: Scenario, edit watch: Watch, record: Record, broke: fn(Rule)) {
   if record.is_coordinated { watch.was_steered = true }
-  allowed = allowance(scenario, scenario.intersections[record.node], watch)
+  allowed = allowance(scenario, watch)
   lasted = record.at - watch.since
   if lasted > allowed.most { broke(allowed.too_long) }
 
@@ -168,7 +170,7 @@ fn check_clock(scenario: Scenario, edit watch: Watch, record: Record, broke: fn(
 fn check_pace(scenario: Scenario, edit watch: Watch, record: Record, broke: fn(Rule)) {
   if record.is_coordinated and record.accuracy is some(accuracy) {
     var pace = watch.pace else Pace.new(accuracy)
-    if not pace.check(scenario, record, accuracy) { broke(:getting_in_step) }
+    if not pace.check(scenario, watch.timings, record, accuracy) { broke(:getting_in_step) }
     watch.pace = pace
   } else {
     watch.pace = none
@@ -184,7 +186,12 @@ pub fn Audit.check(edit self, record: Record) {
   node = record.node
   if record.event is :starts {
     has_bad_clock = @is_beyond_limit(node) or @is_beyond_limit(@reference)
-    @watches[node] = Watch { has_bad_clock, since: record.at, since_reading: record.reading }
+    @watches[node] = Watch {
+      has_bad_clock,
+      timings: @scenario.timings(node),
+      since: record.at,
+      since_reading: record.reading,
+    }
   }
 
   if record.event is :crashes { @watches[node] = none }

@@ -164,7 +164,7 @@ test "once the trouble is over, any plan that's accepted gets in step" (drawn: D
   }
 
   // The last outage ends by 1,200 s. Corrections then net at least half of what they may change.
-  plans = corridor.intersections.map(intersection => corridor.settings(intersection).plan)
+  plans = List.filled_by(corridor.intersections.size, node => corridor.settings(node).plan)
   cycle = corridor.cycle.units
   var settled_at = 0, tolerance = 0
   for plan in plans {

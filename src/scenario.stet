@@ -85,8 +85,17 @@ fn Turn.timing(self) -> Timing {
   }
 }
 
+// All that the engineer asks of one intersection's lights.
+pub data Timings { cycle: Span, offset: Span, main: Turn, side: Turn }
+
+// `node` is the intersection's position in the scenario.
+pub fn Scenario.timings(self, node: Int) -> Timings {
+  own = @intersections[node]
+  Timings { cycle: @cycle, offset: own.offset, main: own.main, side: own.side }
+}
+
 // The milliseconds that the engineer asked for.
-pub fn Intersection.planned(self, street: Street, interval: Interval) -> Int {
+pub fn Timings.planned(self, street: Street, interval: Interval) -> Int {
   turn = if street is :main { @main } else { @side }
   match interval {
     :walk => turn.walk.units
@@ -97,19 +106,30 @@ pub fn Intersection.planned(self, street: Street, interval: Interval) -> Int {
   }
 }
 
-// What this intersection's controller is told. It knows nothing of the simulated trouble.
-pub fn Scenario.settings(self, intersection: Intersection) -> Settings {
+// The same timings, as a controller is given them.
+fn Scenario.plan(self, timings: Timings) -> Plan {
   // What's proved of a controller is about these, so they have to be the engineer's own numbers.
   claim every street: Street, interval: Interval {
     if interval is :spare_green {
-      result.plan.timing(street).spare_green() == intersection.planned(street, interval)
+      result.timing(street).spare_green() == timings.planned(street, interval)
     } else {
-      time_owed(result.plan, :serving(street, interval)) == intersection.planned(street, interval)
+      time_owed(result, :serving(street, interval)) == timings.planned(street, interval)
     }
   }
 
-  claim result.plan.offset == intersection.offset.units
-  claim result.plan.max_correction == @max_correction_percent
+  claim result.offset == timings.offset.units and result.max_correction == @max_correction_percent
+
+  Plan {
+    main: timings.main.timing(),
+    side: timings.side.timing(),
+    offset: timings.offset.units,
+    max_correction: @max_correction_percent,
+  }
+}
+
+// What this intersection's controller is told. It knows nothing of the simulated trouble.
+pub fn Scenario.settings(self, node: Int) -> Settings {
+  claim result.plan == @plan(@timings(node))
   claim result.max_drift == @max_drift_ppm and result.uncertainty_limit == @uncertainty_limit.units
   claim result.rejoin_uncertainty
     == (@rejoin_uncertainty?.units else (@uncertainty_limit.units * 80 / 100))
@@ -117,12 +137,7 @@ pub fn Scenario.settings(self, intersection: Intersection) -> Settings {
 
   limit = @uncertainty_limit.units
   Settings {
-    plan: Plan {
-      main: intersection.main.timing(),
-      side: intersection.side.timing(),
-      offset: intersection.offset.units,
-      max_correction: @max_correction_percent,
-    },
+    plan: @plan(@timings(node)),
     max_drift: @max_drift_ppm,
     uncertainty_limit: limit,
     rejoin_uncertainty: @rejoin_uncertainty?.units else (limit * 4 / 5),
@@ -138,22 +153,23 @@ pub fn Scenario.find(self, name: Str) -> Int? {
 // Whether a plan has the common cycle, and can cut enough for `signal.it_gets_in_step` to apply
 // even if every phase overruns by a millisecond and the estimate moves at three times the drift
 // limit.
-pub spec fn Scenario.can_keep_in_step(self, plan: Plan) -> Bool {
+pub spec fn Scenario.can_keep_in_step(self, timings: Timings) -> Bool {
+  plan = @plan(timings)
   upset = 10 + 3 * @max_drift_ppm * plan.cycle() / million
-  plan.cycle() == @cycle.units
+  plan.cycle() == timings.cycle.units
     and 2 * (cycle_padding(plan, @max_drift_ppm) + upset) <= plan.cut_per_cycle()
 }
 
-// Returns why this intersection couldn't keep in step with the others, if there's a reason.
-fn Scenario.problem_with(self, intersection: Intersection) -> Text? {
-  claim if result is none { @can_keep_in_step(@settings(intersection).plan) }
+// Returns why a signal with these timings couldn't keep in step, if there's a reason.
+fn Scenario.problem_with(self, timings: Timings) -> Text? {
+  claim if result is none { @can_keep_in_step(timings) }
 
-  plan = @settings(intersection).plan
-  if plan.cycle() != @cycle.units {
-    return "its timings add up to {Seconds.units(plan.cycle())} s, but the cycle is {@cycle} s"
+  (plan, cycle) = (@plan(timings), timings.cycle)
+  if plan.cycle() != cycle.units {
+    return "its timings add up to {Seconds.units(plan.cycle())} s, but the cycle is {cycle} s"
   }
 
-  if intersection.offset >= @cycle { return "its offset has to be less than the cycle" }
+  if timings.offset >= cycle { return "its offset has to be less than the cycle" }
 
   needed = plan.cut_needed_per_cycle(@max_drift_ppm)
   if plan.cut_per_cycle() < needed {
@@ -167,9 +183,7 @@ fn Scenario.problem_with(self, intersection: Intersection) -> Text? {
 
 pub fn parse(source: [u8]) -> Scenario {
   claim if succeeds {
-    every intersection in result.intersections {
-      result.can_keep_in_step(result.settings(intersection).plan)
-    }
+    every node in 0..result.intersections.size { result.can_keep_in_step(result.timings(node)) }
   }
 
   scenario = json.decode_strict<Scenario>(source) catch e { fail Invalid { message: "{e}" } }
@@ -178,14 +192,14 @@ pub fn parse(source: [u8]) -> Scenario {
   }
 
   var names = Set<Text>()
-  for intersection in scenario.intersections {
+  for node, intersection in scenario.intersections {
     name = intersection.name
     if names.has(name) {
       fail Invalid { message: "two intersections are named {name}" }
     }
 
     names.add(name)
-    if scenario.problem_with(intersection) is some(problem) {
+    if scenario.problem_with(scenario.timings(node)) is some(problem) {
       fail Invalid { message: "{name}: {problem}" }
     }
   }

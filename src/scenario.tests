@@ -8,7 +8,7 @@ fn problem_after(original: Str, replacement: Str) -> Text {
 
 test "a controller's settings are the file's, in milliseconds, with defaults for the rest" {
   scenario = parse(sample_file)
-  expect scenario.settings(scenario.intersections[1]) == Settings {
+  expect scenario.settings(1) == Settings {
     plan: sample_plan,
     max_drift: 100,
     uncertainty_limit: 100,

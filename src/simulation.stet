@@ -205,7 +205,7 @@ fn Simulation.boot(edit self, node: Int) {
   }
 
   hardware.boots += 1
-  settings = @scenario.settings(@scenario.intersections[node])
+  settings = @scenario.settings(node)
   reading = hardware.oscillator.reading(@now)
   hardware.controller = Controller.start(settings, role, hardware.boots, reading)
   @record(node, :starts)

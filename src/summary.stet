@@ -40,11 +40,9 @@ pub fn Summary.add(edit self, record: Record) {
   if record.event is :crashes { tally.crashes += 1 }
   if record.event is :leaves { tally.departures += 1 }
   if record.event is :enters(:serving(:main, :walk)) {
-    intersection = @scenario.intersections[record.node]
+    timings = @scenario.timings(record.node)
     tally.greens += 1
-    if green_lateness(@scenario, intersection, record.corridor_time).abs() <= on_time {
-      tally.greens_on_time += 1
-    }
+    if green_lateness(timings, record.corridor_time).abs() <= on_time { tally.greens_on_time += 1 }
   }
 
   if record.is_coordinated and record.accuracy is some(accuracy) {

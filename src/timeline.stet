@@ -3,7 +3,7 @@ import unicode
 import ./clock { million }
 import ./controller { Receipt }
 import ./plan { Street }
-import ./scenario { Intersection, Scenario, Seconds }
+import ./scenario { Scenario, Seconds, Timings }
 import ./signal { Interval, Phase }
 import ./simulation { Record }
 
@@ -53,9 +53,9 @@ table fate_text(copies: Int) -> Str {
 }
 
 // Returns how late main's green is if it begins at this corridor time, or how early if negative.
-pub fn green_lateness(scenario: Scenario, intersection: Intersection, corridor_time: Int) -> Int {
-  cycle = scenario.cycle.units
-  lateness = (corridor_time - intersection.offset.units).floor_mod(cycle)
+pub fn green_lateness(timings: Timings, corridor_time: Int) -> Int {
+  cycle = timings.cycle.units
+  lateness = (corridor_time - timings.offset.units).floor_mod(cycle)
   if lateness * 2 > cycle { lateness - cycle } else { lateness }
 }
 
@@ -104,17 +104,17 @@ pub fn Timeline.header(self) -> Text {
 
 // Describes a change of the lights, with how long the last phase took beside its planned time.
 fn Timeline.describe_change(self, record: Record, phase: Phase) -> Text {
-  intersection = @scenario.intersections[record.node]
+  timings = @scenario.timings(record.node)
   last = @showing[record.node]
   lasted = seconds_text(record.at - last.since)
   var text = lights(phase)
   if phase == :serving(Street.main, :walk) {
-    late = green_lateness(@scenario, intersection, record.corridor_time)
+    late = green_lateness(timings, record.corridor_time)
     text += ", {seconds_text(late.abs())} {if late < 0 { "early" } else { "late" }}"
   }
 
   :serving(street, interval) = last.phase else return "{text} (held all red {lasted})"
-  planned = seconds_text(intersection.planned(street, interval))
+  planned = seconds_text(timings.planned(street, interval))
   "{text} ({interval_name(interval)} took {lasted} of {planned})"
 }
 
