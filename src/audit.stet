@@ -2,7 +2,7 @@
 // from the scenario file and calls none of the controller's code, so it doesn't share its mistakes.
 import ./clock { million }
 import ./pace { Pace }
-import ./plan { Street }
+import ./plan { Street, base }
 import ./scenario { Scenario, Timings }
 import ./signal { Interval, Phase }
 import ./simulation { Record }
@@ -188,7 +188,7 @@ pub fn Audit.check(edit self, record: Record) {
     has_bad_clock = @is_beyond_limit(node) or @is_beyond_limit(@reference)
     @watches[node] = Watch {
       has_bad_clock,
-      timings: @scenario.timings(node),
+      timings: @scenario.timings(node, base),
       since: record.at,
       since_reading: record.reading,
     }

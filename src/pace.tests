@@ -1,4 +1,5 @@
 // Elm can cut 9 s a cycle and stretch 10 s, so it's allowed 10 cycles. Each loses up to 36 ms.
+import ./plan { base }
 import ./samples { sample_file }
 import ./simulation { Event }
 
@@ -29,7 +30,7 @@ fn first_objection(lateness: fn(Int) -> Int, error: fn(Int) -> Int) -> Int? {
     ]
     for record in records {
       accuracy = record.accuracy else panic("it has an estimate")
-      if not pace.check(corridor, corridor.timings(1), record, accuracy) { return cycle }
+      if not pace.check(corridor, corridor.timings(1, base), record, accuracy) { return cycle }
     }
   }
 

@@ -32,6 +32,9 @@ pub fn Timing.total(self) -> Int { @green + @yellow + @all_red }
 
 pub type CorrectionPercent = Int where 1 <= it <= 50
 
+// The number of the plan that a controller starts on.
+pub const base = 0
+
 pub data Plan {
   main: Timing,
   side: Timing,

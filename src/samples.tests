@@ -29,3 +29,15 @@ pub const sample_file = """
     ]
   }
   """
+
+// The same with an 80-second plan, which lists the intersections the other way round.
+pub const planned_file = sample_file.replace(
+  `"intersections"`,
+  """
+    "plans": [\{"name": "AM", "cycle": 80, "intersections": [
+      \{"name": "Elm", "offset": 55, "main": \{"green": 46}, "side": \{"green": 24}},
+      \{"name": "Oak", "offset": 40, "main": \{"green": 44}, "side": \{"green": 26}}
+    ]}],
+    "intersections"
+    """,
+)

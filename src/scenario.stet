@@ -3,7 +3,7 @@
 import json { Json }
 import ./clock { MaxDrift, million }
 import ./controller { Settings }
-import ./plan { CorrectionPercent, Plan, Street, Timing }
+import ./plan { CorrectionPercent, Plan, Street, Timing, base }
 import ./signal { Interval, cycle_padding, time_owed }
 
 pub type Seconds = Decimal(3)
@@ -54,6 +54,14 @@ pub data Intersection {
   outages: List<Window> = [],
 }
 
+pub data Green { green: Period }
+
+// What a plan changes at one intersection.
+pub data Retiming { name: Name, offset: Span, main: Green, side: Green }
+
+// `parse` puts a plan's intersections in the order of the scenario's own.
+pub data NamedPlan { name: Name, cycle: Span, intersections: List<Retiming> }
+
 pub data Scenario {
   duration: RunTime,
   seed: Int = 1,
@@ -67,6 +75,7 @@ pub data Scenario {
   network: Link = Link {},
   random_crashes: RandomCrashes? = none,
   intersections: List<Intersection>,
+  plans: List<NamedPlan> = [],
 }
   where (rejoin_uncertainty else 0) <= uncertainty_limit,
     "rejoin_uncertainty is above uncertainty_limit"
@@ -85,13 +94,29 @@ fn Turn.timing(self) -> Timing {
   }
 }
 
-// All that the engineer asks of one intersection's lights.
+// All that one plan asks of one intersection's lights.
 pub data Timings { cycle: Span, offset: Span, main: Turn, side: Turn }
 
+// Plans are numbered from `base`, and the others follow in the file's order.
+pub fn Scenario.plan_name(self, plan: Int) -> Str {
+  if plan == base { "base" } else { @plans[plan - 1].name }
+}
+
 // `node` is the intersection's position in the scenario.
-pub fn Scenario.timings(self, node: Int) -> Timings {
+pub fn Scenario.timings(self, node: Int, plan: Int) -> Timings {
   own = @intersections[node]
-  Timings { cycle: @cycle, offset: own.offset, main: own.main, side: own.side }
+  if plan == base {
+    return Timings { cycle: @cycle, offset: own.offset, main: own.main, side: own.side }
+  }
+
+  named = @plans[plan - 1]
+  retiming = named.intersections[node]
+  Timings {
+    cycle: named.cycle,
+    offset: retiming.offset,
+    main: Turn { ..own.main, green: retiming.main.green },
+    side: Turn { ..own.side, green: retiming.side.green },
+  }
 }
 
 // The milliseconds that the engineer asked for.
@@ -129,7 +154,7 @@ fn Scenario.plan(self, timings: Timings) -> Plan {
 
 // What this intersection's controller is told. It knows nothing of the simulated trouble.
 pub fn Scenario.settings(self, node: Int) -> Settings {
-  claim result.plan == @plan(@timings(node))
+  claim result.plan == @plan(@timings(node, base))
   claim result.max_drift == @max_drift_ppm and result.uncertainty_limit == @uncertainty_limit.units
   claim result.rejoin_uncertainty
     == (@rejoin_uncertainty?.units else (@uncertainty_limit.units * 80 / 100))
@@ -137,7 +162,7 @@ pub fn Scenario.settings(self, node: Int) -> Settings {
 
   limit = @uncertainty_limit.units
   Settings {
-    plan: @plan(@timings(node)),
+    plan: @plan(@timings(node, base)),
     max_drift: @max_drift_ppm,
     uncertainty_limit: limit,
     rejoin_uncertainty: @rejoin_uncertainty?.units else (limit * 4 / 5),
@@ -181,12 +206,80 @@ fn Scenario.problem_with(self, timings: Timings) -> Text? {
   none
 }
 
-pub fn parse(source: [u8]) -> Scenario {
-  claim if succeeds {
-    every node in 0..result.intersections.size { result.can_keep_in_step(result.timings(node)) }
+fn NamedPlan.refusal(self, intersection: Str, problem: Str) -> Invalid {
+  Invalid { message: "plan {@name}: {intersection}: {problem}" }
+}
+
+// Returns what a plan has for each of these intersections, in their order.
+fn NamedPlan.matched_to(self, intersections: [Intersection]) -> List<Retiming> {
+  known = Set.of(intersections.map(intersection => intersection.name))
+  var by_name = Map<Text, Retiming>()
+  for retiming in @intersections {
+    name = retiming.name
+    if not known.has(name) { fail @refusal(name, "it isn't one of the intersections") }
+    if by_name.has(name) { fail @refusal(name, "it's listed twice") }
+    by_name[name] = retiming
   }
 
-  scenario = json.decode_strict<Scenario>(source) catch e { fail Invalid { message: "{e}" } }
+  var matched = List<Retiming>()
+  for own in intersections {
+    retiming = by_name.get(own.name) else fail @refusal(own.name, "it's left out")
+    if retiming.main.green < own.main.walk + own.main.flashing
+        or retiming.side.green < own.side.walk + own.side.flashing {
+      fail @refusal(own.name, "walk and flashing have to fit in the green")
+    }
+
+    matched.push(retiming)
+  }
+
+  matched
+}
+
+fn Scenario.match_plans(edit self) {
+  var names = Set<Text>()
+  for edit named in @plans {
+    if named.name == "base" {
+      fail Invalid { message: "no plan may be named base, since that's the scenario's own timings" }
+    }
+
+    if names.has(named.name) { fail Invalid { message: "two plans are named {named.name}" } }
+    names.add(named.name)
+    named.intersections = named.matched_to(@intersections)
+  }
+}
+
+// An error in the JSON gives only positions, as in plans[0].intersections[2].offset. This returns
+// the names of the plan and the intersection there, as far as the file has printable ones.
+fn names_along(path: Str, source: [u8]) -> Text {
+  document = json.parse(source) catch _ { return "" }
+  if not path.starts_with("plans[") { return "" }
+  var place = document.root(), names = "", label = "plan "
+  for step in path.split('.') {
+    (list, some(position)) = step.trim_suffix("]").cut('[') else break
+    place = place.at(list).item(position.to_int() else break)
+    if place.at("name").as_text() is some(name) and Name.of(name) is not none {
+      names += "{label}{name}: "
+    }
+
+    label = ""
+  }
+
+  names
+}
+
+pub fn parse(source: [u8]) -> Scenario {
+  claim if succeeds {
+    every plan in 0..=result.plans.size {
+      every node in 0..result.intersections.size {
+        result.can_keep_in_step(result.timings(node, plan))
+      }
+    }
+  }
+
+  var scenario = json.decode_strict<Scenario>(source) catch e {
+    fail Invalid { message: "{names_along(e.path, source)}{e}" }
+  }
+
   if scenario.find(scenario.reference) is none {
     fail Invalid { message: "the reference, {scenario.reference}, isn't one of the intersections" }
   }
@@ -199,8 +292,17 @@ pub fn parse(source: [u8]) -> Scenario {
     }
 
     names.add(name)
-    if scenario.problem_with(scenario.timings(node)) is some(problem) {
+    if scenario.problem_with(scenario.timings(node, base)) is some(problem) {
       fail Invalid { message: "{name}: {problem}" }
+    }
+  }
+
+  scenario.match_plans()
+  for index, named in scenario.plans {
+    for node, intersection in scenario.intersections {
+      if scenario.problem_with(scenario.timings(node, index + 1)) is some(problem) {
+        fail named.refusal(intersection.name, problem)
+      }
     }
   }
 

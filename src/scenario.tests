@@ -1,8 +1,8 @@
-import ./samples { sample_file, sample_plan }
+import ./samples { planned_file, sample_file, sample_plan }
 
-// Returns what's wrong with the sample file after one replacement.
-fn problem_after(original: Str, replacement: Str) -> Text {
-  _ = parse(sample_file.replace(original, replacement)) catch e { return e.message }
+// Returns what's wrong with a sample file after one replacement.
+fn problem_after(original: Str, replacement: Str, file: Str = sample_file) -> Text {
+  _ = parse(file.replace(original, replacement)) catch e { return e.message }
   "nothing"
 }
 
@@ -44,8 +44,68 @@ test "a value that makes no sense is refused, with its place" {
     == "line 2: pol_interval isn't allowed here. Did you mean poll_interval?"
 }
 
+test "a plan has its own cycle, offsets and greens, and keeps the rest" {
+  scenario = parse(planned_file)
+  expect scenario.timings(1, base) == parse(sample_file).timings(1, base)
+  expect scenario.timings(0, 1).offset == 40
+  expect scenario.timings(1, 1) == Timings {
+    cycle: 80,
+    offset: 55,
+    main: Turn { green: 46, walk: 7, flashing: 10, yellow: 4, all_red: 1 },
+    side: Turn { green: 24, walk: 5, flashing: 12, yellow: 3, all_red: 2 },
+  }
+}
+
+fn plan_problem(original: Str, replacement: Str) -> Text {
+  problem_after(original, replacement, planned_file)
+}
+
+test "a plan is refused for whatever the scenario's own timings would be" {
+  expect plan_problem(`"green": 46`, `"green": 47`)
+    == "plan AM: Elm: its timings add up to 81.000 s, but the cycle is 80.000 s"
+  expect plan_problem(`"offset": 55`, `"offset": 79.999`) == "nothing"
+  expect plan_problem(`"offset": 55`, `"offset": 80`)
+    == "plan AM: Elm: its offset has to be less than the cycle"
+  expect plan_problem(each(`"green": 46`, `"green": 24`), `"green": 16.999`)
+    == "plan AM: Elm: walk and flashing have to fit in the green"
+
+  // With no spare green, Oak's timings add up to 46 s.
+  tight = planned_file.replace(`"green": 44`, `"green": 18`).replace(`"green": 26`, `"green": 18`)
+  expect problem_after(`"cycle": 80`, `"cycle": 46`, tight)
+    .starts_with("plan AM: Oak: corrections can cut only 0.000 s")
+}
+
+test "a value in a plan that makes no sense is refused, with the names of its place" {
+  expect plan_problem(`"green": 26`, each(`"green": 0`, `"green": 3601`))
+    == `plan AM: Oak: "plans[0].intersections[1].side.green": must be 0.001 to 3600`
+  expect plan_problem(`"offset": 55`, each(`"offset": -1`, `"offset": 0.0001`, `"ofset": 55`))
+    .starts_with("plan AM: Elm: ")
+  expect plan_problem(`"green": 46`, `"green": 46, "yellow": 3`).starts_with("plan AM: Elm: ")
+  expect plan_problem(`"cycle": 80`, `"cycle": -80`)
+    == `plan AM: "plans[0].cycle": must be 0 to 86400`
+}
+
+test "a plan has to list each intersection once" {
+  elm = `{"name": "Elm", "offset": 55, "main": {"green": 46}, "side": {"green": 24}},`
+  expect plan_problem(elm, "") == "plan AM: Elm: it's left out"
+  expect plan_problem(elm, elm + elm) == "plan AM: Elm: it's listed twice"
+  expect plan_problem(elm, elm + elm.replace("Elm", "Ash"))
+    == "plan AM: Ash: it isn't one of the intersections"
+}
+
+test "a plan needs a name of its own" {
+  expect plan_problem(`"AM"`, each(`""`, `" "`, `"A\nM"`))
+    == `"plans[0].name": must be printable, and not blank`
+  expect plan_problem(`"AM"`, `"base"`)
+    == "no plan may be named base, since that's the scenario's own timings"
+
+  var twice = parse(planned_file)
+  twice.plans += twice.plans
+  expect parse(json.encode(twice)) fails Invalid { message: "two plans are named AM" }
+}
+
 test "a damaged file is read or refused, and never crashes" (position: u16, new_byte: u8?) {
-  var source = copy sample_file.bytes
+  var source = copy each(sample_file, planned_file).bytes
   index = Int(position) % source.size
   if new_byte is some(byte) { source[index] = byte } else { source.truncate(index) }
   _ = parse(source) catch e { expect not e.message.is_empty() }

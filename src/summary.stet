@@ -1,6 +1,7 @@
 // The table and the verdict that end a run.
 import unicode
 import ./audit { Violation }
+import ./plan { base }
 import ./scenario { Scenario }
 import ./simulation { Record }
 import ./timeline { error_text, green_lateness, time_text }
@@ -40,7 +41,7 @@ pub fn Summary.add(edit self, record: Record) {
   if record.event is :crashes { tally.crashes += 1 }
   if record.event is :leaves { tally.departures += 1 }
   if record.event is :enters(:serving(:main, :walk)) {
-    timings = @scenario.timings(record.node)
+    timings = @scenario.timings(record.node, base)
     tally.greens += 1
     if green_lateness(timings, record.corridor_time).abs() <= on_time { tally.greens_on_time += 1 }
   }

@@ -2,7 +2,7 @@
 import unicode
 import ./clock { million }
 import ./controller { Receipt }
-import ./plan { Street }
+import ./plan { Street, base }
 import ./scenario { Scenario, Seconds, Timings }
 import ./signal { Interval, Phase }
 import ./simulation { Record }
@@ -104,7 +104,7 @@ pub fn Timeline.header(self) -> Text {
 
 // Describes a change of the lights, with how long the last phase took beside its planned time.
 fn Timeline.describe_change(self, record: Record, phase: Phase) -> Text {
-  timings = @scenario.timings(record.node)
+  timings = @scenario.timings(record.node, base)
   last = @showing[record.node]
   lasted = seconds_text(record.at - last.since)
   var text = lights(phase)
