@@ -41,3 +41,9 @@ pub const planned_file = sample_file.replace(
     "intersections"
     """,
 )
+
+// The same again, with that plan due for four of the run's ten minutes.
+pub const scheduled_file = planned_file.replace(
+  `"plans"`,
+  `"schedule": [{"from": "00:02", "plan": "AM"}, {"from": "00:06", "plan": "base"}], "plans"`,
+)

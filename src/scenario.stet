@@ -4,6 +4,7 @@ import json { Json }
 import ./clock { MaxDrift, million }
 import ./controller { Settings }
 import ./plan { CorrectionPercent, Plan, Street, Timing, base }
+import ./schedule { Entry, Schedule, TimeOfDay }
 import ./signal { Interval, cycle_padding, time_owed }
 
 pub type Seconds = Decimal(3)
@@ -62,6 +63,32 @@ pub data Retiming { name: Name, offset: Span, main: Green, side: Green }
 // `parse` puts a plan's intersections in the order of the scenario's own.
 pub data NamedPlan { name: Name, cycle: Span, intersections: List<Retiming> }
 
+// A time of day, which is written as HH:MM.
+pub data HourAndMinute { hour: Int, minute: Int } where 0 <= hour < 24, 0 <= minute < 60
+
+pub HourAndMinute is Shown {
+  fn text(self) -> Text { "{@hour.zero_pad(2)}:{@minute.zero_pad(2)}" }
+}
+
+pub HourAndMinute is FromText {
+  misfit = "must be HH:MM, from 00:00 to 23:59"
+
+  fn read(text: Str) -> HourAndMinute? {
+    (hours, some(minutes)) = text.cut(':') else return none
+    if hours.size != 2 or minutes.size != 2 { return none }
+    (hour, minute) = (try hours.parse_digits(10), try minutes.parse_digits(10))
+    if hour < 24 and minute < 60 {
+      HourAndMinute { hour: Int(hour), minute: Int(minute) }
+    } else {
+      none
+    }
+  }
+}
+
+pub fn HourAndMinute.since_midnight(self) -> TimeOfDay { (@hour * 60 + @minute) * 60_000 }
+
+pub data NamedEntry { from: HourAndMinute, plan: Name }
+
 pub data Scenario {
   duration: RunTime,
   seed: Int = 1,
@@ -76,6 +103,7 @@ pub data Scenario {
   random_crashes: RandomCrashes? = none,
   intersections: List<Intersection>,
   plans: List<NamedPlan> = [],
+  schedule: List<NamedEntry> = [],
 }
   where (rejoin_uncertainty else 0) <= uncertainty_limit,
     "rejoin_uncertainty is above uncertainty_limit"
@@ -100,6 +128,21 @@ pub data Timings { cycle: Span, offset: Span, main: Turn, side: Turn }
 // Plans are numbered from `base`, and the others follow in the file's order.
 pub fn Scenario.plan_name(self, plan: Int) -> Str {
   if plan == base { "base" } else { @plans[plan - 1].name }
+}
+
+fn Scenario.find_plan(self, name: Str) -> Size? {
+  if name == "base" { return base }
+  (try @plans.find_where(named => named.name == name)) + 1
+}
+
+// The schedule in milliseconds and plans' numbers.
+pub fn Scenario.numbered_schedule(self) -> Schedule {
+  entries = @schedule.map(entry => Entry {
+    from: entry.from.since_midnight(),
+    plan: @find_plan(entry.plan) else panic("parse checks the schedule"),
+  })
+
+  Schedule { entries: Frozen.of(entries) }
 }
 
 // `node` is the intersection's position in the scenario.
@@ -248,11 +291,28 @@ fn Scenario.match_plans(edit self) {
   }
 }
 
+fn Scenario.check_schedule(self) {
+  for index, entry in @schedule {
+    if @find_plan(entry.plan) is none {
+      fail Invalid { message: "schedule: {entry.from}: no plan is named {entry.plan}" }
+    }
+
+    if @schedule.get(index - 1) is some(last)
+        and entry.from.since_midnight() <= last.from.since_midnight() {
+      fail Invalid {
+        message: "schedule: {entry.from} isn't later than the entry before, {last.from}",
+      }
+    }
+  }
+}
+
 // An error in the JSON gives only positions, as in plans[0].intersections[2].offset. This returns
-// the names of the plan and the intersection there, as far as the file has printable ones.
+// the names of the plan and the intersection there, as far as the file has printable ones,
+// or else says that it's in the schedule.
 fn names_along(path: Str, source: [u8]) -> Text {
-  document = json.parse(source) catch _ { return "" }
+  if path.starts_with("schedule[") { return "schedule: " }
   if not path.starts_with("plans[") { return "" }
+  document = json.parse(source) catch _ { return "" }
   var place = document.root(), names = "", label = "plan "
   for step in path.split('.') {
     (list, some(position)) = step.trim_suffix("]").cut('[') else break
@@ -306,5 +366,6 @@ pub fn parse(source: [u8]) -> Scenario {
     }
   }
 
+  scenario.check_schedule()
   scenario
 }

@@ -1,4 +1,4 @@
-import ./samples { planned_file, sample_file, sample_plan }
+import ./samples { planned_file, sample_file, sample_plan, scheduled_file }
 
 // Returns what's wrong with a sample file after one replacement.
 fn problem_after(original: Str, replacement: Str, file: Str = sample_file) -> Text {
@@ -104,8 +104,32 @@ test "a plan needs a name of its own" {
   expect parse(json.encode(twice)) fails Invalid { message: "two plans are named AM" }
 }
 
+test "a schedule is read as milliseconds and plans' numbers" {
+  file = scheduled_file.replace("00:02", "00:00").replace("00:06", "23:59")
+  expect parse(file).numbered_schedule().entries.value
+    == [Entry { from: 0, plan: 1 }, Entry { from: 86_340_000, plan: base }]
+  expect parse(planned_file).numbered_schedule().entries.is_empty()
+}
+
+test "an entry needs a known plan, and a time that's later than the last" {
+  expect problem_after(`"plan": "AM"`, `"plan": "am"`, scheduled_file)
+    == "schedule: 00:02: no plan is named am"
+  expect problem_after(`"plan": "AM"`, `"plan": "AM", "to": "00:06"`, scheduled_file)
+    .starts_with("schedule: ")
+
+  early = each("00:01", "00:02")
+  expect problem_after("00:06", early, scheduled_file)
+    == "schedule: {early} isn't later than the entry before, 00:02"
+}
+
+test "an entry's time has to be HH:MM" {
+  time = each("24:00", "06:60", "6:30", "06:3", "0630", "06:30:00", "+6:30", "-0:30", " 6:30", "")
+  expect problem_after("00:06", time, scheduled_file)
+    == `schedule: "schedule[1].from": must be HH:MM, from 00:00 to 23:59`
+}
+
 test "a damaged file is read or refused, and never crashes" (position: u16, new_byte: u8?) {
-  var source = copy each(sample_file, planned_file).bytes
+  var source = copy each(sample_file, scheduled_file).bytes
   index = Int(position) % source.size
   if new_byte is some(byte) { source[index] = byte } else { source.truncate(index) }
   _ = parse(source) catch e { expect not e.message.is_empty() }

@@ -1,0 +1,32 @@
+// Which plan is due at each time of day. Times are in milliseconds, and corridor time 0 is
+// midnight.
+
+must only panic explicitly
+
+pub const day = 86_400_000
+
+pub type TimeOfDay = Int where 0 <= it < day
+
+// `plan` is a plan's number.
+pub data Entry { from: TimeOfDay, plan: Size }
+
+// The entries are shared, since every controller is given them at every start.
+pub data Schedule { entries: Frozen<List<Entry>> }
+  where every i in 1..entries.size { entries[i - 1].from < entries[i].from }
+
+// One day's turn of an entry, whose time came at the corridor time `since`.
+pub data Due { plan: Size, since: Int }
+
+// Returns the entry that's due at this corridor time, or none if there are no entries.
+pub fn Schedule.due_at(self, time: Int) -> Due? {
+  require time >= -4_000_000_000_000_000_000
+
+  last = try @entries.last()
+  midnight = time - time.floor_mod(day)
+  begun = @entries.partition_point(entry => entry.from <= time - midnight)
+  if begun == 0 {
+    return Due { plan: last.plan, since: midnight - day + last.from }
+  }
+
+  Due { plan: @entries[begun - 1].plan, since: midnight + @entries[begun - 1].from }
+}
