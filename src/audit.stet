@@ -26,7 +26,7 @@ pub data Violation { node: Int, rule: Rule, first_at: Int, count: Int }
 // What the audit has seen of a running controller since it started.
 type Watch {
   has_bad_clock: Bool,  // Whether its clock or the reference's is set to drift beyond the limit.
-  timings: Timings,
+  timings: Timings,     // Under the plan that it's running.
   phase: Phase = :starting,
   since: Int,
   since_reading: Int,
@@ -196,6 +196,12 @@ pub fn Audit.check(edit self, record: Record) {
 
   if record.event is :crashes { @watches[node] = none }
   edit watch = @watches[node] else return
+
+  // A new plan has its own place in the cycle, so getting in step starts again.
+  if record.event is :begins(plan) {
+    watch.timings = @scenario.timings(node, plan)
+    watch.pace = none
+  }
 
   var broken = List<Rule>()
   check_lights(@scenario, edit watch, record, rule => broken.push(rule))

@@ -2,7 +2,8 @@
 // its clock's reading, carries its messages and calls `step` again by `next_deadline`.
 import ./clock { Instant, MaxDrift, Offset, Span, Time, can_follow, million, reads }
 import ./estimate { Bounds, Estimate, Exchange }
-import ./plan { Period, Plan }
+import ./plan { Period, Plan, base }
+import ./schedule { Schedule }
 import ./signal { Signal }
 
 part proofs/controller
@@ -10,12 +11,16 @@ part proofs/controller
 must only panic explicitly
 
 pub data Settings {
-  plan: Plan,
+  plans: Frozen<List<Plan>>,  // By their numbers.
+  schedule: Schedule,
   max_drift: MaxDrift,
   uncertainty_limit: Span,
   rejoin_uncertainty: Span,  // A lower bar for rejoining keeps a controller from flapping.
   poll_interval: Period,
-} where rejoin_uncertainty <= uncertainty_limit
+}
+  where rejoin_uncertainty <= uncertainty_limit,
+    base < plans.size,
+    every entry in schedule.entries.value { entry.plan < plans.size }
 
 pub type Role = reference | follower
 
@@ -58,6 +63,12 @@ fn may_coordinate(settings: Settings, estimate: Estimate?, was_coordinated: Bool
   estimate is some(known) and known.uncertainty <= bar
 }
 
+// Goes by the earliest that corridor time could be, so that no plan is taken before its time.
+fn plan_to_take(settings: Settings, estimate: Estimate?, now: Time) -> Size {
+  known = estimate else return base
+  settings.schedule.due_at(now + known.offset - known.uncertainty)?.plan else base
+}
+
 // Whether a controller is in the mode that the rules call for, given the mode that it was in
 // before.
 pub spec fn Controller.has_right_mode(self, was_coordinated: Bool) -> Bool {
@@ -74,8 +85,10 @@ pub type Controller {
   pub readonly knowledge: Knowledge,
   pub readonly is_coordinated: Bool,
   pub readonly signal: Signal,
+  pub readonly plan_number: Size,
   pub readonly next_poll: Int,
 }
+  claim @plan_number < @settings.plans.size
   claim if @knowledge is :bounded(bounds) {
     bounds.max_drift == @settings.max_drift and not bounds.are_contradictory(@now)
   }
@@ -108,9 +121,13 @@ pub fn Controller.start(settings: Settings, role: Role, boot: Int, now: Time) ->
     knowledge: if role is :reference { :exact } else { :nothing },
     is_coordinated: false,
     signal: Signal.new(now),
+    plan_number: base,
     next_poll: now,
   }
 }
+
+// The timings that it's running.
+pub fn Controller.plan(self) -> read Plan { @settings.plans[@plan_number] }
 
 pub fn Controller.is_reference(self) -> Bool { @knowledge is :exact }
 
@@ -145,18 +162,22 @@ pub fn Controller.step(edit self, now: Time) -> Request? {
 
   // The lights change exactly when the phase has run its length, and never before it has been paid.
   claim if now - before.signal.since
-      >= before.signal.length(@settings.plan, @settings.max_drift, @steering_offset()) {
+      >= before.signal.length(before.plan(), @settings.max_drift, @steering_offset()) {
     @signal.phase == before.signal.phase.next()
       and @signal.since == now
-      and before.signal.has_paid(@settings.plan, @settings.max_drift, now)
+      and before.signal.has_paid(before.plan(), @settings.max_drift, now)
   } else {
     @signal == before.signal
   }
 
-  @is_coordinated = may_coordinate(@settings, @knowledge.estimate(now), @is_coordinated)
+  estimate = @knowledge.estimate(now)
+  @is_coordinated = may_coordinate(@settings, estimate, @is_coordinated)
   @now = now
-  offset = @steering_offset()
-  @signal.advance(@settings.plan, @settings.max_drift, offset, now)
+  (offset, last_phase) = (@steering_offset(), @signal.phase)
+  @signal.advance(@settings.plans[@plan_number], @settings.max_drift, offset, now)
+  if @signal.phase is :serving(:main, :walk) and last_phase is not :serving(:main, :walk) {
+    @plan_number = plan_to_take(@settings, estimate, now)
+  }
 
   if @is_reference() or now < @next_poll { return none }
   @next_poll = now + @settings.poll_interval
@@ -167,14 +188,12 @@ pub fn Controller.step(edit self, now: Time) -> Request? {
 pub fn Controller.next_deadline(self) -> Int {
   claim result >= @now
   claim result == @now
-    or result
-      <= @signal.since + @signal.length(@settings.plan, @settings.max_drift, @steering_offset())
+    or result <= @signal.since + @signal.length(@plan(), @settings.max_drift, @steering_offset())
   claim @knowledge is :exact or result <= max(@next_poll, @now)
 
   // It asks to be woken at once only if the lights or a poll are due, so time can move on.
   claim result > @now
-    or @now - @signal.since
-      >= @signal.length(@settings.plan, @settings.max_drift, @steering_offset())
+    or @now - @signal.since >= @signal.length(@plan(), @settings.max_drift, @steering_offset())
     or (@knowledge is not :exact and @now >= @next_poll)
 
   // A controller that sleeps until then is never coordinated with too much uncertainty.
@@ -184,8 +203,7 @@ pub fn Controller.next_deadline(self) -> Int {
     }
   }
 
-  var deadline =
-    @signal.since + @signal.length(@settings.plan, @settings.max_drift, @steering_offset())
+  var deadline = @signal.since + @signal.length(@plan(), @settings.max_drift, @steering_offset())
   if not @is_reference() { deadline = min(deadline, @next_poll) }
   if @is_coordinated and @knowledge is :bounded(bounds) {
     if bounds.first_time_over(@settings.uncertainty_limit) is some(expiry) {

@@ -1,14 +1,18 @@
 import ./samples { sample_plan }
+import ./schedule { Entry }
 
-const settings = Settings {
-  plan: sample_plan,
-  max_drift: 100,
-  uncertainty_limit: 100,
-  rejoin_uncertainty: 80,
-  poll_interval: 10_000,
+fn settings() -> Settings {
+  Settings {
+    plans: Frozen.of([sample_plan]),
+    schedule: Schedule { entries: Frozen.of([]) },
+    max_drift: 100,
+    uncertainty_limit: 100,
+    rejoin_uncertainty: 80,
+    poll_interval: 10_000,
+  }
 }
 
-fn follower() -> Controller { Controller.start(settings, :follower, boot: 2, now: 0) }
+fn follower() -> Controller { Controller.start(settings(), :follower, boot: 2, now: 0) }
 
 // The reply of a reference that's 5 seconds ahead, to a request that took `outward` to reach it.
 fn reply_to(sent: Time, outward: Time) -> Reply {
@@ -32,7 +36,7 @@ test "a follower asks the time at once, and then at each poll interval" {
 }
 
 test "the reference asks nobody, and joins on its first step" {
-  var reference = Controller.start(settings, :reference, boot: 1, now: 700)
+  var reference = Controller.start(settings(), :reference, boot: 1, now: 700)
   expect not reference.is_coordinated
   expect reference.step(700) is none
   expect reference.is_coordinated and reference.signal.phase == :starting
@@ -78,4 +82,58 @@ test "a follower that catches a clock breaking the drift limit stays out" {
   expect not controller.is_coordinated
   expect controller.receive(reply_to(20_000, 20), 20_040) == :nothing_new
   expect not controller.is_coordinated
+}
+
+// Plan 1 has 20 s more of main's green, and is due from this corridor time.
+fn scheduled(role: Role, from: schedule.TimeOfDay) -> Controller {
+  longer = Plan { ..sample_plan, main: plan.Timing { ..sample_plan.main, green: 50_000 } }
+  entries: List<Entry> = [Entry { from: 0, plan: base }, Entry { from, plan: 1 }]
+  with_schedule = Settings {
+    ..settings(),
+    plans: Frozen.of([sample_plan, longer]),
+    schedule: Schedule { entries: Frozen.of(entries) },
+  }
+
+  Controller.start(with_schedule, role, boot: 2, now: 0)
+}
+
+fn Controller.run_until(edit self, phase: signal.Phase) {
+  while @signal.phase != phase { _ = @step(@next_deadline()) }
+}
+
+test "a controller takes a plan only if the earliest time it could be has reached the entry" {
+  // The first green is at 17,003 ms, and the reference is unsure by a millisecond.
+  (from, expected) = each((17_002, 1), (17_003, base))
+  var reference = scheduled(:reference, from)
+  expect reference.plan_number == base
+  reference.run_until(:serving(:main, :walk))
+  expect reference.now == 17_003 and reference.plan_number == expected
+}
+
+test "a plan that comes due in a cycle waits for the next main green" {
+  var reference = scheduled(:reference, 18_000)
+  reference.run_until(:serving(:main, :walk))
+  _ = reference.step(20_000)
+  reference.run_until(:serving(:side, :all_red))
+  expect reference.plan_number == base
+  reference.run_until(:serving(:main, :walk))
+  expect reference.plan_number == 1
+}
+
+test "out of coordination it follows the schedule uncorrected, unless it has no estimate" {
+  var controller = scheduled(:follower, 1_000)
+  controller.run_until(:serving(:main, :flashing))
+  expect controller.plan_number == base
+
+  _ = controller.receive(reply_to(20_000, 500), 25_000)
+  controller.run_until(:serving(:main, :walk))
+  expect controller.plan_number == 1 and not controller.is_coordinated
+  controller.run_until(:serving(:main, :spare_green))
+  began = controller.now
+  controller.run_until(:serving(:main, :yellow))
+  expect controller.now - began == 33_000
+
+  expect controller.receive(reply_to(controller.now, 60_000), controller.now) == :contradictory
+  controller.run_until(:serving(:main, :walk))
+  expect controller.plan_number == base
 }

@@ -1,7 +1,7 @@
 // Whole corridors with generated timings and trouble, judged by the audit.
 import json
 import ./audit { Audit, Violation }
-import ./samples { sample_file }
+import ./samples { sample_file, scheduled_file }
 import ./scenario {
   Delay, Intersection, Link, Percent, RandomCrashes, Scenario, Seconds, Turn, Window,
 }
@@ -164,7 +164,10 @@ test "once the trouble is over, any plan that's accepted gets in step" (drawn: D
   }
 
   // The last outage ends by 1,200 s. Corrections then net at least half of what they may change.
-  plans = List.filled_by(corridor.intersections.size, node => corridor.settings(node).plan)
+  plans = List.filled_by(
+    corridor.intersections.size,
+    node => corridor.settings(node, corridor.numbered_schedule()).plans[0],
+  )
   cycle = corridor.cycle.units
   var settled_at = 0, tolerance = 0
   for plan in plans {
@@ -221,6 +224,19 @@ test "a signal that keeps in step with the wrong plan is reported" {
   var audit = Audit.new(intended)
   simulation.run(corridor, record => audit.check(record))
   expect audit.violations().map(found => (found.node, found.rule)) == [(1, :getting_in_step)]
+}
+
+test "a corridor changes plan and back as main greens begin, with no rule broken" {
+  corridor = scenario.parse(scheduled_file)
+  var changes = List<(Int, Int, Int)>()
+  simulation.run(corridor, record => {
+    if record.event is :begins(plan) {
+      changes.push((record.node, plan, record.corridor_time / 60_000))
+    }
+  })
+
+  expect changes.sorted() == [(0, 0, 6), (0, 1, 2), (1, 0, 6), (1, 1, 2)]
+  expect violations_in(corridor) == []
 }
 
 test "a follower isn't blamed for leaving when the reference's clock is beyond the limit" {

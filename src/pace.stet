@@ -5,7 +5,7 @@ import ./plan { Street }
 import ./scenario { Scenario, Timings }
 import ./simulation { Accuracy, Record }
 
-// What the audit has seen of a controller since it last joined coordination.
+// What the audit has seen of a controller since it last joined coordination or changed plan.
 pub type Pace {
   offset: Int,            // Its estimate, as last stated.
   moved: Int = 0,         // How far that has moved, there and back, since main's green last began.

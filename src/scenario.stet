@@ -195,9 +195,11 @@ fn Scenario.plan(self, timings: Timings) -> Plan {
   }
 }
 
-// What this intersection's controller is told. It knows nothing of the simulated trouble.
-pub fn Scenario.settings(self, node: Int) -> Settings {
-  claim result.plan == @plan(@timings(node, base))
+// What this intersection's controller is told. It knows nothing of the simulated trouble. Pass
+// `numbered_schedule()`, which all the controllers share.
+pub fn Scenario.settings(self, node: Int, schedule: Schedule) -> Settings {
+  claim result.plans.size == @plans.size + 1 and result.schedule == schedule
+  claim every plan in 0..=@plans.size { result.plans[plan] == @plan(@timings(node, plan)) }
   claim result.max_drift == @max_drift_ppm and result.uncertainty_limit == @uncertainty_limit.units
   claim result.rejoin_uncertainty
     == (@rejoin_uncertainty?.units else (@uncertainty_limit.units * 80 / 100))
@@ -205,7 +207,8 @@ pub fn Scenario.settings(self, node: Int) -> Settings {
 
   limit = @uncertainty_limit.units
   Settings {
-    plan: @plan(@timings(node, base)),
+    plans: Frozen.of(List.filled_by(@plans.size + 1, plan => @plan(@timings(node, plan)))),
+    schedule,
     max_drift: @max_drift_ppm,
     uncertainty_limit: limit,
     rejoin_uncertainty: @rejoin_uncertainty?.units else (limit * 4 / 5),

@@ -8,8 +8,9 @@ fn problem_after(original: Str, replacement: Str, file: Str = sample_file) -> Te
 
 test "a controller's settings are the file's, in milliseconds, with defaults for the rest" {
   scenario = parse(sample_file)
-  expect scenario.settings(1) == Settings {
-    plan: sample_plan,
+  expect scenario.settings(1, scenario.numbered_schedule()) == Settings {
+    plans: Frozen.of([sample_plan]),
+    schedule: Schedule { entries: Frozen.of([]) },
     max_drift: 100,
     uncertainty_limit: 100,
     rejoin_uncertainty: 80,

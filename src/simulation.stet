@@ -2,10 +2,11 @@
 // an all-knowing observer would see. A scenario and its seed always give the same run.
 import random { Rng }
 import ./clock { million }
-import ./controller { Controller, Receipt, Reply, Request }
+import ./controller { Controller, Receipt, Reply, Request, Settings }
 import ./network { Direction, Outages }
 import ./oscillator { Oscillator }
 import ./scenario { Drift, Scenario }
+import ./schedule { day }
 import ./signal { Phase }
 
 // What a reply really is to the controller that hears it, whatever that controller makes of it.
@@ -14,6 +15,7 @@ pub type Freshness = fresh | heard_before | asked_before_restart
 pub type Event =
   | starts
   | crashes
+  | begins(plan: Int)  // A change of plan, which comes just before main's green.
   | enters(Phase)
   | joins
   | leaves
@@ -53,6 +55,7 @@ type Scheduled { at: Int, order: Int, action: Action }
 fn is_sooner(a: Scheduled, b: Scheduled) -> Bool { (a.at, a.order) < (b.at, b.order) }
 
 type Node {
+  settings: Settings,
   oscillator: Oscillator,
   outages: Outages,
   controller: Controller? = none,  // This is none while it's down.
@@ -74,16 +77,17 @@ type Simulation {
 }
 
 const wander_interval = 60_000
-const day = 86_400_000
 
 fn Simulation.new(scenario: Scenario) -> Simulation {
   reference = scenario.find(scenario.reference) else panic("parse checks the reference")
   var simulation = Simulation { scenario, reference, rng: random.new(scenario.seed) }
+  schedule = scenario.numbered_schedule()
   for node, intersection in scenario.intersections {
     limit = scenario.max_drift_ppm
     drift: Drift = intersection.drift_ppm else simulation.rng.between(-limit, limit)
     outages = Outages.new(intersection.outages)
-    simulation.nodes.push(Node { oscillator: Oscillator.new(0, 0, drift), outages })
+    settings = scenario.settings(node, schedule)
+    simulation.nodes.push(Node { settings, oscillator: Oscillator.new(0, 0, drift), outages })
     simulation.schedule(0, :boot(node))
     for crash in intersection.crashes {
       simulation.schedule(crash.at.units, :crash(node, crash.lasts.units))
@@ -174,13 +178,14 @@ fn Simulation.step(edit self, node: Int) {
   oscillator = @nodes[node].oscillator
   edit running = @nodes[node].controller else return
   was_coordinated = running.is_coordinated
-  old_phase = running.signal.phase
+  (old_plan, old_phase) = (running.plan_number, running.signal.phase)
   request = running.step(oscillator.reading(@now))
   is_coordinated = running.is_coordinated
-  phase = running.signal.phase
+  (plan, phase) = (running.plan_number, running.signal.phase)
   wake_at = oscillator.time_of(running.next_deadline(), from: @now)
 
   @record_mode_change(node, was_coordinated, is_coordinated)
+  if plan != old_plan { @record(node, :begins(plan)) }
   if phase != old_phase { @record(node, :enters(phase)) }
   if request is some(asked) {
     boot = @nodes[node].boots
@@ -205,9 +210,8 @@ fn Simulation.boot(edit self, node: Int) {
   }
 
   hardware.boots += 1
-  settings = @scenario.settings(node)
   reading = hardware.oscillator.reading(@now)
-  hardware.controller = Controller.start(settings, role, hardware.boots, reading)
+  hardware.controller = Controller.start(hardware.settings, role, hardware.boots, reading)
   @record(node, :starts)
   @step(node)
 }

@@ -19,6 +19,7 @@ type Tally {
   greens_on_time: Int = 0,
   is_coordinated: Bool = false,
   counted_until: Int = 0,
+  plan: Int = base,
 }
 
 fn Tally.coordinated_by(self, at: Int) -> Int {
@@ -38,10 +39,12 @@ pub fn Summary.add(edit self, record: Record) {
   tally.counted_until = record.at
   tally.is_coordinated = record.is_coordinated
 
+  if record.event is :starts { tally.plan = base }
+  if record.event is :begins(plan) { tally.plan = plan }
   if record.event is :crashes { tally.crashes += 1 }
   if record.event is :leaves { tally.departures += 1 }
   if record.event is :enters(:serving(:main, :walk)) {
-    timings = @scenario.timings(record.node, base)
+    timings = @scenario.timings(record.node, tally.plan)
     tally.greens += 1
     if green_lateness(timings, record.corridor_time).abs() <= on_time { tally.greens_on_time += 1 }
   }

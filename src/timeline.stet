@@ -59,7 +59,7 @@ pub fn green_lateness(timings: Timings, corridor_time: Int) -> Int {
   if lateness * 2 > cycle { lateness - cycle } else { lateness }
 }
 
-type Showing { phase: Phase = :starting, since: Int = 0 }
+type Showing { plan: Int = base, phase: Phase = :starting, since: Int = 0 }
 
 pub type Timeline {
   scenario: Scenario,
@@ -104,8 +104,8 @@ pub fn Timeline.header(self) -> Text {
 
 // Describes a change of the lights, with how long the last phase took beside its planned time.
 fn Timeline.describe_change(self, record: Record, phase: Phase) -> Text {
-  timings = @scenario.timings(record.node, base)
   last = @showing[record.node]
+  timings = @scenario.timings(record.node, last.plan)
   lasted = seconds_text(record.at - last.since)
   var text = lights(phase)
   if phase == :serving(Street.main, :walk) {
@@ -123,6 +123,7 @@ fn Timeline.describe(self, record: Record) -> Text? {
   match record.event {
     :starts => "STARTS, all red"
     :crashes => "CRASHES, flashing red"
+    :begins(plan) => "BEGINS plan {@scenario.plan_name(plan)}"
     :enters(phase) => @describe_change(record, phase)
     :joins => "JOINS coordination"
     :leaves => "LEAVES coordination"
@@ -139,8 +140,10 @@ fn Timeline.describe(self, record: Record) -> Text? {
 pub fn Timeline.line(edit self, record: Record) -> Text? {
   if @only is some(node) and node != record.node { return none }
   what = try @describe(record)
-  if record.event is :starts { @showing[record.node] = Showing { since: record.at } }
-  if record.event is :enters(phase) { @showing[record.node] = Showing { phase, since: record.at } }
+  edit showing = @showing[record.node]
+  if record.event is :starts { showing = Showing { since: record.at } }
+  if record.event is :begins(plan) { showing.plan = plan }
+  if record.event is :enters(phase) { showing = Showing { ..showing, phase, since: record.at } }
 
   mode = if record.event is :crashes {
     "down"

@@ -1,4 +1,4 @@
-import ./samples { sample_file }
+import ./samples { planned_file, sample_file }
 import ./simulation { Accuracy, Event }
 
 fn at_elm(at: Int, event: Event, accuracy: Accuracy?) -> Record {
@@ -38,4 +38,23 @@ test "each line has the mode, the clock's accuracy and what the last phase took"
     "0:01:14.005  Elm    coordinated        23 ms    -10.2 ms  main green, flashing don't-walk (walk took 7.002 s of 7.000 s)",
     "0:01:15.000  Elm    down             unknown           -  CRASHES, flashing red",
   ]
+}
+
+test "lateness and planned lengths go by the running plan, which is base after a restart" {
+  var timeline = Timeline.new(scenario.parse(planned_file), only: none, shows_messages: false)
+  records = [
+    at_elm(0, :starts, none),
+    at_elm(17_000, :begins(1), none),
+    at_elm(17_000, :enters(:serving(:main, :walk)), none),
+    at_elm(34_000, :enters(:serving(:main, :spare_green)), none),
+    at_elm(63_000, :enters(:serving(:main, :yellow)), none),
+    at_elm(64_000, :starts, none),
+    at_elm(81_000, :enters(:serving(:main, :walk)), none),
+  ]
+
+  events = records.map(record => Text((timeline.line(record) else "")[57..].trim()))
+  expect events[1] == "BEGINS plan AM"
+  expect events[2] == "main green, walk, 38.000 s early (held all red 17.000 s)"
+  expect events[4] == "main yellow (spare green took 29.000 s of 29.000 s)"
+  expect events[6] == "main green, walk, 11.000 s late (held all red 17.000 s)"
 }
