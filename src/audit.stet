@@ -1,5 +1,6 @@
 // Checks a run against the rules in NOTES.md. It sees real time and true errors, takes its numbers
 // from the scenario file and calls none of the controller's code, so it doesn't share its mistakes.
+import ./changes { Changes }
 import ./clock { million }
 import ./pace { Pace }
 import ./plan { Street, base }
@@ -19,6 +20,10 @@ pub table Rule        | broken: Str {
   restart_hold        | "it gave a green too soon after starting"
   bounded_phase       | "a phase ran longer, or a green shorter, than the plan allows"
   getting_in_step     | "it was in coordination, but didn't get in step or stay there"
+  change_at_green     | "it changed plan other than as a main green began"
+  scheduled_plan      | "it didn't take the plan that was due at the earliest time it could be"
+  no_early_plan       | "it changed to a plan before that entry's time had come"
+  entry_order         | "it went back to an earlier entry without restarting"
 }
 
 pub data Violation { node: Int, rule: Rule, first_at: Int, count: Int }
@@ -27,6 +32,7 @@ pub data Violation { node: Int, rule: Rule, first_at: Int, count: Int }
 type Watch {
   has_bad_clock: Bool,  // Whether its clock or the reference's is set to drift beyond the limit.
   timings: Timings,     // Under the plan that it's running.
+  changes: Changes = Changes.new(),
   phase: Phase = :starting,
   since: Int,
   since_reading: Int,
@@ -208,6 +214,7 @@ pub fn Audit.check(edit self, record: Record) {
   check_mode(@scenario, edit watch, record, rule => broken.push(rule))
   check_clock(@scenario, edit watch, record, rule => broken.push(rule))
   check_pace(@scenario, edit watch, record, rule => broken.push(rule))
+  watch.changes.check(@scenario, record, rule => broken.push(rule))
   for rule in broken {
     first = Violation { node, rule, first_at: record.at, count: 0 }
     @found.get_or_insert((node, rule), first).count += 1

@@ -3,7 +3,8 @@ import json
 import ./audit { Audit, Violation }
 import ./samples { sample_file, scheduled_file }
 import ./scenario {
-  Delay, Intersection, Link, Percent, RandomCrashes, Scenario, Seconds, Turn, Window,
+  Delay, Green, HourAndMinute, Intersection, Link, NamedEntry, NamedPlan, Percent, RandomCrashes,
+  Retiming, Scenario, Seconds, Turn, Window,
 }
 import ./simulation
 import ./summary
@@ -132,7 +133,8 @@ fn refusal_of(corridor: Scenario) -> Text? {
 fn unexcused_violations(corridor: Scenario) -> List<Violation> {
   violations_in(corridor).filter(found => {
     intersection = corridor.intersections[found.node]
-    alone = Scenario { ..corridor, reference: intersection.name, intersections: [intersection] }
+    var alone = Scenario { ..corridor, reference: intersection.name, intersections: [intersection] }
+    for edit named in alone.plans { named.intersections = [named.intersections[found.node]] }
     is_refused = refusal_of(alone) is some(why) and why.contains("corrections can cut only")
     not (found.rule is :getting_in_step and is_refused)
   })
@@ -192,6 +194,115 @@ test "once the trouble is over, any plan that's accepted gets in step" (drawn: D
   expect audit.violations() == []
 }
 
+type Minutes = Int where 1 <= it <= 30
+type PlanNumber = Int where 0 <= it <= 2
+
+// A plan's cycle may be shorter or longer than the scenario's own.
+data DrawnPlan { spare: Length, side_spares: [LengthOrZero; 3], offsets: [u16; 3] }
+
+// Each entry has its minutes after the one before, and the first may be at midnight.
+data DrawnSchedule { plans: [DrawnPlan; 2], entries: [(Minutes, PlanNumber); 5] }
+
+fn DrawnPlan.plan(self, name: Str, corridor: Scenario) -> NamedPlan {
+  sides = List.filled_by(3, node => {
+    side = corridor.intersections[node].side
+    side.walk + side.flashing + seconds(@side_spares[node])
+  })
+
+  // What each signal's cycle takes, apart from main's spare green.
+  taken = List.filled_by(3, node => {
+    Intersection { main, side, .. } = corridor.intersections[node]
+    main.walk
+      + main.flashing
+      + main.yellow
+      + main.all_red
+      + sides[node]
+      + side.yellow
+      + side.all_red
+  })
+
+  cycle = (taken.max() else panic("there are three")) + 10 + seconds(@spare)
+  intersections = List.filled_by(3, node => {
+    own = corridor.intersections[node]
+    Retiming {
+      name: own.name,
+      offset: seconds(Int(@offsets[node]) % cycle.units),
+      main: Green { green: own.main.walk + own.main.flashing + cycle - taken[node] },
+      side: Green { green: sides[node] },
+    }
+  })
+
+  NamedPlan { name, cycle, intersections }
+}
+
+fn DrawnSchedule.added_to(self, take corridor: Scenario) -> Scenario {
+  corridor.plans = [@plans[0].plan("AM", corridor), @plans[1].plan("PM", corridor)]
+  var minutes = -1
+  for (gap, plan) in @entries {
+    minutes += gap
+    from = HourAndMinute { hour: minutes / 60, minute: minutes % 60 }
+    corridor.schedule.push(NamedEntry { from, plan: corridor.plan_name(plan) })
+  }
+
+  corridor.duration = seconds((minutes + 10) * 60_000)
+  corridor
+}
+
+test "no schedule breaks a rule, whatever the trouble" (drawn: DrawnCorridor, day: DrawnSchedule) {
+  set_time_limit(120s)
+  var corridor = day.added_to(drawn.scenario())
+  corridor.poll_interval = seconds(5_000 + drawn.poll * 5)
+  corridor.uncertainty_limit = seconds(drawn.limit * 10)
+  expect unexcused_violations(corridor) == []
+}
+
+test "a coordinated signal gets in step with any plan that lasts" (
+  drawn: DrawnCorridor,
+  plan: DrawnPlan,
+) {
+  set_time_limit(120s)
+  var corridor = Scenario { ..drawn.scenario(), random_crashes: none, poll_interval: 10 }
+  corridor.uncertainty_limit = seconds(200 + corridor.max_drift_ppm / 10)
+  for edit intersection in corridor.intersections {
+    intersection = Intersection { ..intersection, network: none, crashes: [], outages: [] }
+  }
+
+  corridor.plans = [plan.plan("AM", corridor)]
+  corridor.schedule = [
+    NamedEntry { from: HourAndMinute { hour: 0, minute: 0 }, plan: "base" },
+    NamedEntry { from: HourAndMinute { hour: 0, minute: 10 }, plan: "AM" },
+  ]
+  if refusal_of(corridor) is some(why) {
+    expect why.contains("corrections can cut only")
+    return
+  }
+
+  // Each cycle nets at least half of what its greens may be stretched by.
+  am = corridor.plans[0]
+  cycle = am.cycle.units
+  var cycles = 0
+  for retiming in am.intersections {
+    share = (retiming.main.green + retiming.side.green).units * drawn.max_correction / 100
+    cycles = max(cycles, 2 * cycle / share + 4)
+  }
+
+  settled_at = 600_000 + 2 * corridor.cycle.units + cycles * cycle
+  tolerance = corridor.uncertainty_limit.units + 31 + 4 * drawn.max_drift * cycle / 1_000_000
+  corridor.duration = seconds((settled_at + 5 * cycle) * 10 / 9)
+  var greens = 0, audit = Audit.new(corridor)
+  simulation.run(corridor, record => {
+    audit.check(record)
+    if record.corridor_time >= settled_at and record.event == :enters(:serving(:main, :walk)) {
+      late = (record.corridor_time - am.intersections[record.node].offset.units).floor_mod(cycle)
+      expect record.is_coordinated and min(late, cycle - late) <= tolerance
+      greens += 1
+    }
+  })
+
+  expect greens >= 3 * 4
+  expect audit.violations() == []
+}
+
 // Padding takes back nearly all that this plan can cut, so it gains only 77 ms a cycle.
 test "a plan that's refused for too little to cut really would be too slow to get in step" {
   oak = Intersection {
@@ -237,6 +348,27 @@ test "a corridor changes plan and back as main greens begin, with no rule broken
 
   expect changes.sorted() == [(0, 0, 6), (0, 1, 2), (1, 0, 6), (1, 1, 2)]
   expect violations_in(corridor) == []
+}
+
+test "a signal that keeps in step with the wrong offset after a change is reported" {
+  corridor = Scenario {
+    ..scenario.parse(scheduled_file.replace("00:06", "01:00")),
+    duration: 1_500,
+  }
+
+  var intended = copy corridor
+  intended.plans[0].intersections[1].offset = 55.1
+  var audit = Audit.new(intended)
+  simulation.run(corridor, record => audit.check(record))
+  expect audit.violations().map(found => (found.node, found.rule)) == [(1, :getting_in_step)]
+}
+
+test "a fast clock that brings a plan in early is reported" {
+  var corridor = scenario.parse(scheduled_file)
+  corridor.intersections[1].drift_ppm = 100_000
+  corridor.intersections[1].outages = [Window { at: 1, lasts: 600 }]
+  broken = violations_in(corridor).map(violation => (violation.node, violation.rule))
+  expect broken.has((1, :no_early_plan)) and not broken.has((1, :scheduled_plan))
 }
 
 test "a follower isn't blamed for leaving when the reference's clock is beyond the limit" {
