@@ -120,7 +120,7 @@ fn DrawnCorridor.scenario(self) -> Scenario {
 
 fn violations_in(corridor: Scenario) -> List<Violation> {
   var audit = Audit.new(corridor)
-  simulation.run(corridor, record => audit.check(record))
+  _ = simulation.run(corridor, record => audit.check(record))
   audit.violations()
 }
 
@@ -181,7 +181,7 @@ test "once the trouble is over, any plan that's accepted gets in step" (drawn: D
 
   corridor.duration = seconds(settled_at + 5 * cycle)
   var greens = 0, audit = Audit.new(corridor)
-  simulation.run(corridor, record => {
+  _ = simulation.run(corridor, record => {
     audit.check(record)
     if record.at >= settled_at and record.event == :enters(:serving(:main, :walk)) {
       lateness = (record.corridor_time - plans[record.node].offset).floor_mod(cycle)
@@ -290,7 +290,7 @@ test "a coordinated signal gets in step with any plan that lasts" (
   tolerance = corridor.uncertainty_limit.units + 31 + 4 * drawn.max_drift * cycle / 1_000_000
   corridor.duration = seconds((settled_at + 5 * cycle) * 10 / 9)
   var greens = 0, audit = Audit.new(corridor)
-  simulation.run(corridor, record => {
+  _ = simulation.run(corridor, record => {
     audit.check(record)
     if record.corridor_time >= settled_at and record.event == :enters(:serving(:main, :walk)) {
       late = (record.corridor_time - am.intersections[record.node].offset.units).floor_mod(cycle)
@@ -333,14 +333,14 @@ test "a signal that keeps in step with the wrong plan is reported" {
   var intended = copy corridor
   intended.intersections[1].offset = 10.1
   var audit = Audit.new(intended)
-  simulation.run(corridor, record => audit.check(record))
+  _ = simulation.run(corridor, record => audit.check(record))
   expect audit.violations().map(found => (found.node, found.rule)) == [(1, :getting_in_step)]
 }
 
 test "a corridor changes plan and back as main greens begin, with no rule broken" {
   corridor = scenario.parse(scheduled_file)
   var changes = List<(Int, Int, Int)>()
-  simulation.run(corridor, record => {
+  _ = simulation.run(corridor, record => {
     if record.event is :begins(plan) {
       changes.push((record.node, plan, record.corridor_time / 60_000))
     }
@@ -359,7 +359,7 @@ test "a signal that keeps in step with the wrong offset after a change is report
   var intended = copy corridor
   intended.plans[0].intersections[1].offset = 55.1
   var audit = Audit.new(intended)
-  simulation.run(corridor, record => audit.check(record))
+  _ = simulation.run(corridor, record => audit.check(record))
   expect audit.violations().map(found => (found.node, found.rule)) == [(1, :getting_in_step)]
 }
 
@@ -385,7 +385,7 @@ test "a clock that's far beyond the limit is reported, and takes itself out of c
   expect broken.has((1, :covered_error)) and broken.has((1, :protected_time))
   expect broken.all(((node, rule)) => node == 1 and rule != :prompt_joining)
 
-  simulation.run(corridor, record => {
+  _ = simulation.run(corridor, record => {
     if record.node == 1 and record.at > 11_000 { expect not record.is_coordinated }
   })
 }

@@ -39,12 +39,13 @@ fn simulate_and_print(corridor: Scenario, options: Options, add: fn([u8]) fails 
   var lines = Timeline.new(corridor, only, options.messages)
   var audit = Audit.new(corridor), totals = Summary.new(corridor)
   if not options.summary { add(lines.header()) }
-  simulation.run(corridor, record => {
+  end = simulation.run(corridor, record => {
     audit.check(record)
     totals.add(record)
     if not options.summary and lines.line(record) is some(line) { add(line) }
   })
 
+  totals.finish(end)
   if not options.summary { add("\n") }
   violations = audit.violations()
   add("{totals.table_text()}\n{summary.verdict(corridor, violations)}")

@@ -284,8 +284,9 @@ fn Simulation.perform(edit self, action: Action) {
   }
 }
 
-// Runs the scenario to its end, and passes on each record as it's made.
-pub fn run<E>(scenario: Scenario, handle: fn(Record) fails E) {
+// Runs the scenario to its end, and passes on each record as it's made. Returns the corridor time
+// at the end.
+pub fn run<E>(scenario: Scenario, handle: fn(Record) fails E) -> Int {
   var simulation = Simulation.new(scenario)
   while simulation.queue.pop(is_sooner) is some(next) and next.at < scenario.duration.units {
     simulation.now = next.at
@@ -297,4 +298,5 @@ pub fn run<E>(scenario: Scenario, handle: fn(Record) fails E) {
   simulation.now = scenario.duration.units
   for node in 0..simulation.nodes.size { simulation.observe(node) }
   for record in simulation.records { handle(record) }
+  simulation.nodes[simulation.reference].oscillator.reading(simulation.now)
 }

@@ -20,7 +20,7 @@ fn steady_corridor() -> Scenario {
 
 fn records_of(corridor: Scenario) -> List<Record> {
   var records = List<Record>()
-  run(corridor, record => records.push(record))
+  _ = run(corridor, record => records.push(record))
   records
 }
 
@@ -179,6 +179,12 @@ test "a controller is looked at just before each thing that happens to it, and a
   expect last_seen == 599_999
 }
 
+test "a run ends at the corridor time that the reference's clock then shows" {
+  var corridor = steady_corridor()
+  corridor.intersections[oak].drift_ppm = 100
+  expect run(corridor, _ => {}) == 600_060
+}
+
 test "a seed repeats its run, and another seed doesn't" {
   corridor = scenario.parse(sample_file)
   expect records_of(corridor) == records_of(corridor)
@@ -231,7 +237,7 @@ test "if the verdict is that every rule held, it held in every millisecond" (
   corridor.intersections[second].drift_ppm = -sign * limit
 
   var audit = Audit.new(corridor)
-  run(corridor, record => audit.check(record))
+  _ = run(corridor, record => audit.check(record))
   all_held = summary.verdict(corridor, audit.violations()).contains("Every rule held")
   if all_held { expect violations_at_any_millisecond(corridor) == [] }
   if (limit + excess).abs() <= limit { expect all_held }

@@ -1,12 +1,14 @@
-// The table and the verdict that end a run.
+// The tables and the verdict that end a run.
 import unicode
 import ./audit { Violation }
 import ./plan { base }
 import ./scenario { Scenario }
 import ./simulation { Record }
 import ./timeline { error_text, green_lateness, time_text }
+import ./waits { Waits }
 
-// A green that's this close to its place in the cycle, in milliseconds, counts as on time.
+// A green that's this close to its place in the cycle, in milliseconds, counts as on time if
+// its plan is due.
 const on_time = 1_000
 
 type Tally {
@@ -26,10 +28,11 @@ fn Tally.coordinated_by(self, at: Int) -> Int {
   @coordinated_time + if @is_coordinated { at - @counted_until } else { 0 }
 }
 
-pub type Summary { scenario: Scenario, tallies: List<Tally> }
+pub type Summary { scenario: Scenario, tallies: List<Tally>, waits: Waits }
 
 pub fn Summary.new(scenario: Scenario) -> Summary {
-  Summary { scenario, tallies: List.filled(scenario.intersections.size, Tally {}) }
+  tallies = List.filled(scenario.intersections.size, Tally {})
+  Summary { scenario, tallies, waits: Waits.new(scenario) }
 }
 
 // Pass this every record of a run, in order.
@@ -46,7 +49,10 @@ pub fn Summary.add(edit self, record: Record) {
   if record.event is :enters(:serving(:main, :walk)) {
     timings = @scenario.timings(record.node, tally.plan)
     tally.greens += 1
-    if green_lateness(timings, record.corridor_time).abs() <= on_time { tally.greens_on_time += 1 }
+    if green_lateness(timings, record.corridor_time).abs() <= on_time
+        and @waits.count_green(record.node, tally.plan, record.corridor_time) {
+      tally.greens_on_time += 1
+    }
   }
 
   if record.is_coordinated and record.accuracy is some(accuracy) {
@@ -54,6 +60,9 @@ pub fn Summary.add(edit self, record: Record) {
     tally.worst_uncertainty = max(tally.worst_uncertainty else 0, accuracy.uncertainty)
   }
 }
+
+// Call this after the last record, with the corridor time at which the run ended.
+pub fn Summary.finish(edit self, end: Int) { @waits.finish(end) }
 
 fn percent_text(part: Int, whole: Int) -> Text {
   if whole == 0 { return "-" }
@@ -81,7 +90,8 @@ pub fn Summary.table_text(self) -> Text {
     ])
   }
 
-  unicode.format_table(rows, [:left, :right, :right, :right, :right, :right, :right])
+  signals = unicode.format_table(rows, [:left, :right, :right, :right, :right, :right, :right])
+  if @scenario.schedule.is_empty() { signals } else { "{signals}\n{@waits.table_text(@scenario)}" }
 }
 
 // The audit leaves the moments between events to the proofs, which count on the drift limit. So

@@ -1,4 +1,4 @@
-import ./samples { sample_file }
+import ./samples { sample_file, scheduled_file }
 import ./simulation { Accuracy, Event }
 
 fn at_elm(at: Int, event: Event, is_coordinated: Bool, uncertainty: Int, error: Int) -> Record {
@@ -21,6 +21,24 @@ test "the worst figures are from the time in coordination, which counts to the e
     "Oak          0     0         0.0%                  -            -          0 of 0",
     "Elm          1     1        35.0%             100 ms      25.5 ms          1 of 2",
   ]
+}
+
+test "a green is on time only in the plan that it's running, and only if that's due" {
+  green: Event = :enters(:serving(:main, :walk))
+  var summary = Summary.new(scenario.parse(scheduled_file))
+  events: List<(Int, Event)> = [
+    (70_000, green),
+    (130_000, green),  // It's at its place in base, but AM is due.
+    (190_000, :begins(1)),
+    (190_000, green),
+    (296_000, green),
+    (375_000, green),  // It's at its place in AM, but base is due.
+    (380_000, :starts),
+    (430_000, green),
+  ]
+  for (at, event) in events { summary.add(at_elm(at, event, false, 0, 0)) }
+  summary.finish(600_000)
+  expect summary.table_text().lines()[2].ends_with(" 3 of 6")
 }
 
 test "the verdict names a clock that's beyond the limit, whether or not a rule was seen broken" {

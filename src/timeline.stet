@@ -13,7 +13,7 @@ pub fn time_text(at: Int) -> Text {
   "{minutes / 60}:{(minutes % 60).zero_pad(2)}:{(at / 1_000 % 60).zero_pad(2)}.{(at % 1_000).zero_pad(3)}"
 }
 
-fn seconds_text(milliseconds: Int) -> Text { "{Seconds.units(milliseconds)} s" }
+pub fn seconds_text(milliseconds: Int) -> Text { "{Seconds.units(milliseconds)} s" }
 
 // Writes nanoseconds as milliseconds, dropping what's below a tenth.
 pub fn error_text(nanoseconds: Int) -> Text {
