@@ -1,6 +1,6 @@
 // These tests run the real main on a simulated machine.
 import server/scenarios { CommandResult, run_command, start_command }
-import ./samples { sample_file }
+import ./samples { planned_file, sample_file }
 
 // Runs a test's commands on a machine that has the sample scenario, and two variations on it.
 fn with_tool(scene: fn()) {
@@ -67,5 +67,49 @@ test "a reader that goes away ends the tool with 141" with scenarios {
     process = start_command("sample.json")
     process.close_output()
     expect process.wait_for_exit(1m) == 141
+  })
+}
+
+// The owner's scenarios with plans, and in NAME.out, all that each should print.
+const cases = embed "../test/cases/"
+
+fn run_case(name: Str, options: Str = "") -> CommandResult {
+  scenarios.write_file("s.json", case_file("{name}.json"))
+  run_command("s.json {options}")
+}
+
+fn case_file(name: Str) -> Text {
+  (_, contents) = cases.first_where(file => file.0 == name) else panic("no such case")
+  contents.utf8_lossy()
+}
+
+test "a run with a schedule prints its changes, its waits and its verdict" with scenarios {
+  (name, options) = each(
+    ("first-change", "--only Oak"),
+    ("unsure-follower", "--only Elm"),
+    ("restart", "--only Elm"),
+    ("two-days", "--summary"),
+    ("brief-entry", "--summary"),
+  )
+  with_tool(() => {
+    expect run_case(name, options) == CommandResult { stdout: case_file("{name}.out") }
+  })
+}
+
+test "a bad plan or schedule is refused by name, even if the plan isn't scheduled" with scenarios {
+  with_tool(() => {
+    expect run_case("short-green")
+      == refusal("plan Night: Elm: walk and flashing have to fit in the green")
+    expect run_case("left-out") == refusal("plan AM: Elm: it's left out")
+    expect run_case("out-of-order")
+      == refusal("schedule: 06:30 isn't later than the entry before, 09:00")
+  })
+}
+
+test "plans change nothing with no schedule, or an empty one" with scenarios {
+  with_tool(() => {
+    empty = planned_file.replace(`"plans"`, `"schedule": [], "plans"`)
+    scenarios.write_file("s.json", each(planned_file, empty))
+    expect run_command("s.json --messages") == run_command("sample.json --messages")
   })
 }

@@ -1,0 +1,24 @@
+{
+  "duration": 600, "cycle": 60, "max_drift_ppm": 0, "uncertainty_limit": 0.2, "reference": "Oak",
+  "network": {"to_reference": {"min": 0.03, "max": 0.03}, "from_reference": {"min": 0.05, "max": 0.05}},
+  "intersections": [
+    {
+      "name": "Oak", "offset": 16, "drift_ppm": 0,
+      "main": {"green": 28, "walk": 7, "flashing": 10, "yellow": 4, "all_red": 2},
+      "side": {"green": 20, "walk": 7, "flashing": 9, "yellow": 4, "all_red": 2}
+    },
+    {
+      "name": "Elm", "offset": 30, "drift_ppm": 0,
+      "main": {"green": 28, "walk": 7, "flashing": 10, "yellow": 4, "all_red": 2},
+      "side": {"green": 20, "walk": 7, "flashing": 9, "yellow": 4, "all_red": 2}
+    }
+  ],
+  "plans": [
+    {"name": "AM", "cycle": 80, "intersections": [
+      {"name": "Oak", "offset": 40, "main": {"green": 44}, "side": {"green": 24}}
+    ]}
+  ],
+  "schedule": [
+    {"from": "06:30", "plan": "AM"}
+  ]
+}
