@@ -25,6 +25,12 @@ expect_text out '^0:35:.* Elm .* JOINS coordination'
 expect_text out '^0:16:40.000  Maple .* CRASHES'
 expect_text out '^Every rule held.$'
 
+expect_exit 0 "$PROGRAM" "$scenarios/weekday.json"
+expect_text out '^ 6:3.* Oak .* BEGINS plan AM$'
+expect_text out '^15:3.* Elm .* own cycle .* BEGINS plan PM$'
+expect_text out '^15:30  *PM .* Elm  *0$'
+expect_text out '^Every rule held.$'
+
 expect_exit 1 "$PROGRAM" "$scenarios/bad-clock.json" --summary
 expect_text out '^BROKEN at Elm'
 
