@@ -30,6 +30,7 @@ pub data Violation { node: Int, rule: Rule, first_at: Int, count: Int }
 
 // What the audit has seen of a running controller since it started.
 type Watch {
+  is_reference: Bool,
   has_bad_clock: Bool,  // Whether its clock or the reference's is set to drift beyond the limit.
   timings: Timings,     // Under the plan that it's running.
   changes: Changes = Changes.new(),
@@ -153,7 +154,7 @@ fn check_mode(scenario: Scenario, edit watch: Watch, record: Record, broke: fn(R
 fn check_clock(scenario: Scenario, edit watch: Watch, record: Record, broke: fn(Rule)) {
   accuracy = record.accuracy else return
   if accuracy.error.abs() > accuracy.uncertainty * million { broke(:covered_error) }
-  if scenario.intersections[record.node].name == scenario.reference { return }
+  if watch.is_reference { return }
 
   // Only the simulator knows whether a reply is fresh, so the controller's receipt is ignored.
   if record.event is :hears(_, :fresh) {
@@ -193,6 +194,7 @@ pub fn Audit.check(edit self, record: Record) {
   if record.event is :starts {
     has_bad_clock = @is_beyond_limit(node) or @is_beyond_limit(@reference)
     @watches[node] = Watch {
+      is_reference: node == @reference,
       has_bad_clock,
       timings: @scenario.timings(node, base),
       since: record.at,
