@@ -3,10 +3,10 @@
 import ./clock { Instant, MaxDrift, Offset, Span, Time, can_follow, million, reads }
 import ./estimate { Bounds, Estimate, Exchange }
 import ./plan { Period, Plan, base }
-import ./schedule { Schedule }
+import ./schedule { Due, Schedule }
 import ./signal { Signal }
 
-part proofs/controller
+part proofs/changes, proofs/controller
 
 must only panic explicitly
 
@@ -64,8 +64,8 @@ fn may_coordinate(settings: Settings, estimate: Estimate?, was_coordinated: Bool
 }
 
 // Goes by the earliest that corridor time could be, so that no plan is taken before its time.
-fn plan_to_take(settings: Settings, estimate: Estimate?, now: Time) -> Size {
-  known = estimate else return base
+fn plan_to_take(settings: Settings, knowledge: Knowledge, now: Time) -> Size {
+  known = knowledge.estimate(now) else return base
   settings.schedule.due_at(now + known.offset - known.uncertainty)?.plan else base
 }
 
@@ -89,6 +89,7 @@ pub type Controller {
   pub readonly next_poll: Int,
 }
   claim @plan_number < @settings.plans.size
+  claim if @knowledge is :nothing or @settings.schedule.entries.is_empty() { @plan_number == base }
   claim if @knowledge is :bounded(bounds) {
     bounds.max_drift == @settings.max_drift and not bounds.are_contradictory(@now)
   }
@@ -111,7 +112,7 @@ pub type Controller {
 pub fn Controller.start(settings: Settings, role: Role, boot: Int, now: Time) -> Controller {
   claim not result.is_coordinated and result.signal == Signal.new(now)
   claim result.knowledge == if role is :reference { Knowledge.exact } else { Knowledge.nothing }
-  claim result.settings == settings and result.boot == boot
+  claim result.settings == settings and result.boot == boot and result.plan_number == base
   claim result.now == now and result.next_poll == now
 
   Controller {
@@ -170,13 +171,16 @@ pub fn Controller.step(edit self, now: Time) -> Request? {
     @signal == before.signal
   }
 
-  estimate = @knowledge.estimate(now)
-  @is_coordinated = may_coordinate(@settings, estimate, @is_coordinated)
+  // The plan changes only as main's green begins. With no estimate, no entry is due.
+  claim @plan_number
+    == if @begins_cycle(before) { @entry_due()?.plan else base } else { before.plan_number }
+
+  @is_coordinated = may_coordinate(@settings, @knowledge.estimate(now), @is_coordinated)
   @now = now
   (offset, last_phase) = (@steering_offset(), @signal.phase)
   @signal.advance(@settings.plans[@plan_number], @settings.max_drift, offset, now)
   if @signal.phase is :serving(:main, :walk) and last_phase is not :serving(:main, :walk) {
-    @plan_number = plan_to_take(@settings, estimate, now)
+    @plan_number = plan_to_take(@settings, @knowledge, now)
   }
 
   if @is_reference() or now < @next_poll { return none }
@@ -231,7 +235,7 @@ pub fn Controller.receive(edit self, reply: Reply, now: Time) -> Receipt {
   require now >= @now, not @is_reference()
   spec before = old self
   claim @now == now and @signal == before.signal and @next_poll == before.next_poll
-  claim @settings == before.settings and @boot == before.boot
+  claim @settings == before.settings and @boot == before.boot and @plan_number == before.plan_number
   claim if reply.request.boot != @boot or reply.request.sent > now {
     @knowledge == before.knowledge
   }

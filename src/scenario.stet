@@ -137,6 +137,12 @@ fn Scenario.find_plan(self, name: Str) -> Size? {
 
 // The schedule in milliseconds and plans' numbers.
 pub fn Scenario.numbered_schedule(self) -> Schedule {
+  claim result.entries.size == @schedule.size
+  claim every i in 0..@schedule.size {
+    result.entries[i].from == @schedule[i].from.hour * 3_600_000 + @schedule[i].from.minute * 60_000
+      and @plan_name(result.entries[i].plan) == @schedule[i].plan
+  }
+
   entries = @schedule.map(entry => Entry {
     from: entry.from.since_midnight(),
     plan: @find_plan(entry.plan) else panic("parse checks the schedule"),
@@ -147,6 +153,19 @@ pub fn Scenario.numbered_schedule(self) -> Schedule {
 
 // `node` is the intersection's position in the scenario.
 pub fn Scenario.timings(self, node: Int, plan: Int) -> Timings {
+  // No plan changes a yellow, an all-red or a crossing.
+  spec asked = @intersections[node]
+  claim result.main == Turn { ..asked.main, green: result.main.green }
+  claim result.side == Turn { ..asked.side, green: result.side.green }
+
+  spec changeable = (result.cycle, result.offset, result.main.green, result.side.green)
+  claim if plan == base {
+    changeable == (@cycle, asked.offset, asked.main.green, asked.side.green)
+  } else {
+    listed = @plans[plan - 1].intersections[node]
+    changeable == (@plans[plan - 1].cycle, listed.offset, listed.main.green, listed.side.green)
+  }
+
   own = @intersections[node]
   if plan == base {
     return Timings { cycle: @cycle, offset: own.offset, main: own.main, side: own.side }
@@ -258,9 +277,17 @@ fn NamedPlan.refusal(self, intersection: Str, problem: Str) -> Invalid {
 
 // Returns what a plan has for each of these intersections, in their order.
 fn NamedPlan.matched_to(self, intersections: [Intersection]) -> List<Retiming> {
+  claim if succeeds {
+    result.size == intersections.size and every node in 0..result.size {
+      result[node].name == intersections[node].name and @intersections.has(result[node])
+    }
+  }
+
   known = Set.of(intersections.map(intersection => intersection.name))
   var by_name = Map<Text, Retiming>()
   for retiming in @intersections {
+    invariant every key, listed in by_name { listed.name == key and @intersections.has(listed) }
+
     name = retiming.name
     if not known.has(name) { fail @refusal(name, "it isn't one of the intersections") }
     if by_name.has(name) { fail @refusal(name, "it's listed twice") }
@@ -268,7 +295,12 @@ fn NamedPlan.matched_to(self, intersections: [Intersection]) -> List<Retiming> {
   }
 
   var matched = List<Retiming>()
-  for own in intersections {
+  for done, own in intersections {
+    invariant matched.size == done
+    invariant every node in 0..done {
+      matched[node].name == intersections[node].name and @intersections.has(matched[node])
+    }
+
     retiming = by_name.get(own.name) else fail @refusal(own.name, "it's left out")
     if retiming.main.green < own.main.walk + own.main.flashing
         or retiming.side.green < own.side.walk + own.side.flashing {

@@ -20,6 +20,14 @@ pub data Due { plan: Size, since: Int }
 // Returns the entry that's due at this corridor time, or none if there are no entries.
 pub fn Schedule.due_at(self, time: Int) -> Due? {
   require time >= -4_000_000_000_000_000_000
+  claim (result is none) == @entries.is_empty()
+
+  // It's an entry whose time has come, and no entry's time has come since.
+  claim if result is some(due) {
+    due.since <= time
+      and @entries.has(Entry { from: due.since.floor_mod(day), plan: due.plan })
+      and every entry in @entries.value { time - (time - entry.from).floor_mod(day) <= due.since }
+  }
 
   last = try @entries.last()
   midnight = time - time.floor_mod(day)
@@ -29,4 +37,12 @@ pub fn Schedule.due_at(self, time: Int) -> Due? {
   }
 
   Due { plan: @entries[begun - 1].plan, since: midnight + @entries[begun - 1].from }
+}
+
+pub proof fn entries_come_in_order(schedule: Schedule, earlier: Int, later: Int) {
+  require -4_000_000_000_000_000_000 <= earlier <= later
+
+  claim if schedule.due_at(earlier) is some(first) {
+    schedule.due_at(later) is some(second) and first.since <= second.since
+  }
 }

@@ -84,3 +84,24 @@ pub proof fn an_exchange_is_worth_having(bounds: Bounds, exchange: Exchange) {
 
   mul_monotonic(relative_drift(bounds.max_drift), 3 * bounds.max_drift, trip)
 }
+
+// Whether the lower bound has passed this corridor time by the local reading `now`, with 3 ms to
+// spare for the rounding in an estimate.
+pub spec fn Bounds.are_past(self, time: Int, now: Int) -> Bool {
+  drift = relative_drift(@max_drift)
+  (time + 3) * million <= now * (million - drift) + @low - million - drift
+}
+
+pub proof fn the_earliest_is_soon_past(bounds: Bounds, now: Time) {
+  spec known = bounds.estimate(now)
+  claim bounds.are_past(now + known.offset - known.uncertainty, now + 4)
+}
+
+pub proof fn a_time_stays_past(bounds: Bounds, time: Int, earlier: Int, later: Int) {
+  claim if earlier <= later and bounds.are_past(time, earlier) { bounds.are_past(time, later) }
+}
+
+pub proof fn the_earliest_is_no_sooner(bounds: Bounds, time: Int, now: Time) {
+  spec known = bounds.estimate(now)
+  claim if bounds.are_past(time, now) { now + known.offset - known.uncertainty >= time }
+}
