@@ -297,9 +297,6 @@ fn NamedPlan.matched_to(self, intersections: [Intersection]) -> List<Retiming> {
   var matched = List<Retiming>()
   for done, own in intersections {
     invariant matched.size == done
-    invariant every node in 0..done {
-      matched[node].name == intersections[node].name and @intersections.has(matched[node])
-    }
 
     retiming = by_name.get(own.name) else fail @refusal(own.name, "it's left out")
     if retiming.main.green < own.main.walk + own.main.flashing

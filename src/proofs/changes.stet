@@ -86,6 +86,8 @@ pub proof fn it_never_goes_back(controller: Controller, time: Int, now: Time) {
 
   if controller.knowledge is :bounded(bounds) {
     estimate.a_time_stays_past(bounds, time, controller.signal.since, now)
+
+    // However the estimate is rounded, its earliest time is no sooner than one that's past.
     estimate.the_earliest_is_no_sooner(bounds, time, now)
   }
 
