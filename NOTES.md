@@ -36,3 +36,4 @@ Each holds under every plan, and across every change of plan. *Corridor time* is
 - A plan's cycles don't start again at midnight, even if they don't divide a day.
 - An entry whose time is the very moment that the run ends never came, so the entry before it isn't missed.
 - The hours before the first day's first entry start no wait.
+- The verdict reports an early change of plan even if a clock beyond the drift limit caused it, as it does for the other rules.

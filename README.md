@@ -7,6 +7,7 @@ Simulates traffic signal controllers that keep their clocks in step over an unre
     tmp/main scenarios/bad-day.json --only Elm --messages  # one intersection, with its exchanges
     tmp/main scenarios/bad-day.json --summary --seed 7     # another run, without the trace
     tmp/main scenarios/bad-clock.json --summary            # a clock beyond the limit breaks rules
+    tmp/main scenarios/weekday.json --summary              # a day of rush-hour and night plans
 
 It exits with 0 if it saw no rule broken, 1 if it saw one, 2 if the input is refused and 101 if the output couldn't be written. Here are a few lines of Elm's trace, as it corrects a green and then loses its link for 25 minutes:
 
@@ -19,12 +20,24 @@ It exits with 0 if it saw no rule broken, 1 if it saw one, 2 if the input is ref
     0:22:21.028  Elm    own cycle         201 ms    -62.3 ms  LEAVES coordination
     0:35:10.128  Elm    coordinated        88 ms    -72.8 ms  JOINS coordination
 
-*Uncertainty* is what the controller says of its clock, and *true error* is what only the simulator knows. In the summary, *left* counts the times it left coordination other than by crashing, the worst figures are the worst that the audit saw while it was in coordination, and a main-street green is on time if it starts within a second of the plan.
+*Uncertainty* is what the controller says of its clock, and *true error* is what only the simulator knows. In the summary, *left* counts the times it left coordination other than by crashing, the worst figures are the worst that the audit saw while it was in coordination, and a main-street green is on time if it starts within a second of the plan that the signal is running, and that plan is truly due.
+
+With a schedule, each change adds a line such as `BEGINS plan AM` to the trace, and a second table shows what each entry costs, over every signal and every day. In the example weekday, Elm is cut off as the evening rush begins:
+
+    from    plan  longest wait  where  missed
+    06:30     AM     330.016 s   Pine       0
+    09:00   base     251.025 s   Pine       0
+    15:30     PM    1895.013 s    Elm       0
+    19:00   base     382.028 s    Elm       0
+    22:00  Night     135.437 s   Pine       0
+
+A *wait* runs, in corridor time, from an entry's time to a signal's next green on time. Failing that, it ends at the next entry's time, which is one *miss*, or at the end of the run, which isn't. A tie names the first intersection in the scenario. An entry whose time never came shows `-`, `-` and 0.
 
 ## How it works
 - **Estimating the time** (src/estimate.stet). The reference stamps its reply somewhere within the round trip, which bounds the clock offset from both sides however the delay is split. A controller keeps the tightest bound on each side and uses the middle. The bounds spread as fast as two clocks can drift apart.
 - **Correcting** (src/plan.stet, src/signal.stet). Each street's turn is walk, flashing don't-walk, *spare green*, yellow and all-red. All are timed on a clock that's never adjusted. A correction only cuts or stretches spare green, whichever gets in step in fewer cycles. The other intervals are padded for drift.
 - **Leaving and rejoining** (src/controller.stet). Above the limit, or after a restart, a controller runs the engineer's timings uncorrected. It rejoins once an exchange brings its uncertainty down to `rejoin_uncertainty`.
+- **Changing plans** (src/schedule.stet, src/controller.stet). As each main green begins, a controller takes the plan that's due at its estimate less its uncertainty, so it's never early and may skip a brief entry. With no estimate it takes `base`. The usual corrections then bring it into step.
 
 ## The scenario file
 It's JSON, as in [scenarios/bad-day.json](scenarios/bad-day.json). Times are in seconds, to the millisecond.
@@ -48,6 +61,12 @@ It's JSON, as in [scenarios/bad-day.json](scenarios/bad-day.json). Times are in 
 | . `drift_ppm` | Fixes this clock's rate, even beyond the maximum | wanders within it |
 | . `network` | Replaces the whole of `network` for this link. The reference has no link, so its own is ignored | |
 | . `crashes`, `outages` | Lists of `{"at", "lasts"}`. An outage cuts it off from the network | none |
+| `plans` | Other timings, as in [scenarios/weekday.json](scenarios/weekday.json). The scenario's own are the plan `base` | none |
+| . `name`, `cycle` | Every plan's cycles count from corridor time 0, which is midnight | |
+| . `intersections` | `{"name", "offset", "main": {"green"}, "side": {"green"}}` for each intersection, in any order. Each keeps its own walk, flashing, yellow and all-red | |
+| `schedule` | A list of `{"from": "HH:MM", "plan"}`, each later than the last. It repeats daily, and the last entry covers the hours before the first | `base` all day |
+
+Every plan, scheduled or not, is refused for whatever the scenario's own timings would be.
 
 A `network` has delays `to_reference` and `from_reference` (each `{"min", "max"}`, by default 0.01 to 0.05), and `loss_percent`, `repeat_percent` and `straggler_percent` (by default 0). A straggler is delayed by up to `straggler_delay` (60) more.
 
@@ -55,23 +74,26 @@ A `network` has delays `to_reference` and `from_reference` (each `{"min", "max"}
 The proofs are about one controller and its exchanges with the reference. They assume that every clock keeps within the maximum drift, that a controller is handed its own clock's true reading, that messages aren't altered or misdelivered, and that each restart has a new boot number. They assume nothing about delays. The numbers are those of the rules in NOTES.md.
 
 **Proved**
-1. A running controller never ends a yellow, an all-red, a walk or a flashing don't-walk before its full real time, and never skips one. Their lengths don't depend on the clock estimate.
+1. A running controller never ends a yellow, an all-red, a walk or a flashing don't-walk before its full real time, and never skips one. Their lengths don't depend on the clock estimate or on the plan.
 2. Its stated uncertainty covers its true error. The reference's reply carries the request unchanged, and the reading that the reference was handed. An exchange leaves the uncertainty at no more than about half the round trip.
 3. Between exchanges a follower's uncertainty grows at twice the maximum drift or a little more, give or take a millisecond. A repeated reply, or one from before a restart, changes nothing that it knows.
 4. After a start it's out of coordination. It joins exactly when its uncertainty is down to `rejoin_uncertainty`, which for a follower takes a reply. It leaves exactly when the uncertainty is over the limit or its replies contradict each other, and asks to be woken by the time the limit passes. A reply whose stamp is clearly outside what its stated uncertainty allows counts as a contradiction, whatever the clocks are doing. Out of coordination, spare green is as planned, on its own clock.
 5. After a start, it holds all red for at least the longer street's flashing, yellow and all-red.
-6. A green changes by no more than the allowed share, and a follower keeps polling. A coordinated signal steers by its estimate's own offset, which is within the uncertainty limit of the truth. From any lateness it gets into step and stays there, as long as it stays in coordination and no cycle *slips* by more than half of what its greens can cut.
+6. A green changes by no more than the allowed share, and a follower keeps polling. A coordinated signal steers by its estimate's own offset, which is within the uncertainty limit of the truth. From any lateness it gets into step and stays there, as long as it stays in coordination and on one plan, and no cycle *slips* by more than half of what that plan's greens can cut.
+7. It starts on `base`, and changes plan only as a main green begins. It then takes the plan that's due at its estimate less its uncertainty, or `base` if it has no estimate or no schedule.
+8. Each change is to the plan of an entry whose time has truly come. Until it restarts, it never goes by an earlier entry than one that it has gone by.
 
 A cycle's slip is its padding, the time by which its phases overrun and the distance that the estimate moves. In step means that each main green begins within the largest such slip of the engineer's offset, by the controller's estimate. Getting there takes at most 1 + 2 × cycle / (cut + stretch) cycles, rounded up, where cut and stretch are what one cycle's corrections may take and add.
 
-It's also proved that a controller is given the scenario's own timings and limits, and that its arithmetic can't overflow. Every plan that's accepted has room to slip by its padding, a millisecond in each phase and three times the maximum drift.
+It's also proved that a controller is given the scenario's own limits and each plan's timings, that the schedule keeps its times and plans when it's put in a controller's terms, and that a controller's arithmetic can't overflow. Every plan that's accepted has room to slip by its padding, a millisecond in each phase and three times the maximum drift.
 
 **Only tested**
 - That a signal gets back in step when its estimate jumps by more than its plan has room for.
-- The simulator: that it keeps to the proofs' assumptions, wakes each controller on time and makes the trouble that the scenario asks for.
-- Reading the JSON, that a good scenario is accepted, the output and the audit itself.
+- The simulator: that it keeps to the proofs' assumptions, hands each controller that schedule, wakes each controller on time and makes the trouble that the scenario asks for.
+- Reading the JSON, that a good scenario is accepted, the output and the audit itself. The waits are compared with a slow model.
+- That a change of plan alone never gives a BROKEN verdict (rule 9).
 
-**Checked on every run.** An audit (src/audit.stet, src/pace.stet) gives the verdict. It takes its numbers from the scenario, and calls none of the controller's code. The tests feed it runs that break each rule, and run it on corridors with generated timings and faults.
+**Checked on every run.** An audit (src/audit.stet, src/pace.stet, src/changes.stet) gives the verdict. It takes its numbers from the scenario, and calls none of the controller's code. The tests feed it runs that break each rule, and run it on corridors with generated timings, schedules and faults.
 
 | Rule | What the audit checks |
 |-|-|
@@ -80,9 +102,11 @@ It's also proved that a controller is given the scenario's own timings and limit
 | 3 | The uncertainty falls only at a fresh reply, and otherwise grows at twice the maximum drift, less a millisecond. The simulator says which replies are fresh, and not the controller |
 | 4 | Joining and leaving, against both thresholds and neither early nor late, and the greens of its own cycle |
 | 6 | Each green's share. After two more cycles than the proof needs, with no more slip than it allows, every main green is in step. With any slip, a green ends near the plan in true corridor time, give or take the uncertainty limit, within a bounded number of cycles |
+| 7 | A change comes only as a main green begins, and each main green has the plan that's due by the stated estimate and uncertainty |
+| 8 | At each change, that entry's time has come in true corridor time, and it's no earlier than any that the controller has gone by since it started |
 
 The proofs don't cover a clock that's set to drift beyond the limit, and a lapse of a millisecond or two can hide between events. So such a run never ends with "Every rule held". At best it says that no broken rule was seen, and names the clock. With clocks within the limit, a test compares the verdict with an audit of every millisecond.
 
-The count of cycles starts again each time a controller joins. So the verdict doesn't judge getting into step in a short run, or in a short spell of coordination. The summary's *greens on time* shows how those went.
+The count of cycles starts again each time a controller joins or changes plan. So the verdict doesn't judge getting into step in a short run, in a short spell of coordination or under a brief entry. The summary's *greens on time* and waits show how those went.
 
 A year of four intersections takes 5 to 10 seconds with `--summary`, and so does a day of a thousand.
