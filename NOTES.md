@@ -1,17 +1,17 @@
 # Notes
 
 ## Open questions about the spec
-- **Is there a day before the run?** If a controller's only reply was stamped in the run's first milliseconds and arrives just as a main green begins, its estimate less its uncertainty can be just before time 0. We take that as the end of the day before, as on any other midnight, so it runs the last entry's plan for a cycle even if there's an entry at 00:00. The alternative is to take it as time 0.
+- **May a plan's longer flashing lengthen the all-red hold at every start?** A crash can now interrupt a longer flashing don't-walk than the intersection's own, and a restarted controller knows neither the time nor the plan that it was running. To keep rule 5, it holds for the longest crossing of `base` and of every scheduled plan, at any hour and at the first power-up too. The alternative is for a controller to keep its plan through a crash, which would spare it the extra seconds at other hours.
 
 ## Rules that must always hold
 Each holds under every plan, and across every change of plan. *Corridor time* is the reference's clock, and a controller's error is measured against that. Yellow and pedestrian intervals are measured in real time.
 
-1. No clock correction or change of plan shortens a yellow, an all-red, a walk or a flashing don't-walk. Each lasts at least as long as the engineer asked, in real time, and none is skipped. Only a crash may cut one short: the cabinet falls back to flashing red, an all-way stop, and the verdict doesn't count that interval.
+1. No clock correction or change of plan shortens a yellow, an all-red, a walk or a flashing don't-walk. Each lasts at least as long as the running plan asks, in real time, and none is skipped. Only a crash may cut one short: the cabinet falls back to flashing red, an all-way stop, and the verdict doesn't count that interval.
 2. A controller's clock is never further from corridor time than it says, however messages are lost, delayed in either direction, reordered or repeated.
 3. Uncertainty grows while no fresh exchange succeeds, as fast as two clocks can part, which is twice the maximum drift. Hearing an old reply again doesn't bring it down.
-4. A controller whose uncertainty is over the limit, or that has had no exchange since it restarted, runs its own cycle: the greens of the plan that it's on, with no correction. It joins when its uncertainty is down to `rejoin_uncertainty`, and no sooner.
-5. After a restart, nobody gets a green until a person who had just stepped off the curb has had time to cross.
-6. No street waits for ever: a correction changes a green only by a bounded share, and a controller that stays in coordination gets in step with any plan that lasts long enough.
+4. A controller whose uncertainty is over the limit, or that has had no exchange since it restarted, runs its own cycle: the greens and crossings of the plan that it's on, with no correction. It joins when its uncertainty is down to `rejoin_uncertainty`, and no sooner.
+5. After a restart, nobody gets a green until a person who had just stepped off the curb has had time to cross, by the timings of the plan that was running then.
+6. No street waits for ever: a correction changes a green only by a bounded share, and a controller that stays in coordination gets in step with any accepted plan that lasts long enough.
 7. A controller starts and restarts on `base`, and changes plan only as a main green begins. It then takes the plan that's due at its estimate less its stated uncertainty, in coordination or not, or `base` if it has no estimate.
 8. While clocks keep to the drift limit, no signal changes to a plan before its entry's time has truly come, or goes back to an earlier entry except by restarting.
 9. A change of plan alone never gives a BROKEN verdict.
@@ -33,6 +33,9 @@ Each holds under every plan, and across every change of plan. *Corridor time* is
 - An outage drops what its controller sends or would receive while it lasts. One at the reference cuts everybody off.
 - `--only` narrows the trace, but the summary and the verdict always cover the whole corridor.
 - Plans are told apart by name. An entry for the plan that a signal is already running adds no `BEGINS` line, though it starts a new wait, and nor does a restart's return to `base`.
+- A plan's walk and flashing apply from the main green at which a signal begins that plan. One that's left out, or is `null`, is the intersection's own, whichever plan ran before.
+- A plan that's in no schedule entry can never run, so it doesn't lengthen the hold after a start. Nor does a longer walk, and a shorter flashing never shortens it.
+- There is a day before the run. If a controller's estimate less its uncertainty is just before time 0 as a main green begins, it runs the last entry's plan for that cycle, even if there's an entry at 00:00.
 - A plan's cycles don't start again at midnight, even if they don't divide a day.
 - An entry whose time is the very moment that the run ends never came, so the entry before it isn't missed.
 - The hours before the first day's first entry start no wait.
