@@ -4,7 +4,7 @@ import ./clock { Instant, MaxDrift, Offset, Span, Time, can_follow, million, rea
 import ./estimate { Bounds, Estimate, Exchange }
 import ./plan { Period, Plan, base }
 import ./schedule { Due, Schedule }
-import ./signal { Signal }
+import ./signal { Signal, clearance, time_owed }
 
 part proofs/changes, proofs/controller
 
@@ -13,6 +13,7 @@ must only panic explicitly
 pub data Settings {
   plans: Frozen<List<Plan>>,  // By their numbers.
   schedule: Schedule,
+  restart_hold: Span,  // See `hold_for`.
   max_drift: MaxDrift,
   uncertainty_limit: Span,
   rejoin_uncertainty: Span,  // A lower bar for rejoining keeps a controller from flapping.
@@ -21,6 +22,27 @@ pub data Settings {
   where rejoin_uncertainty <= uncertainty_limit,
     base < plans.size,
     every entry in schedule.entries.value { entry.plan < plans.size }
+
+// Returns how long to hold all red at a start. A controller that has crashed doesn't know which
+// plan it was on, so it allows for the slowest crossing of any that it may have been.
+pub fn hold_for(plans: [Plan], schedule: Schedule) -> Span {
+  require base < plans.size
+  claim every plan in 0..plans.size {
+    if schedule.may_run(plan) { result >= time_owed(plans[plan], :starting) }
+  }
+
+  // It keeps the streets waiting no longer than one of those plans needs.
+  claim any plan in 0..plans.size {
+    schedule.may_run(plan) and result == time_owed(plans[plan], :starting)
+  }
+
+  var slowest = base
+  for number, plan in plans {
+    if clearance(plan) > clearance(plans[slowest]) and schedule.may_run(number) { slowest = number }
+  }
+
+  clearance(plans[slowest])
+}
 
 pub type Role = reference | follower
 
@@ -110,7 +132,7 @@ pub type Controller {
 // Powers a controller up. `boot` has to differ from that of each earlier start, so it's the one
 // thing that a follower keeps through a crash.
 pub fn Controller.start(settings: Settings, role: Role, boot: Int, now: Time) -> Controller {
-  claim not result.is_coordinated and result.signal == Signal.new(now)
+  claim not result.is_coordinated and result.signal == Signal.new(now, settings.restart_hold)
   claim result.knowledge == if role is :reference { Knowledge.exact } else { Knowledge.nothing }
   claim result.settings == settings and result.boot == boot and result.plan_number == base
   claim result.now == now and result.next_poll == now
@@ -121,7 +143,7 @@ pub fn Controller.start(settings: Settings, role: Role, boot: Int, now: Time) ->
     now,
     knowledge: if role is :reference { :exact } else { :nothing },
     is_coordinated: false,
-    signal: Signal.new(now),
+    signal: Signal.new(now, settings.restart_hold),
     plan_number: base,
     next_poll: now,
   }

@@ -5,6 +5,7 @@ fn settings() -> Settings {
   Settings {
     plans: Frozen.of([sample_plan]),
     schedule: Schedule { entries: Frozen.of([]) },
+    restart_hold: 17_000,
     max_drift: 100,
     uncertainty_limit: 100,
     rejoin_uncertainty: 80,
@@ -136,4 +137,30 @@ test "out of coordination it follows the schedule uncorrected, unless it has no 
   expect controller.receive(reply_to(controller.now, 60_000), controller.now) == :contradictory
   controller.run_until(:serving(:main, :walk))
   expect controller.plan_number == base
+}
+
+test "a start allows for the slowest crossing of base and the scheduled plans" {
+  // Side's yellow and all-red add 5 s to its flashing, and base takes 17 s to clear.
+  plans = [12_000, 15_000, 1_000, 14_000].map(flashing => Plan {
+    ..sample_plan,
+    side: plan.Timing { ..sample_plan.side, flashing },
+  })
+
+  (numbers, hold) = each(
+    ([base, base], 17_000),
+    ([2, 2], 17_000),
+    ([2, 3], 19_000),
+    ([1, 3], 20_000),
+    ([3, 1], 20_000),
+  )
+  entries =
+    List.filled_by(2, position => Entry { from: position * 60_000, plan: numbers[position] })
+  expect hold_for(plans, Schedule { entries: Frozen.of(entries) }) == hold
+}
+
+test "a controller holds all red for as long as it's told, though it starts on base" {
+  told = Settings { ..settings(), restart_hold: 20_000 }
+  var controller = Controller.start(told, each(Role.all), boot: 2, now: 0)
+  controller.run_until(:serving(:main, :walk))
+  expect controller.now == 20_003 and controller.plan_number == base
 }

@@ -11,6 +11,7 @@ test "a controller's settings are the file's, in milliseconds, with defaults for
   expect scenario.settings(1, scenario.numbered_schedule()) == Settings {
     plans: Frozen.of([sample_plan]),
     schedule: Schedule { entries: Frozen.of([]) },
+    restart_hold: 17_000,
     max_drift: 100,
     uncertainty_limit: 100,
     rejoin_uncertainty: 80,

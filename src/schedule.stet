@@ -1,5 +1,6 @@
 // Which plan is due at each time of day. Times are in milliseconds, and corridor time 0 is
 // midnight.
+import ./plan { base }
 
 must only panic explicitly
 
@@ -13,6 +14,11 @@ pub data Entry { from: TimeOfDay, plan: Size }
 // The entries are shared, since every controller is given them at every start.
 pub data Schedule { entries: Frozen<List<Entry>> }
   where every i in 1..entries.size { entries[i - 1].from < entries[i].from }
+
+// Whether a controller with this schedule may ever be on this plan.
+pub fn Schedule.may_run(self, plan: Int) -> Bool {
+  plan == base or @entries.any(entry => entry.plan == plan)
+}
 
 // One day's turn of an entry, whose time came at the corridor time `since`.
 pub data Due { plan: Size, since: Int }

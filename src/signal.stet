@@ -1,7 +1,7 @@
 // The lights of one intersection. Every interval is timed on the controller's own clock, which is
 // never adjusted. Corridor time only chooses how long a spare green is, so no correction can reach
 // a yellow or a crossing.
-import ./clock { Instant, MaxDrift, Offset, Time, can_follow, million, padded, reads }
+import ./clock { Instant, MaxDrift, Offset, Span, Time, can_follow, million, padded, reads }
 import ./plan { Plan, Slips, Street, Timing, it_arrives, it_stays_on_course }
 
 part proofs/signal
@@ -57,17 +57,29 @@ pub spec fn time_owed(plan: Plan, phase: Phase) -> Int {
   }
 }
 
-// `since` is the local clock's reading when the phase began.
-pub type Signal { pub readonly phase: Phase, pub readonly since: Time }
+// Returns how long it takes to clear the intersection after a crash under this plan.
+pub fn clearance(plan: Plan) -> Span {
+  claim result == time_owed(plan, :starting)
 
-pub fn Signal.new(now: Time) -> Signal {
-  claim result.phase == :starting and result.since == now
-
-  Signal { phase: :starting, since: now }
+  (main, side) = (plan.main, plan.side)
+  max(main.flashing + main.yellow + main.all_red, side.flashing + side.yellow + side.all_red)
 }
 
-fn padded_clearance(timing: Timing, max_drift: MaxDrift) -> Int {
-  padded(timing.flashing + timing.yellow + timing.all_red, max_drift)
+pub type Signal {
+  pub readonly phase: Phase,
+  pub readonly since: Time,         // The local clock's reading when the phase began.
+  pub readonly restart_hold: Span,  // How long it stays all red as it starts.
+}
+
+pub fn Signal.new(now: Time, restart_hold: Span) -> Signal {
+  claim result.phase == :starting and result.since == now and result.restart_hold == restart_hold
+
+  Signal { phase: :starting, since: now, restart_hold }
+}
+
+// What's owed at a start is left over from before the crash, so the running plan has no say in it.
+pub spec fn Signal.owes(self, plan: Plan) -> Int {
+  if @phase is :starting { @restart_hold } else { time_owed(plan, @phase) }
 }
 
 // Returns how long the phase lasts on the local clock. `offset` is how far corridor time is ahead
@@ -80,7 +92,7 @@ pub fn Signal.length(self, plan: Plan, max_drift: MaxDrift, offset: Offset?) -> 
       and change.abs() * 100 <= timing.green * plan.max_correction
       and if offset is none { change == 0 }
   } else {
-    result == padded(time_owed(plan, @phase), max_drift)
+    result == padded(@owes(plan), max_drift)
   }
 
   // In coordination, a green is corrected for how late it is by the offset that was passed in.
@@ -89,8 +101,7 @@ pub fn Signal.length(self, plan: Plan, max_drift: MaxDrift, offset: Offset?) -> 
     result == plan.timing(street).spare_green() + plan.correction(street, lateness)
   }
 
-  :serving(street, interval) = @phase
-    else return max(padded_clearance(plan.main, max_drift), padded_clearance(plan.side, max_drift))
+  :serving(street, interval) = @phase else return padded(@restart_hold, max_drift)
 
   timing = plan.timing(street)
   match interval {
@@ -110,7 +121,7 @@ pub fn Signal.length(self, plan: Plan, max_drift: MaxDrift, offset: Offset?) -> 
 pub spec fn Signal.has_paid(self, plan: Plan, max_drift: Int, now: Int) -> Bool {
   every start: Instant, end: Instant {
     if can_follow(start, end, max_drift) and reads(start.local, @since) and reads(end.local, now) {
-      end.real - start.real >= time_owed(plan, @phase) * million
+      end.real - start.real >= @owes(plan) * million
     }
   }
 }
@@ -119,6 +130,7 @@ pub spec fn Signal.has_paid(self, plan: Plan, max_drift: Int, now: Int) -> Bool 
 // lengthens one phase and takes nothing from the next.
 pub fn Signal.advance(edit self, plan: Plan, max_drift: MaxDrift, offset: Offset?, now: Time) {
   spec before = old self
+  claim @restart_hold == before.restart_hold
   claim if now - before.since >= before.length(plan, max_drift, offset) {
     @phase == before.phase.next() and @since == now and before.has_paid(plan, max_drift, now)
   } else {

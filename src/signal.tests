@@ -2,7 +2,7 @@ import ./samples { sample_plan }
 
 // Returns each phase and its length, for a signal that starts at local time 0.
 fn phases(count: Int, offset: Offset?) -> List<(Phase, Int)> {
-  var signal = Signal.new(0), seen = List<(Phase, Int)>()
+  var signal = Signal.new(0, clearance(sample_plan)), seen = List<(Phase, Int)>()
   for _ in 0..count {
     length = signal.length(sample_plan, 100, offset)
     seen.push((signal.phase, length))
@@ -36,7 +36,7 @@ test "whatever the offset, main's green starts on time within five cycles" (offs
 }
 
 test "a correction in the middle of a yellow doesn't move its end" (offset: i32) {
-  var signal = Signal { phase: :serving(:main, :yellow), since: 500 }
+  var signal = Signal { phase: :serving(:main, :yellow), since: 500, restart_hold: 17_000 }
   signal.advance(sample_plan, 100, Int(offset), 4_501)
   expect signal.phase == :serving(:main, :yellow)
   signal.advance(sample_plan, 100, Int(offset), 4_502)
@@ -44,8 +44,8 @@ test "a correction in the middle of a yellow doesn't move its end" (offset: i32)
 }
 
 test "a late call moves on by one phase, which gets its whole time" {
-  var signal = Signal { phase: :serving(:side, :spare_green), since: 0 }
+  var signal = Signal { phase: :serving(:side, :spare_green), since: 0, restart_hold: 17_000 }
   signal.advance(sample_plan, 100, none, 900_000)
   signal.advance(sample_plan, 100, none, 903_001)
-  expect signal == Signal { phase: :serving(:side, :yellow), since: 900_000 }
+  expect signal == Signal { phase: :serving(:side, :yellow), since: 900_000, restart_hold: 17_000 }
 }
