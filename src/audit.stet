@@ -33,6 +33,7 @@ type Watch {
   is_reference: Bool,
   has_bad_clock: Bool,  // Whether its clock or the reference's is set to drift beyond the limit.
   timings: Timings,     // Under the plan that it's running.
+  restart_hold: Int,
   changes: Changes = Changes.new(),
   phase: Phase = :starting,
   since: Int,
@@ -47,13 +48,15 @@ type Watch {
 pub type Audit {
   scenario: Scenario,
   reference: Int,
+  restart_holds: List<Int>,
   watches: List<Watch?>,
   found: Map<(Int, Rule), Violation> = Map(),
 }
 
 pub fn Audit.new(scenario: Scenario) -> Audit {
   reference = scenario.find(scenario.reference) else panic("parse checks the reference")
-  Audit { scenario, reference, watches: List.filled(scenario.intersections.size, none) }
+  watches: List<Watch?> = List.filled(scenario.intersections.size, none)
+  Audit { scenario, reference, restart_holds: restart_holds(scenario), watches }
 }
 
 // Returns each rule that an intersection broke, in the order that they were first broken.
@@ -69,13 +72,29 @@ fn clearance(timings: Timings, street: Street) -> Int {
   [Interval.flashing, :yellow, :all_red].sum(interval => timings.planned(street, interval))
 }
 
+// Returns how long each intersection has to hold all red as it starts. It may have crashed during
+// either street's crossing, under base or any plan in the schedule.
+fn restart_holds(scenario: Scenario) -> List<Int> {
+  scheduled = Set.of(scenario.schedule.map(entry => entry.plan))
+  var holds = List.filled(scenario.intersections.size, 0)
+  for plan in 0..=scenario.plans.size {
+    if plan != base and not scheduled.has(scenario.plan_name(plan)) { continue }
+    for node, edit hold in holds {
+      timings = scenario.timings(node, plan)
+      hold = max(hold, max(clearance(timings, :main), clearance(timings, :side)))
+    }
+  }
+
+  holds
+}
+
 // The least and the most real time that a phase may take, and the rule that says so.
 type Allowance { least: Int, most: Int, too_short: Rule, too_long: Rule = :bounded_phase }
 
 fn allowance(scenario: Scenario, watch: Watch) -> Allowance {
   timings = watch.timings
   :serving(street, interval) = watch.phase else {
-    hold = max(clearance(timings, :main), clearance(timings, :side))
+    hold = watch.restart_hold
     return Allowance { least: hold, most: hold + slack(scenario, hold), too_short: :restart_hold }
   }
 
@@ -197,6 +216,7 @@ pub fn Audit.check(edit self, record: Record) {
       is_reference: node == @reference,
       has_bad_clock,
       timings: @scenario.timings(node, base),
+      restart_hold: @restart_holds[node],
       since: record.at,
       since_reading: record.reading,
     }

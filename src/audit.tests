@@ -1,6 +1,6 @@
 // These feed the audit runs that no real controller would make, to show that it objects to each.
 import ./controller { Receipt }
-import ./samples { sample_file }
+import ./samples { crossing_file, sample_file }
 import ./simulation { Accuracy, Event, Freshness }
 
 const fresh_reply: Event = :hears(:used, :fresh)
@@ -23,8 +23,8 @@ fn joined(at: Int, event: Event, uncertainty: Int = 20, error: Int = 0) -> Recor
 fn enters(interval: Interval) -> Event { :enters(:serving(:main, interval)) }
 
 // Returns the rules that Elm breaks, if it starts at time 0 and then does this.
-fn broken_by(records: [Record]) -> List<Rule> {
-  var audit = Audit.new(scenario.parse(sample_file))
+fn broken_by(records: [Record], file: Str = sample_file) -> List<Rule> {
+  var audit = Audit.new(scenario.parse(file))
   audit.check(free(0, :starts))
   for record in records { audit.check(record) }
   audit.violations().map(violation => violation.rule)
@@ -61,6 +61,15 @@ test "a protected interval may not risk being short by less than a millisecond" 
   expect broken_after_crossing([yellow, Record { ..red, reading: yellow.reading + 4_002 }]) == []
   expect broken_after_crossing([yellow, Record { ..red, reading: yellow.reading + 4_001 }])
     == [:enough_padding]
+}
+
+test "the hold at a start has to allow for a plan's longer flashing, if that plan is scheduled" {
+  expect broken_by([free(21_000, enters(:walk))], crossing_file) == []
+  expect broken_by([free(20_999, enters(:walk))], crossing_file) == [:restart_hold]
+
+  unscheduled = crossing_file.replace(`"plan": "AM"`, `"plan": "base"`)
+  expect broken_by([free(17_000, enters(:walk))], unscheduled) == []
+  expect broken_by([free(21_000, enters(:walk))], unscheduled) == [:bounded_phase]
 }
 
 test "a phase may not be skipped, or go on and on" {

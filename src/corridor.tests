@@ -1,7 +1,7 @@
 // Whole corridors with generated timings and trouble, judged by the audit.
 import json
 import ./audit { Audit, Violation }
-import ./samples { sample_file, scheduled_file }
+import ./samples { crossing_file, sample_file, scheduled_file }
 import ./scenario {
   Delay, Green, HourAndMinute, Intersection, Link, NamedEntry, NamedPlan, Percent, RandomCrashes,
   Retiming, Scenario, Seconds, Turn, Window,
@@ -361,6 +361,43 @@ test "a signal that keeps in step with the wrong offset after a change is report
   var audit = Audit.new(intended)
   _ = simulation.run(corridor, record => audit.check(record))
   expect audit.violations().map(found => (found.node, found.rule)) == [(1, :getting_in_step)]
+}
+
+test "a crossing that's a little shorter than the running plan asks is reported" {
+  corridor = scenario.parse(crossing_file)
+  expect violations_in(corridor) == []
+
+  (given, asked) = each((`"walk": 4}`, `"walk": 4.01}`), (`"flashing": 16`, `"flashing": 16.01`))
+  var audit = Audit.new(scenario.parse(crossing_file.replace(given, asked)))
+  _ = simulation.run(corridor, record => audit.check(record))
+  expect audit.violations().any(
+    found => found.node == 1
+      and found.rule is :protected_time
+      and 120_000 < found.first_at < 360_000
+  )
+}
+
+test "someone who steps off the curb under a plan has that plan's time to cross after a crash" {
+  var corridor = scenario.parse(crossing_file), stepped_off = 0
+  _ = simulation.run(corridor, record => {
+    is_flashing = record.node == 1 and record.event is :enters(:serving(:side, :flashing))
+    if is_flashing and record.at < 360_000 { stepped_off = record.at }
+  })
+
+  // It comes back at once, and may crash again as it holds.
+  corridor.intersections[1].crashes = [window((stepped_off + 1, 0))]
+  if each(false, true) {
+    corridor.intersections[1].crashes.push(window((stepped_off + 500, 0)))
+  }
+
+  var greens = List<Int>()
+  _ = simulation.run(corridor, record => {
+    if record.node == 1 and record.event is :enters(:serving(_, :walk)) { greens.push(record.at) }
+  })
+
+  expect greens.first_where(at => at > stepped_off) is some(next)
+    and 21_000 <= next - stepped_off < 22_000
+  expect violations_in(corridor) == []
 }
 
 test "a fast clock that brings a plan in early is reported" {

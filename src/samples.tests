@@ -47,3 +47,9 @@ pub const scheduled_file = planned_file.replace(
   `"plans"`,
   `"schedule": [{"from": "00:02", "plan": "AM"}, {"from": "00:06", "plan": "base"}], "plans"`,
 )
+
+// The same, with crossing times of the plan's own at Elm. Main's walk is shorter than usual, and
+// side's flashing is longer, so that side takes 21 s to clear in place of 17 s.
+pub const crossing_file = scheduled_file
+  .replace(`"green": 46`, `"green": 46, "walk": 4`)
+  .replace(`"green": 24`, `"green": 24, "flashing": 16`)

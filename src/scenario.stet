@@ -55,7 +55,18 @@ pub data Intersection {
   outages: List<Window> = [],
 }
 
-pub data Green { green: Period }
+// What a plan changes in one street's turn. A crossing time that's left out stays as it is.
+pub data Green { green: Period, walk: Period? = none, flashing: Period? = none }
+
+fn Green.has_room(self, own: Turn) -> Bool {
+  (@walk else own.walk) + (@flashing else own.flashing) <= @green
+}
+
+fn Green.applied_to(self, own: Turn) -> Turn {
+  require @has_room(own)
+
+  Turn { ..own, green: @green, walk: @walk else own.walk, flashing: @flashing else own.flashing }
+}
 
 // What a plan changes at one intersection.
 pub data Retiming { name: Name, offset: Span, main: Green, side: Green }
@@ -153,10 +164,21 @@ pub fn Scenario.numbered_schedule(self) -> Schedule {
 
 // `node` is the intersection's position in the scenario.
 pub fn Scenario.timings(self, node: Int, plan: Int) -> Timings {
-  // No plan changes a yellow, an all-red or a crossing.
+  // No plan changes a yellow or an all-red.
   spec asked = @intersections[node]
-  claim result.main == Turn { ..asked.main, green: result.main.green }
-  claim result.side == Turn { ..asked.side, green: result.side.green }
+  claim (result.main.yellow, result.main.all_red) == (asked.main.yellow, asked.main.all_red)
+  claim (result.side.yellow, result.side.all_red) == (asked.side.yellow, asked.side.all_red)
+
+  // Each crossing time is the plan's if it gives one, and otherwise the intersection's own.
+  claim if plan == base {
+    result.main == asked.main and result.side == asked.side
+  } else {
+    listed = @plans[plan - 1].intersections[node]
+    result.main.walk == (listed.main.walk else asked.main.walk)
+      and result.main.flashing == (listed.main.flashing else asked.main.flashing)
+      and result.side.walk == (listed.side.walk else asked.side.walk)
+      and result.side.flashing == (listed.side.flashing else asked.side.flashing)
+  }
 
   spec changeable = (result.cycle, result.offset, result.main.green, result.side.green)
   claim if plan == base {
@@ -176,8 +198,8 @@ pub fn Scenario.timings(self, node: Int, plan: Int) -> Timings {
   Timings {
     cycle: named.cycle,
     offset: retiming.offset,
-    main: Turn { ..own.main, green: retiming.main.green },
-    side: Turn { ..own.side, green: retiming.side.green },
+    main: retiming.main.applied_to(own.main),
+    side: retiming.side.applied_to(own.side),
   }
 }
 
@@ -303,8 +325,7 @@ fn NamedPlan.matched_to(self, intersections: [Intersection]) -> List<Retiming> {
     invariant matched.size == done
 
     retiming = by_name.get(own.name) else fail @refusal(own.name, "it's left out")
-    if retiming.main.green < own.main.walk + own.main.flashing
-        or retiming.side.green < own.side.walk + own.side.flashing {
+    if not retiming.main.has_room(own.main) or not retiming.side.has_room(own.side) {
       fail @refusal(own.name, "walk and flashing have to fit in the green")
     }
 

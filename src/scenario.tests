@@ -1,4 +1,4 @@
-import ./samples { planned_file, sample_file, sample_plan, scheduled_file }
+import ./samples { crossing_file, planned_file, sample_file, sample_plan, scheduled_file }
 
 // Returns what's wrong with a sample file after one replacement.
 fn problem_after(original: Str, replacement: Str, file: Str = sample_file) -> Text {
@@ -87,6 +87,54 @@ test "a value in a plan that makes no sense is refused, with the names of its pl
     == `plan AM: "plans[0].cycle": must be 0 to 86400`
 }
 
+test "a plan may have its own walk or flashing, and any that's left out is the intersection's" {
+  scenario = parse(crossing_file)
+  expect scenario.timings(1, 1) == Timings {
+    cycle: 80,
+    offset: 55,
+    main: Turn { green: 46, walk: 4, flashing: 10, yellow: 4, all_red: 1 },
+    side: Turn { green: 24, walk: 5, flashing: 16, yellow: 3, all_red: 2 },
+  }
+
+  (node, plan) = each((0, base), (0, 1), (1, base))
+  expect scenario.timings(node, plan) == parse(scheduled_file).timings(node, plan)
+}
+
+test "it's the plan's own crossing that has to fit in its green" {
+  // Elm's own walk and flashing are 5 s and 12 s on the side street, and 7 s and 10 s on main.
+  (green, fits, too_long) = each(
+    (`"green": 24`, `"walk": 12`, `"walk": 12.001`),
+    (`"green": 24`, `"flashing": 19`, `"flashing": 19.001`),
+    (`"green": 46`, `"walk": 1, "flashing": 45`, `"walk": 1.001, "flashing": 45`),
+  )
+  expect plan_problem(green, "{green}, {fits}") == "nothing"
+  expect plan_problem(green, "{green}, {too_long}")
+    == "plan AM: Elm: walk and flashing have to fit in the green"
+
+  longer_main = planned_file.replace(`"green": 46`, `"green": 60`)
+  expect problem_after(`"green": 24`, `"green": 10, "flashing": 5`, longer_main) == "nothing"
+}
+
+test "a plan's crossings have to leave enough to cut" {
+  full_side = planned_file.replace(`"green": 24`, `"green": 24, "walk": 12`)
+  expect problem_after(`"green": 46`, `"green": 46, "walk": 35.876`, full_side) == "nothing"
+  expect problem_after(`"green": 46`, `"green": 46, "walk": 35.877`, full_side).starts_with(
+    "plan AM: Elm: corrections can cut only 0.123 s of green a cycle, and keeping in step takes 0.124 s"
+  )
+}
+
+test "a plan's crossing times have the usual limits, and it can't give a yellow or an all-red" {
+  field = each("walk", "flashing")
+  with_field = `"green": 26, "` + field + `": `
+  expect plan_problem(`"green": 26`, with_field + "0.001") == "nothing"
+  expect plan_problem(`"green": 26`, with_field + each("0", "-1", "3600.001"))
+    == `plan AM: Oak: "plans[0].intersections[1].side.` + field + `": must be 0.001 to 3600`
+
+  fixed = each(`"yellow"`, `"all_red"`)
+  expect plan_problem(`"green": 26`, with_field + "5, {fixed}: 3").starts_with("plan AM: Oak: ")
+  expect parse(planned_file.replace(`"green": 26`, with_field + "null")) == parse(planned_file)
+}
+
 test "a plan has to list each intersection once" {
   elm = `{"name": "Elm", "offset": 55, "main": {"green": 46}, "side": {"green": 24}},`
   expect plan_problem(elm, "") == "plan AM: Elm: it's left out"
@@ -131,7 +179,7 @@ test "an entry's time has to be HH:MM" {
 }
 
 test "a damaged file is read or refused, and never crashes" (position: u16, new_byte: u8?) {
-  var source = copy each(sample_file, scheduled_file).bytes
+  var source = copy each(sample_file, scheduled_file, crossing_file).bytes
   index = Int(position) % source.size
   if new_byte is some(byte) { source[index] = byte } else { source.truncate(index) }
   _ = parse(source) catch e { expect not e.message.is_empty() }
