@@ -106,10 +106,47 @@ test "a bad plan or schedule is refused by name, even if the plan isn't schedule
   })
 }
 
+test "a plan's own crossing times run from the main green at which it begins" with scenarios {
+  (name, options) = each(
+    ("school", "--only Oak"),
+    ("left-out-crossing", "--only Oak"),
+    ("short-crossings", "--only Elm"),
+    ("school-summary", "--summary"),
+  )
+  with_tool(() => {
+    expect run_case(name, options) == CommandResult { stdout: case_file("{name}.out") }
+  })
+}
+
+test "bad crossing times are refused by plan and intersection, and so is a yellow" with scenarios {
+  (name, reason) = each(
+    ("long-walk", "walk and flashing have to fit in the green"),
+    ("no-spare-green", "corrections can cut only 0.000 s"),
+    ("no-flashing", "must be 0.001 to 3600"),
+    ("plan-yellow", "isn't allowed here"),
+  )
+  with_tool(() => {
+    result = run_case(name)
+    expect result.exit_code == 2 and result.stdout.is_empty()
+    expect result.stderr.starts_with("corridor: plan School: Elm: ")
+    expect result.stderr.contains(reason)
+  })
+}
+
 test "plans change nothing with no schedule, or an empty one" with scenarios {
   with_tool(() => {
     empty = planned_file.replace(`"plans"`, `"schedule": [], "plans"`)
     scenarios.write_file("s.json", each(planned_file, empty))
+    expect run_command("s.json --messages") == run_command("sample.json --messages")
+  })
+}
+
+test "a plan's longer flashing changes nothing if the plan isn't scheduled" with scenarios {
+  with_tool(() => {
+    scenarios.write_file(
+      "s.json",
+      planned_file.replace(`"green": 24`, `"green": 24, "flashing": 16`),
+    )
     expect run_command("s.json --messages") == run_command("sample.json --messages")
   })
 }
