@@ -197,28 +197,39 @@ test "once the trouble is over, any plan that's accepted gets in step" (drawn: D
 type Minutes = Int where 1 <= it <= 30
 type PlanNumber = Int where 0 <= it <= 2
 
-// A plan's cycle may be shorter or longer than the scenario's own.
-data DrawnPlan { spare: Length, side_spares: [LengthOrZero; 3], offsets: [u16; 3] }
+data DrawnCrossing { walk: Length?, flashing: Length? }
+
+// A green with this crossing, and this much to spare.
+fn DrawnCrossing.green(self, own: Turn, spare: Seconds) -> Green {
+  Green {
+    green: seconds((@walk else own.walk.units) + (@flashing else own.flashing.units)) + spare,
+    walk: if @walk is some(walk) { seconds(walk) } else { none },
+    flashing: if @flashing is some(flashing) { seconds(flashing) } else { none },
+  }
+}
+
+// A plan's cycle and crossings may be shorter or longer than the scenario's own.
+data DrawnPlan {
+  spare: Length,
+  side_spares: [LengthOrZero; 3],
+  offsets: [u16; 3],
+  main_crossings: [DrawnCrossing; 3],
+  side_crossings: [DrawnCrossing; 3],
+}
 
 // Each entry has its minutes after the one before, and the first may be at midnight.
 data DrawnSchedule { plans: [DrawnPlan; 2], entries: [(Minutes, PlanNumber); 5] }
 
 fn DrawnPlan.plan(self, name: Str, corridor: Scenario) -> NamedPlan {
   sides = List.filled_by(3, node => {
-    side = corridor.intersections[node].side
-    side.walk + side.flashing + seconds(@side_spares[node])
+    @side_crossings[node].green(corridor.intersections[node].side, seconds(@side_spares[node]))
   })
 
   // What each signal's cycle takes, apart from main's spare green.
   taken = List.filled_by(3, node => {
     Intersection { main, side, .. } = corridor.intersections[node]
-    main.walk
-      + main.flashing
-      + main.yellow
-      + main.all_red
-      + sides[node]
-      + side.yellow
-      + side.all_red
+    main_turn = @main_crossings[node].green(main, 0).green + main.yellow + main.all_red
+    main_turn + sides[node].green + side.yellow + side.all_red
   })
 
   cycle = (taken.max() else panic("there are three")) + 10 + seconds(@spare)
@@ -227,8 +238,8 @@ fn DrawnPlan.plan(self, name: Str, corridor: Scenario) -> NamedPlan {
     Retiming {
       name: own.name,
       offset: seconds(Int(@offsets[node]) % cycle.units),
-      main: Green { green: own.main.walk + own.main.flashing + cycle - taken[node] },
-      side: Green { green: sides[node] },
+      main: @main_crossings[node].green(own.main, cycle - taken[node]),
+      side: sides[node],
     }
   })
 
@@ -254,6 +265,40 @@ test "no schedule breaks a rule, whatever the trouble" (drawn: DrawnCorridor, da
   corridor.poll_interval = seconds(5_000 + drawn.poll * 5)
   corridor.uncertainty_limit = seconds(drawn.limit * 10)
   expect unexcused_violations(corridor) == []
+}
+
+// This takes the pedestrian's side, and doesn't ask the audit. Someone steps off the curb as each
+// walk ends, and the lights that they see then are all that they know of plans and crashes.
+test "nobody is still crossing when the next green begins" (
+  drawn: DrawnCorridor,
+  day: DrawnSchedule,
+) {
+  set_time_limit(120s)
+  var corridor = day.added_to(drawn.scenario())
+  corridor.poll_interval = 30
+  corridor.random_crashes = RandomCrashes { mean_uptime: 200, lasts: 0 }
+  var running = [0; 3], across_at = [0; 3]
+  _ = simulation.run(corridor, record => {
+    node = record.node
+    match record.event {
+      :starts => running[node] = 0
+      :begins(plan) => running[node] = plan
+      :enters(:serving(_, :walk)) => expect record.at >= across_at[node]
+      :enters(:serving(street, :flashing)) => {
+        Intersection { main, side, .. } = corridor.intersections[node]
+        own = if street is :main { main } else { side }
+        given = if day.plans.get(running[node] - 1) is some(plan) {
+          (if street is :main { plan.main_crossings } else { plan.side_crossings })[node].flashing
+        } else {
+          none
+        }
+
+        flashing = given else own.flashing.units
+        across_at[node] = record.at + flashing + (own.yellow + own.all_red).units
+      }
+      else => {}
+    }
+  })
 }
 
 test "a coordinated signal gets in step with any plan that lasts" (
