@@ -110,7 +110,8 @@ pub type Controller {
   pub readonly plan_number: Size,
   pub readonly next_poll: Int,
 }
-  claim @plan_number < @settings.plans.size
+  claim @plan_number < @settings.plans.size and @settings.schedule.may_run(@plan_number)
+  claim @signal.restart_hold == @settings.restart_hold
   claim if @knowledge is :nothing or @settings.schedule.entries.is_empty() { @plan_number == base }
   claim if @knowledge is :bounded(bounds) {
     bounds.max_drift == @settings.max_drift and not bounds.are_contradictory(@now)

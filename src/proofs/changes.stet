@@ -1,5 +1,6 @@
 // That a controller never takes a plan before its entry's time, and never goes back to an earlier
 // entry. `step` claims that it changes plan only as main's green begins, to that of `entry_due`.
+// And that a restart, which goes back to `base`, doesn't cut short another plan's crossing.
 part of controller
 
 // Its estimate of corridor time, less its stated uncertainty.
@@ -93,5 +94,27 @@ pub proof fn it_never_goes_back(controller: Controller, time: Int, now: Time) {
 
   if after.earliest() is some(earliest) and earliest >= time {
     schedule.entries_come_in_order(controller.settings.schedule, time, earliest)
+  }
+}
+
+// Whichever plan a controller was on when it crashed, it gives no green after a restart until
+// someone who had just stepped off the curb has had that plan's time to cross. `restarted` may be
+// from any later boot.
+pub proof fn a_restart_lets_people_cross(
+  crashed: Controller,
+  restarted: Controller,
+  now: Time,
+  start: Instant,
+  end: Instant,
+) {
+  spec settings = crashed.settings
+
+  require settings.restart_hold == hold_for(settings.plans.value, settings.schedule)
+  require restarted.settings == settings, restarted.signal.phase is :starting, now >= restarted.now
+  require can_follow(start, end, settings.max_drift)
+  require reads(start.local, restarted.signal.since), reads(end.local, now)
+
+  claim if after_stepping(restarted, now).signal.phase is not :starting {
+    end.real - start.real >= time_owed(crashed.plan(), :starting) * million
   }
 }
