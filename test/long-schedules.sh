@@ -38,3 +38,8 @@ expect_prompt_run() {
 expect_prompt_run 31622400 2 3 100000
 expect_prompt_run 2592000 2 20000 30
 expect_prompt_run 60 50000 2 100000
+
+# A longer flashing has each intersection look for that plan in the schedule, to set its hold.
+greens='"main": {"green": 76, "walk": 20}, "side": {"green": 32, "walk": 5, "flashing": 24}'
+expect_prompt_run 2592000 2 20000 100
+expect_prompt_run 60 500 200 100000
