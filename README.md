@@ -38,6 +38,7 @@ A *wait* runs, in corridor time, from an entry's time to a signal's next green o
 - **Correcting** (src/plan.stet, src/signal.stet). Each street's turn is walk, flashing don't-walk, *spare green*, yellow and all-red. All are timed on a clock that's never adjusted. A correction only cuts or stretches spare green, whichever gets in step in fewer cycles. The other intervals are padded for drift.
 - **Leaving and rejoining** (src/controller.stet). Above the limit, or after a restart, a controller runs the engineer's timings uncorrected. It rejoins once an exchange brings its uncertainty down to `rejoin_uncertainty`.
 - **Changing plans** (src/schedule.stet, src/controller.stet). As each main green begins, a controller takes the plan that's due at its estimate less its uncertainty, so it's never early and may skip a brief entry. With no estimate it takes `base`. The usual corrections then bring it into step.
+- **Restarting** (src/controller.stet). A controller holds all red at every start, for the longest flashing, yellow and all-red of either street. It can't tell which plan it crashed under, so it takes the longest of `base` and every plan in the schedule.
 
 ## The scenario file
 It's JSON, as in [scenarios/bad-day.json](scenarios/bad-day.json). Times are in seconds, to the millisecond.
@@ -63,10 +64,11 @@ It's JSON, as in [scenarios/bad-day.json](scenarios/bad-day.json). Times are in 
 | . `crashes`, `outages` | Lists of `{"at", "lasts"}`. An outage cuts it off from the network | none |
 | `plans` | Other timings, as in [scenarios/weekday.json](scenarios/weekday.json). The scenario's own are the plan `base` | none |
 | . `name`, `cycle` | Every plan's cycles count from corridor time 0, which is midnight | |
-| . `intersections` | `{"name", "offset", "main": {"green"}, "side": {"green"}}` for each intersection, in any order. Each keeps its own walk, flashing, yellow and all-red | |
+| . `intersections` | `{"name", "offset", "main": {"green"}, "side": {"green"}}` for each intersection, in any order. Each keeps its own yellow and all-red | |
+| . . `walk`, `flashing` | Beside `green` in `main` or `side`, as in `{"green": 32, "walk": 12, "flashing": 13}`. Each may be longer or shorter than the intersection's own, and is still part of the green | the intersection's own |
 | `schedule` | A list of `{"from": "HH:MM", "plan"}`, each later than the last. It repeats daily, and the last entry covers the hours before the first | `base` all day |
 
-Every plan, scheduled or not, is refused for whatever the scenario's own timings would be.
+Every plan, scheduled or not, is refused for whatever the scenario's own timings would be, such as a walk and flashing that don't fit in its green or leave too little to cut.
 
 A `network` has delays `to_reference` and `from_reference` (each `{"min", "max"}`, by default 0.01 to 0.05), and `loss_percent`, `repeat_percent` and `straggler_percent` (by default 0). A straggler is delayed by up to `straggler_delay` (60) more.
 
@@ -74,18 +76,18 @@ A `network` has delays `to_reference` and `from_reference` (each `{"min", "max"}
 The proofs are about one controller and its exchanges with the reference. They assume that every clock keeps within the maximum drift, that a controller is handed its own clock's true reading, that messages aren't altered or misdelivered, and that each restart has a new boot number. They assume nothing about delays. The numbers are those of the rules in NOTES.md.
 
 **Proved**
-1. A running controller never ends a yellow, an all-red, a walk or a flashing don't-walk before its full real time, and never skips one. Their lengths don't depend on the clock estimate or on the plan.
+1. A running controller never ends a yellow, an all-red, a walk or a flashing don't-walk before the full real time that its running plan asks, and never skips one. Their lengths don't depend on the clock estimate. No plan changes a yellow or an all-red.
 2. Its stated uncertainty covers its true error. The reference's reply carries the request unchanged, and the reading that the reference was handed. An exchange leaves the uncertainty at no more than about half the round trip.
 3. Between exchanges a follower's uncertainty grows at twice the maximum drift or a little more, give or take a millisecond. A repeated reply, or one from before a restart, changes nothing that it knows.
 4. After a start it's out of coordination. It joins exactly when its uncertainty is down to `rejoin_uncertainty`, which for a follower takes a reply. It leaves exactly when the uncertainty is over the limit or its replies contradict each other, and asks to be woken by the time the limit passes. A reply whose stamp is clearly outside what its stated uncertainty allows counts as a contradiction, whatever the clocks are doing. Out of coordination, spare green is as planned, on its own clock.
-5. After a start, it holds all red for at least the longer street's flashing, yellow and all-red.
+5. After a start, it holds all red for at least the longer street's flashing, yellow and all-red, under whichever plan it was running when it crashed.
 6. A green changes by no more than the allowed share, and a follower keeps polling. A coordinated signal steers by its estimate's own offset, which is within the uncertainty limit of the truth. From any lateness it gets into step and stays there, as long as it stays in coordination and on one plan, and no cycle *slips* by more than half of what that plan's greens can cut.
 7. It starts on `base`, and changes plan only as a main green begins. It then takes the plan that's due at its estimate less its uncertainty, or `base` if it has no estimate or no schedule.
 8. Each change is to the plan of an entry whose time has truly come. Until it restarts, it never goes by an earlier entry than one that it has gone by.
 
 A cycle's slip is its padding, the time by which its phases overrun and the distance that the estimate moves. In step means that each main green begins within the largest such slip of the engineer's offset, by the controller's estimate. Getting there takes at most 1 + 2 × cycle / (cut + stretch) cycles, rounded up, where cut and stretch are what one cycle's corrections may take and add.
 
-It's also proved that a controller is given the scenario's own limits and each plan's timings, that the schedule keeps its times and plans when it's put in a controller's terms, and that a controller's arithmetic can't overflow. Every plan that's accepted has room to slip by its padding, a millisecond in each phase and three times the maximum drift.
+It's also proved that a controller is given the scenario's own limits and each plan's timings, with the intersection's own walk or flashing wherever the plan gives none, that the schedule keeps its times and plans when it's put in a controller's terms, and that a controller's arithmetic can't overflow. Every plan that's accepted has room to slip by its padding, a millisecond in each phase and three times the maximum drift.
 
 **Only tested**
 - That a signal gets back in step when its estimate jumps by more than its plan has room for.
@@ -93,11 +95,11 @@ It's also proved that a controller is given the scenario's own limits and each p
 - Reading the JSON, that a good scenario is accepted, the output and the audit itself. The waits are compared with a slow model.
 - That a change of plan alone never gives a BROKEN verdict (rule 9).
 
-**Checked on every run.** An audit (src/audit.stet, src/pace.stet, src/changes.stet) gives the verdict. It takes its numbers from the scenario, and calls none of the controller's code. The tests feed it runs that break each rule, and run it on corridors with generated timings, schedules and faults.
+**Checked on every run.** An audit (src/audit.stet, src/pace.stet, src/changes.stet) gives the verdict. It takes its numbers from the scenario, and calls none of the controller's code. The tests feed it runs that break each rule, and run it on corridors with generated timings, crossings, schedules and faults.
 
 | Rule | What the audit checks |
 |-|-|
-| 1, 5 | The order of the phases, and each one's real time. That's in whole milliseconds, so it also checks, to the nanosecond, that the clock's readings would have been enough on the fastest clock allowed |
+| 1, 5 | The order of the phases, and each one's real time, against the plan that the signal is running. The hold at a start goes by `base` and every scheduled plan. Real time is in whole milliseconds, so it also checks, to the nanosecond, that the clock's readings would have been enough on the fastest clock allowed |
 | 2 | The true error, at each event and the millisecond before it. The proof covers the moments between |
 | 3 | The uncertainty falls only at a fresh reply, and otherwise grows at twice the maximum drift, less a millisecond. The simulator says which replies are fresh, and not the controller |
 | 4 | Joining and leaving, against both thresholds and neither early nor late, and the greens of its own cycle |
