@@ -93,6 +93,7 @@ pub proof fn it_never_goes_back(controller: Controller, time: Int, now: Time) {
   }
 
   if after.earliest() is some(earliest) and earliest >= time {
+    // And a later time never has an earlier entry.
     schedule.entries_come_in_order(controller.settings.schedule, time, earliest)
   }
 }
