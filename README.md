@@ -73,26 +73,31 @@ Every plan, scheduled or not, is refused for whatever the scenario's own timings
 A `network` has delays `to_reference` and `from_reference` (each `{"min", "max"}`, by default 0.01 to 0.05), and `loss_percent`, `repeat_percent` and `straggler_percent` (by default 0). A straggler is delayed by up to `straggler_delay` (60) more.
 
 ## What's proved and what's tested
-The proofs are about one controller and its exchanges with the reference. They assume that every clock keeps within the maximum drift, that a controller is handed its own clock's true reading, that messages aren't altered or misdelivered, and that each restart has a new boot number. They assume nothing about delays. The numbers are those of the rules in NOTES.md.
+The proofs are about one controller and its exchanges with the reference. They assume that every clock keeps within the maximum drift, that a controller reads its own clock correctly and is woken when it asks, that messages aren't altered or misdelivered, and that each restart has a new boot number. They assume nothing about delays.
 
-**Proved**
-1. A running controller never ends a yellow, an all-red, a walk or a flashing don't-walk before the full real time that its running plan asks, and never skips one. Their lengths don't depend on the clock estimate. No plan changes a yellow or an all-red.
-2. Its stated uncertainty covers its true error. The reference's reply carries the request unchanged, and the reading that the reference was handed. An exchange leaves the uncertainty at no more than about half the round trip.
+Two limits apply throughout:
+- **The time is the reference's.** Errors, offsets and the schedule go by its clock, which nothing corrects. At 100 ppm it can stray 9 seconds a day from real time, which is what the trace shows.
+- **A crossing is protected by the plan that the signal is running, which may not be the one that's due.** A signal that's unsure of the time changes plan late. One with no estimate, as after a restart with its link down, gives `base`'s crossings even in school hours, and the verdict allows that.
+
+**Proved,** numbered as the rules are in NOTES.md
+1. Unless it crashes, a controller gives every yellow, all-red, walk and flashing don't-walk the full real time that its running plan asks, and never skips one. No clock correction changes their lengths, and no plan changes a yellow or an all-red.
+2. Its stated uncertainty covers its true error. An exchange leaves the uncertainty at no more than about half the round trip.
 3. Between exchanges a follower's uncertainty grows at twice the maximum drift or a little more, give or take a millisecond. A repeated reply, or one from before a restart, changes nothing that it knows.
-4. After a start it's out of coordination. It joins exactly when its uncertainty is down to `rejoin_uncertainty`, which for a follower takes a reply. It leaves exactly when the uncertainty is over the limit or its replies contradict each other, and asks to be woken by the time the limit passes. A reply whose stamp is clearly outside what its stated uncertainty allows counts as a contradiction, whatever the clocks are doing. Out of coordination, spare green is as planned, on its own clock.
+4. It starts out of coordination, and joins exactly when its uncertainty is down to `rejoin_uncertainty`, which for a follower takes a reply. It leaves exactly when the uncertainty is over the limit or its replies contradict each other. A reply that's clearly outside its stated uncertainty is a contradiction, even with a faulty clock. Out of coordination, it corrects no green.
 5. After a start, it holds all red for at least the longer street's flashing, yellow and all-red, under whichever plan it was running when it crashed.
-6. A green changes by no more than the allowed share, and a follower keeps polling. A coordinated signal steers by its estimate's own offset, which is within the uncertainty limit of the truth. From any lateness it gets into step and stays there, as long as it stays in coordination and on one plan, and no cycle *slips* by more than half of what that plan's greens can cut.
+6. A correction changes a green by no more than the allowed share, and a follower keeps polling. A coordinated signal steers by a time that's within the uncertainty limit of the reference's. From any lateness it gets into step and stays there, as long as it stays in coordination and on one plan, and no cycle *slips* by more than half of what that plan's greens can cut.
 7. It starts on `base`, and changes plan only as a main green begins. It then takes the plan that's due at its estimate less its uncertainty, or `base` if it has no estimate or no schedule.
-8. Each change is to the plan of an entry whose time has truly come. Until it restarts, it never goes by an earlier entry than one that it has gone by.
+8. It never changes to a plan before that entry's time, and never goes back to an earlier entry except by restarting.
 
-A cycle's slip is its padding, the time by which its phases overrun and the distance that the estimate moves. In step means that each main green begins within the largest such slip of the engineer's offset, by the controller's estimate. Getting there takes at most 1 + 2 × cycle / (cut + stretch) cycles, rounded up, where cut and stretch are what one cycle's corrections may take and add.
+In rule 6, a cycle's slip is the padding for drift, plus the time by which its phases overrun and the distance that the estimate moves. In step means that each main green begins within the largest such slip of the engineer's offset, by the controller's estimate. Getting there takes at most 1 + 2 × cycle / (cut + stretch) cycles, rounded up, where cut and stretch are what one cycle's corrections may take and add. Every plan that's accepted has room to slip by its padding, a millisecond in each phase and three times the maximum drift.
 
-It's also proved that a controller is given the scenario's own limits and each plan's timings, with the intersection's own walk or flashing wherever the plan gives none, that the schedule keeps its times and plans when it's put in a controller's terms, and that a controller's arithmetic can't overflow. Every plan that's accepted has room to slip by its padding, a millisecond in each phase and three times the maximum drift.
+It's also proved that a controller's arithmetic can't overflow, and that it's given the limits, schedule and timings as they were read. A walk or flashing that a plan leaves out is the intersection's own.
 
 **Only tested**
 - That a signal gets back in step when its estimate jumps by more than its plan has room for.
 - The simulator: that it keeps to the proofs' assumptions, hands each controller that schedule, wakes each controller on time and makes the trouble that the scenario asks for.
-- Reading the JSON, that a good scenario is accepted, the output and the audit itself. The waits are compared with a slow model.
+- Reading the scenario: that a good one is accepted, and that each of a plan's timings ends up at the intersection that it names.
+- The output and the audit itself. The waits are compared with a slow model.
 - That a change of plan alone never gives a BROKEN verdict (rule 9).
 
 **Checked on every run.** An audit (src/audit.stet, src/pace.stet, src/changes.stet) gives the verdict. It takes its numbers from the scenario, and calls none of the controller's code. The tests feed it runs that break each rule, and run it on corridors with generated timings, crossings, schedules and faults.
