@@ -150,3 +150,10 @@ test "a plan's longer flashing changes nothing if the plan isn't scheduled" with
     expect run_command("s.json --messages") == run_command("sample.json --messages")
   })
 }
+
+test "a cycle that begins with no estimate has the longest scheduled crossings" with scenarios {
+  name = each("school-restart", "never-told")
+  with_tool(() => {
+    expect run_case(name, "--only Elm") == CommandResult { stdout: case_file("{name}.out") }
+  })
+}

@@ -1,0 +1,28 @@
+{
+  "duration": 260, "cycle": 60, "max_drift_ppm": 0, "uncertainty_limit": 0.2, "reference": "Oak",
+  "poll_interval": 5,
+  "network": {"to_reference": {"min": 0.03, "max": 0.03}, "from_reference": {"min": 0.05, "max": 0.05}},
+  "intersections": [
+    {
+      "name": "Oak", "offset": 20, "drift_ppm": 0,
+      "main": {"green": 28, "walk": 7, "flashing": 14, "yellow": 4, "all_red": 2},
+      "side": {"green": 20, "walk": 7, "flashing": 9, "yellow": 4, "all_red": 2}
+    },
+    {
+      "name": "Elm", "offset": 25, "drift_ppm": 0,
+      "main": {"green": 28, "walk": 7, "flashing": 14, "yellow": 4, "all_red": 2},
+      "side": {"green": 20, "walk": 7, "flashing": 9, "yellow": 4, "all_red": 2},
+      "crashes": [{"at": 30, "lasts": 5}],
+      "outages": [{"at": 30, "lasts": 150}]
+    }
+  ],
+  "plans": [
+    {"name": "School", "cycle": 80, "intersections": [
+      {"name": "Oak", "offset": 0, "main": {"green": 36}, "side": {"green": 32}},
+      {"name": "Elm", "offset": 5, "main": {"green": 36}, "side": {"green": 32, "walk": 12, "flashing": 13}}
+    ]}
+  ],
+  "schedule": [
+    {"from": "00:00", "plan": "School"}
+  ]
+}
