@@ -2,6 +2,7 @@
 // from the scenario file and calls none of the controller's code, so it doesn't share its mistakes.
 import ./changes { Changes }
 import ./clock { million }
+import ./crossings { Longest }
 import ./pace { Pace }
 import ./plan { Street, base }
 import ./scenario { Scenario, Timings }
@@ -32,7 +33,8 @@ pub data Violation { node: Int, rule: Rule, first_at: Int, count: Int }
 type Watch {
   is_reference: Bool,
   has_bad_clock: Bool,  // Whether its clock or the reference's is set to drift beyond the limit.
-  timings: Timings,     // Under the plan that it's running.
+  timings: Timings,  // Under the plan that it's running.
+  crossings: Longest? = none,  // In a cycle that began with no estimate, these replace the plan's.
   restart_hold: Int,
   changes: Changes = Changes.new(),
   phase: Phase = :starting,
@@ -48,7 +50,7 @@ type Watch {
 pub type Audit {
   scenario: Scenario,
   reference: Int,
-  restart_holds: List<Int>,
+  longest: List<Longest>,
   watches: List<Watch?>,
   found: Map<(Int, Rule), Violation> = Map(),
 }
@@ -56,7 +58,7 @@ pub type Audit {
 pub fn Audit.new(scenario: Scenario) -> Audit {
   reference = scenario.find(scenario.reference) else panic("parse checks the reference")
   watches: List<Watch?> = List.filled(scenario.intersections.size, none)
-  Audit { scenario, reference, restart_holds: restart_holds(scenario), watches }
+  Audit { scenario, reference, longest: crossings.longest_in(scenario), watches }
 }
 
 // Returns each rule that an intersection broke, in the order that they were first broken.
@@ -68,24 +70,14 @@ fn phase_after(phase: Phase) -> Phase {
   :serving(if street is :main { Street.side } else { Street.main }, :walk)
 }
 
-fn clearance(timings: Timings, street: Street) -> Int {
-  [Interval.flashing, :yellow, :all_red].sum(interval => timings.planned(street, interval))
-}
-
-// Returns how long each intersection has to hold all red as it starts. It may have crashed during
+// Returns how long an intersection has to hold all red as it starts. It may have crashed during
 // either street's crossing, under base or any plan in the schedule.
-fn restart_holds(scenario: Scenario) -> List<Int> {
-  scheduled = Set.of(scenario.schedule.map(entry => entry.plan))
-  var holds = List.filled(scenario.intersections.size, 0)
-  for plan in 0..=scenario.plans.size {
-    if plan != base and not scheduled.has(scenario.plan_name(plan)) { continue }
-    for node, edit hold in holds {
-      timings = scenario.timings(node, plan)
-      hold = max(hold, max(clearance(timings, :main), clearance(timings, :side)))
-    }
-  }
-
-  holds
+fn restart_hold(timings: Timings, longest: Longest) -> Int {
+  clearing = [Interval.flashing, :yellow, :all_red]
+  max(
+    clearing.sum(interval => crossings.planned(timings, longest, :main, interval)),
+    clearing.sum(interval => crossings.planned(timings, longest, :side, interval)),
+  )
 }
 
 // The least and the most real time that a phase may take, and the rule that says so.
@@ -98,7 +90,7 @@ fn allowance(scenario: Scenario, watch: Watch) -> Allowance {
     return Allowance { least: hold, most: hold + slack(scenario, hold), too_short: :restart_hold }
   }
 
-  planned = timings.planned(street, interval)
+  planned = crossings.planned(timings, watch.crossings, street, interval)
   if interval is not :spare_green {
     most = planned + slack(scenario, planned)
     return Allowance { least: planned, most, too_short: :protected_time }
@@ -212,11 +204,12 @@ pub fn Audit.check(edit self, record: Record) {
   node = record.node
   if record.event is :starts {
     has_bad_clock = @is_beyond_limit(node) or @is_beyond_limit(@reference)
+    timings = @scenario.timings(node, base)
     @watches[node] = Watch {
       is_reference: node == @reference,
       has_bad_clock,
-      timings: @scenario.timings(node, base),
-      restart_hold: @restart_holds[node],
+      timings,
+      restart_hold: restart_hold(timings, @longest[node]),
       since: record.at,
       since_reading: record.reading,
     }
@@ -237,6 +230,10 @@ pub fn Audit.check(edit self, record: Record) {
   check_clock(@scenario, edit watch, record, rule => broken.push(rule))
   check_pace(@scenario, edit watch, record, rule => broken.push(rule))
   watch.changes.check(@scenario, record, rule => broken.push(rule))
+  if record.event is :enters(:serving(:main, :walk)) {
+    watch.crossings = if record.accuracy is none { @longest[node] } else { none }
+  }
+
   for rule in broken {
     first = Violation { node, rule, first_at: record.at, count: 0 }
     @found.get_or_insert((node, rule), first).count += 1

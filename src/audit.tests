@@ -1,6 +1,6 @@
 // These feed the audit runs that no real controller would make, to show that it objects to each.
 import ./controller { Receipt }
-import ./samples { crossing_file, sample_file }
+import ./samples { crossing_file, sample_file, scheduled_file }
 import ./simulation { Accuracy, Event, Freshness }
 
 const fresh_reply: Event = :hears(:used, :fresh)
@@ -70,6 +70,36 @@ test "the hold at a start has to allow for a plan's longer flashing, if that pla
   unscheduled = crossing_file.replace(`"plan": "AM"`, `"plan": "base"`)
   expect broken_by([free(17_000, enters(:walk))], unscheduled) == []
   expect broken_by([free(21_000, enters(:walk))], unscheduled) == [:bounded_phase]
+}
+
+// Elm's first cycle as far as main's yellow, with no estimate. AM's main walk is 9 s, not 7 s, and
+// its flashing is 11 s, not 10 s, which leave base's green 10 s to spare.
+fn broken_by_lengths(walk: Int, flashing: Int, spare: Int, scheduled: Str = "AM") -> List<Rule> {
+  file = scheduled_file
+    .replace(`"green": 46`, `"green": 46, "walk": 9, "flashing": 11`)
+    .replace(`"plan": "AM"`, `"plan": "` + scheduled + `"`)
+  records = [
+    free(17_000, enters(:walk)),
+    free(17_000 + walk, enters(:flashing)),
+    free(17_000 + walk + flashing, enters(:spare_green)),
+    free(17_000 + walk + flashing + spare, enters(:yellow)),
+  ]
+  broken_by(records, file)
+}
+
+test "with no estimate, a crossing may not be a millisecond shorter than a scheduled plan's" {
+  expect broken_by_lengths(9_000, 11_000, 10_000) == []
+  expect broken_by_lengths(8_999, 11_000, 10_000) == [:protected_time]
+  expect broken_by_lengths(9_000, 10_999, 10_000) == [:protected_time]
+  expect broken_by_lengths(9_000, 11_000, 13_000) == [:own_cycle]
+  expect broken_by_lengths(7_000, 10_000, 13_000, scheduled: "base") == []
+}
+
+test "joining partway through a cycle doesn't excuse a shorter crossing" {
+  file = scheduled_file.replace(`"green": 46`, `"green": 46, "walk": 9`)
+  opening: List<Record> = [free(17_000, enters(:walk)), joined(18_000, fresh_reply)]
+  expect broken_by(opening + [joined(26_000, enters(:flashing), 22)], file) == []
+  expect broken_by(opening + [joined(25_999, enters(:flashing), 22)], file) == [:protected_time]
 }
 
 test "a phase may not be skipped, or go on and on" {

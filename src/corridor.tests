@@ -1,6 +1,7 @@
 // Whole corridors with generated timings and trouble, judged by the audit.
 import json
 import ./audit { Audit, Violation }
+import ./plan { Street }
 import ./samples { crossing_file, sample_file, scheduled_file }
 import ./scenario {
   Delay, Green, HourAndMinute, Intersection, Link, NamedEntry, NamedPlan, Percent, RandomCrashes,
@@ -298,6 +299,52 @@ test "nobody is still crossing when the next green begins" (
       }
       else => {}
     }
+  })
+}
+
+// The walks or the flashings that base and the scheduled plans ask for, by the drawn numbers.
+fn DrawnSchedule.asked(
+  self,
+  own: DrawnSignal,
+  node: Int,
+  street: Street,
+  is_walk: Bool,
+) -> List<Int> {
+  turn = if street is :main { own.main } else { own.side }
+  var lengths: List<Int> = [if is_walk { turn.walk } else { turn.flashing }]
+  for (_, number) in @entries {
+    plan = @plans.get(number - 1) else continue
+    given = (if street is :main { plan.main_crossings } else { plan.side_crossings })[node]
+    if (if is_walk { given.walk } else { given.flashing }) is some(length) { lengths.push(length) }
+  }
+
+  lengths
+}
+
+// A signal that doesn't know the time can't tell who is at the curb. This doesn't ask the audit.
+test "whichever plan is due, a signal with no estimate gives people all its time to cross" (
+  drawn: DrawnCorridor,
+  day: DrawnSchedule,
+) {
+  set_time_limit(120s)
+  var corridor = day.added_to(drawn.scenario())
+  corridor.poll_interval = 60
+  corridor.random_crashes = RandomCrashes { mean_uptime: 400, lasts: 0 }
+
+  // A slow reference cuts nothing short, but followers that catch it give up their estimates.
+  if each(false, true) { corridor.intersections[1].drift_ppm = -100_000 }
+
+  var began_blind = [false; 3], since = [0; 3]
+  _ = simulation.run(corridor, record => {
+    node = record.node
+    :enters(:serving(street, interval)) = record.event else return
+    if street is :main and interval is :walk { began_blind[node] = record.accuracy is none }
+    if began_blind[node] and interval is :flashing | :spare_green {
+      asked = day.asked(drawn.signals[node], node, street, is_walk: interval is :flashing)
+      expect asked.all(length => record.at - since[node] >= length)
+    }
+
+    since[node] = record.at
   })
 }
 

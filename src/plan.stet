@@ -46,6 +46,14 @@ pub fn Plan.timing(self, street: Street) -> Timing {
   if street is :main { @main } else { @side }
 }
 
+// Whether each of its walks and flashings is at least as long as the other plan's.
+pub spec fn Plan.has_crossings_for(self, other: Plan) -> Bool {
+  @main.walk >= other.main.walk
+    and @main.flashing >= other.main.flashing
+    and @side.walk >= other.side.walk
+    and @side.flashing >= other.side.flashing
+}
+
 pub fn Plan.cycle(self) -> Int {
   claim result
     == @main.green + @main.yellow + @main.all_red + @side.green + @side.yellow + @side.all_red
