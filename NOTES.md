@@ -9,15 +9,17 @@ Each holds under every plan, and across every change of plan. *Corridor time* is
 1. No clock correction or change of plan shortens a yellow, an all-red, a walk or a flashing don't-walk. Each lasts at least as long as the running plan asks, in real time, and none is skipped. Only a crash may cut one short: the cabinet falls back to flashing red, an all-way stop, and the verdict doesn't count that interval.
 2. A controller's clock is never further from corridor time than it says, however messages are lost, delayed in either direction, reordered or repeated.
 3. Uncertainty grows while no fresh exchange succeeds, as fast as two clocks can part, which is twice the maximum drift. Hearing an old reply again doesn't bring it down.
-4. A controller whose uncertainty is over the limit, or that has had no exchange since it restarted, runs its own cycle: the greens and crossings of the plan that it's on, with no correction. It joins when its uncertainty is down to `rejoin_uncertainty`, and no sooner.
+4. A controller whose uncertainty is over the limit, or that has had no exchange since it restarted, runs its own cycle: the greens and crossings of the plan that it's on, or those of rule 10, with no correction. It joins when its uncertainty is down to `rejoin_uncertainty`, and no sooner.
 5. After a restart, nobody gets a green until a person who had just stepped off the curb has had time to cross, by the timings of the plan that was running then.
 6. No street waits for ever: a correction changes a green only by a bounded share, and a controller that stays in coordination gets in step with any accepted plan that lasts long enough.
 7. A controller starts and restarts on `base`, and changes plan only as a main green begins. It then takes the plan that's due at its estimate less its stated uncertainty, in coordination or not, or `base` if it has no estimate.
 8. While clocks keep to the drift limit, no signal changes to a plan before its entry's time has truly come, or goes back to an earlier entry except by restarting.
 9. A change of plan alone never gives a BROKEN verdict.
+10. In a cycle that begins with no estimate, for any reason and at any hour, no walk or flashing is shorter than `base` or any scheduled plan asks, unless a crash cuts it. That stands even if the signal joins partway through. The verdict checks this.
 
 ## Other rules that a user would notice
 - A green is corrected only if the controller is in coordination as that green ends. So a signal that drops out at that point in every cycle can stay out of step, with no rule broken.
+- A signal that joins partway through a cycle with rule 10's longer crossings finishes that cycle uncorrected. Corrections begin with its next main green. If no scheduled plan has a longer crossing than `base` at that intersection, they begin at once.
 - A correction goes whichever way takes fewer cycles. With very little spare green, a small jump in the estimate can send a coordinated signal the long way round, up to half a cycle from the plan.
 - A `network` on the reference's own intersection is ignored, even at 100% loss.
 - The reference's clock runs through a crash, so a restarted reference rejoins at once, after the same all-red hold as any other controller. Nobody takes over while it's down.
@@ -34,7 +36,7 @@ Each holds under every plan, and across every change of plan. *Corridor time* is
 - `--only` narrows the trace, but the summary and the verdict always cover the whole corridor.
 - Plans are told apart by name. An entry for the plan that a signal is already running adds no `BEGINS` line, though it starts a new wait, and nor does a restart's return to `base`.
 - A plan's walk and flashing apply from the main green at which a signal begins that plan. One that's left out, or is `null`, is the intersection's own, whichever plan ran before.
-- A plan that's in no schedule entry can never run, so it doesn't lengthen the hold after a start. Nor does a longer walk, and a shorter flashing never shortens it.
+- A plan that's in no schedule entry can never run, so it lengthens neither the hold after a start nor rule 10's crossings. A longer walk doesn't lengthen the hold, and a shorter flashing never shortens it.
 - There is a day before the run. If a controller's estimate less its uncertainty is just before time 0 as a main green begins, it runs the last entry's plan for that cycle, even if there's an entry at 00:00.
 - A plan's cycles don't start again at midnight, even if they don't divide a day.
 - An entry whose time is the very moment that the run ends never came, so the entry before it isn't missed.

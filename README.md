@@ -38,6 +38,7 @@ A *wait* runs, in corridor time, from an entry's time to a signal's next green o
 - **Correcting** (src/plan.stet, src/signal.stet). Each street's turn is walk, flashing don't-walk, *spare green*, yellow and all-red. All are timed on a clock that's never adjusted. A correction only cuts or stretches spare green, whichever gets in step in fewer cycles. The other intervals are padded for drift.
 - **Leaving and rejoining** (src/controller.stet). Above the limit, or after a restart, a controller runs the engineer's timings uncorrected. It rejoins once an exchange brings its uncertainty down to `rejoin_uncertainty`.
 - **Changing plans** (src/schedule.stet, src/controller.stet). As each main green begins, a controller takes the plan that's due at its estimate less its uncertainty, so it's never early and may skip a brief entry. With no estimate it takes `base`. The usual corrections then bring it into step.
+- **Crossing with no estimate** (src/controller.stet). Any plan may be due then. So a cycle that begins with no estimate is on `base`, but each street gets the longest walk, and separately the longest flashing, that `base` or any scheduled plan gives it. The extra comes out of that street's spare green, and the green grows only by what doesn't fit. The trace shows these as the planned lengths, with no `BEGINS` line, and lateness goes by `base`.
 - **Restarting** (src/controller.stet). A controller holds all red at every start, for the longest flashing, yellow and all-red of either street. It can't tell which plan it crashed under, so it takes the longest of `base` and every plan in the schedule.
 
 ## The scenario file
@@ -77,7 +78,7 @@ The proofs are about one controller and its exchanges with the reference. They a
 
 Two limits apply throughout:
 - **The time is the reference's.** Errors, offsets and the schedule go by its clock, which nothing corrects. At 100 ppm it can stray 9 seconds a day from real time, which is what the trace shows.
-- **A crossing is protected by the plan that the signal is running, which may not be the one that's due.** A signal that's unsure of the time changes plan late. One with no estimate, as after a restart with its link down, gives `base`'s crossings even in school hours, and the verdict allows that.
+- **A crossing is protected by the plan that the signal is running, which may not be the one that's due.** A signal that has an estimate, but is unsure of it, changes plan late, and the verdict allows that. Only a cycle that begins with no estimate at all gets the longest crossings.
 
 **Proved,** numbered as the rules are in NOTES.md
 1. Unless it crashes, a controller gives every yellow, all-red, walk and flashing don't-walk the full real time that its running plan asks, and never skips one. No clock correction changes their lengths, and no plan changes a yellow or an all-red.
@@ -85,9 +86,11 @@ Two limits apply throughout:
 3. Between exchanges a follower's uncertainty grows at twice the maximum drift or a little more, give or take a millisecond. A repeated reply, or one from before a restart, changes nothing that it knows.
 4. It starts out of coordination, and joins exactly when its uncertainty is down to `rejoin_uncertainty`, which for a follower takes a reply. It leaves exactly when the uncertainty is over the limit or its replies contradict each other. A reply that's clearly outside its stated uncertainty is a contradiction, even with a faulty clock. Out of coordination, it corrects no green.
 5. After a start, it holds all red for at least the longer street's flashing, yellow and all-red, under whichever plan it was running when it crashed.
-6. A correction changes a green by no more than the allowed share, and a follower keeps polling. A coordinated signal steers by a time that's within the uncertainty limit of the reference's. From any lateness it gets into step and stays there, as long as it stays in coordination and on one plan, and no cycle *slips* by more than half of what that plan's greens can cut.
+6. A correction changes a green by no more than the allowed share, and a follower keeps polling. A coordinated signal steers by a time that's within the uncertainty limit of the reference's. From any lateness at a main green, it gets into step and stays there, as long as it stays in coordination and on one plan, and no cycle *slips* by more than half of what that plan's greens can cut.
 7. It starts on `base`, and changes plan only as a main green begins. It then takes the plan that's due at its estimate less its uncertainty, or `base` if it has no estimate or no schedule.
 8. It never changes to a plan before that entry's time, and never goes back to an earlier entry except by restarting.
+
+Rule 10 is proved too. In a cycle that begins with no estimate, each walk and flashing gets the full real time that `base` or any scheduled plan asks, even if the signal joins partway through. Each is planned as the longest of those and no more, and a green grows only by what doesn't fit.
 
 In rule 6, a cycle's slip is the padding for drift, plus the time by which its phases overrun and the distance that the estimate moves. In step means that each main green begins within the largest such slip of the engineer's offset, by the controller's estimate. Getting there takes at most 1 + 2 × cycle / (cut + stretch) cycles, rounded up, where cut and stretch are what one cycle's corrections may take and add. Every plan that's accepted has room to slip by its padding, a millisecond in each phase and three times the maximum drift.
 
@@ -100,11 +103,12 @@ It's also proved that a controller's arithmetic can't overflow, and that it's gi
 - The output and the audit itself. The waits are compared with a slow model.
 - That a change of plan alone never gives a BROKEN verdict (rule 9).
 
-**Checked on every run.** An audit (src/audit.stet, src/pace.stet, src/changes.stet) gives the verdict. It takes its numbers from the scenario, and calls none of the controller's code. The tests feed it runs that break each rule, and run it on corridors with generated timings, crossings, schedules and faults.
+**Checked on every run.** An audit (src/audit.stet, src/pace.stet, src/changes.stet, src/crossings.stet) gives the verdict. It takes its numbers from the scenario, and calls none of the controller's code. The tests feed it runs that break each rule, and run it on corridors with generated timings, crossings, schedules and faults.
 
 | Rule | What the audit checks |
 |-|-|
 | 1, 5 | The order of the phases, and each one's real time, against the plan that the signal is running. The hold at a start goes by `base` and every scheduled plan. Real time is in whole milliseconds, so it also checks, to the nanosecond, that the clock's readings would have been enough on the fastest clock allowed |
+| 10 | The same, for a cycle that begins with no estimate, against the longest walk and flashing of `base` and the scheduled plans |
 | 2 | The true error, at each event and the millisecond before it. The proof covers the moments between |
 | 3 | The uncertainty falls only at a fresh reply, and otherwise grows at twice the maximum drift, less a millisecond. The simulator says which replies are fresh, and not the controller |
 | 4 | Joining and leaving, against both thresholds and neither early nor late, and the greens of its own cycle |

@@ -2,7 +2,7 @@
 // its clock's reading, carries its messages and calls `step` again by `next_deadline`.
 import ./clock { Instant, MaxDrift, Offset, Span, Time, can_follow, million, reads }
 import ./estimate { Bounds, Estimate, Exchange }
-import ./plan { Period, Plan, base }
+import ./plan { Period, Plan, Street, base }
 import ./schedule { Due, Schedule }
 import ./signal { Signal, clearance, time_owed }
 
@@ -13,7 +13,8 @@ must only panic explicitly
 pub data Settings {
   plans: Frozen<List<Plan>>,  // By their numbers.
   schedule: Schedule,
-  restart_hold: Span,  // See `hold_for`.
+  restart_hold: Span,   // See `hold_for`.
+  cautious_plan: Plan,  // See `cautious_plan_for`.
   max_drift: MaxDrift,
   uncertainty_limit: Span,
   rejoin_uncertainty: Span,  // A lower bar for rejoining keeps a controller from flapping.
@@ -42,6 +43,41 @@ pub fn hold_for(plans: [Plan], schedule: Schedule) -> Span {
   }
 
   clearance(plans[slowest])
+}
+
+// Returns the timings for a cycle that begins with no estimate. Any plan may be due then, so
+// they're base's with the longest walks and flashings of all that can run.
+pub fn cautious_plan_for(plans: [Plan], schedule: Schedule) -> Plan {
+  require base < plans.size
+  claim every plan in 0..plans.size {
+    if schedule.may_run(plan) { result.has_crossings_for(plans[plan]) }
+  }
+
+  // Each is some such plan's, and base changes no more than it must to make room.
+  claim every street: Street {
+    any plan in 0..plans.size {
+      schedule.may_run(plan) and result.timing(street).walk == plans[plan].timing(street).walk
+    }
+  }
+
+  claim every street: Street {
+    any plan in 0..plans.size {
+      schedule.may_run(plan)
+        and result.timing(street).flashing == plans[plan].timing(street).flashing
+    }
+  }
+
+  claim result.is_made_from(plans[base])
+
+  var cautious = plans[base]
+  for number, plan in plans {
+    main = cautious.main.lengthened_for(plan.main)
+    side = cautious.side.lengthened_for(plan.side)
+    longer = Plan { ..cautious, main, side }
+    if longer != cautious and schedule.may_run(number) { cautious = longer }
+  }
+
+  cautious
 }
 
 pub type Role = reference | follower
@@ -108,9 +144,11 @@ pub type Controller {
   pub readonly is_coordinated: Bool,
   pub readonly signal: Signal,
   pub readonly plan_number: Size,
+  pub readonly is_cautious: Bool,  // Whether this cycle has longer crossings than base's own.
   pub readonly next_poll: Int,
 }
   claim @plan_number < @settings.plans.size and @settings.schedule.may_run(@plan_number)
+  claim if @is_cautious { @plan_number == base }
   claim @signal.restart_hold == @settings.restart_hold
   claim if @knowledge is :nothing or @settings.schedule.entries.is_empty() { @plan_number == base }
   claim if @knowledge is :bounded(bounds) {
@@ -136,7 +174,7 @@ pub fn Controller.start(settings: Settings, role: Role, boot: Int, now: Time) ->
   claim not result.is_coordinated and result.signal == Signal.new(now, settings.restart_hold)
   claim result.knowledge == if role is :reference { Knowledge.exact } else { Knowledge.nothing }
   claim result.settings == settings and result.boot == boot and result.plan_number == base
-  claim result.now == now and result.next_poll == now
+  claim result.now == now and result.next_poll == now and not result.is_cautious
 
   Controller {
     settings,
@@ -146,21 +184,25 @@ pub fn Controller.start(settings: Settings, role: Role, boot: Int, now: Time) ->
     is_coordinated: false,
     signal: Signal.new(now, settings.restart_hold),
     plan_number: base,
+    is_cautious: false,
     next_poll: now,
   }
 }
 
 // The timings that it's running.
-pub fn Controller.plan(self) -> read Plan { @settings.plans[@plan_number] }
+pub fn Controller.plan(self) -> read Plan {
+  if @is_cautious { @settings.cautious_plan } else { @settings.plans[@plan_number] }
+}
 
 pub fn Controller.is_reference(self) -> Bool { @knowledge is :exact }
 
-// The offset that the signal steers by, or none while it runs its own cycle.
+// The offset that the signal steers by, or none while it runs its own cycle. A cautious cycle may
+// be longer than base's, so it has no place in corridor time, and is left to finish uncorrected.
 pub fn Controller.steering_offset(self) -> Offset? {
-  claim (result is not none) == @is_coordinated
-  claim if @is_coordinated { result == @knowledge.estimate(@now)?.offset }
+  claim (result is not none) == (@is_coordinated and not @is_cautious)
+  claim if result is not none { result == @knowledge.estimate(@now)?.offset }
 
-  if @is_coordinated { @knowledge.estimate(@now)?.offset } else { none }
+  if @is_coordinated and not @is_cautious { @knowledge.estimate(@now)?.offset } else { none }
 }
 
 // Does whatever is due, and returns a request if one should go to the reference.
@@ -198,12 +240,23 @@ pub fn Controller.step(edit self, now: Time) -> Request? {
   claim @plan_number
     == if @begins_cycle(before) { @entry_due()?.plan else base } else { before.plan_number }
 
+  // So do the crossings. A cycle that begins with an estimate is never cautious.
+  claim if not @begins_cycle(before) {
+    @is_cautious == before.is_cautious
+  } else if @knowledge.estimate(now) is none {
+    @plan() == @settings.cautious_plan
+  } else {
+    not @is_cautious
+  }
+
   @is_coordinated = may_coordinate(@settings, @knowledge.estimate(now), @is_coordinated)
   @now = now
-  (offset, last_phase) = (@steering_offset(), @signal.phase)
-  @signal.advance(@settings.plans[@plan_number], @settings.max_drift, offset, now)
+  (plan, offset, last_phase) = (@plan(), @steering_offset(), @signal.phase)
+  @signal.advance(plan, @settings.max_drift, offset, now)
   if @signal.phase is :serving(:main, :walk) and last_phase is not :serving(:main, :walk) {
     @plan_number = plan_to_take(@settings, @knowledge, now)
+    @is_cautious =
+      @knowledge.estimate(now) is none and @settings.cautious_plan != @settings.plans[base]
   }
 
   if @is_reference() or now < @next_poll { return none }
@@ -259,6 +312,7 @@ pub fn Controller.receive(edit self, reply: Reply, now: Time) -> Receipt {
   spec before = old self
   claim @now == now and @signal == before.signal and @next_poll == before.next_poll
   claim @settings == before.settings and @boot == before.boot and @plan_number == before.plan_number
+  claim @is_cautious == before.is_cautious
   claim if reply.request.boot != @boot or reply.request.sent > now {
     @knowledge == before.knowledge
   }

@@ -6,6 +6,7 @@ fn settings() -> Settings {
     plans: Frozen.of([sample_plan]),
     schedule: Schedule { entries: Frozen.of([]) },
     restart_hold: 17_000,
+    cautious_plan: sample_plan,
     max_drift: 100,
     uncertainty_limit: 100,
     rejoin_uncertainty: 80,
@@ -102,6 +103,14 @@ fn Controller.run_until(edit self, phase: signal.Phase) {
   while @signal.phase != phase { _ = @step(@next_deadline()) }
 }
 
+// Runs through the next such phase, and returns how long it lasted.
+fn Controller.time_in(edit self, phase: signal.Phase) -> Int {
+  @run_until(phase)
+  began = @now
+  @run_until(phase.next())
+  @now - began
+}
+
 test "a controller takes a plan only if the earliest time it could be has reached the entry" {
   // The first green is at 17,003 ms, and the reference is unsure by a millisecond.
   (from, expected) = each((17_002, 1), (17_003, base))
@@ -163,4 +172,42 @@ test "a controller holds all red for as long as it's told, though it starts on b
   var controller = Controller.start(told, each(Role.all), boot: 2, now: 0)
   controller.run_until(:serving(:main, :walk))
   expect controller.now == 20_003 and controller.plan_number == base
+}
+
+fn with_side(green: Int, walk: Int, flashing: Int) -> Plan {
+  Plan { ..sample_plan, side: plan.Timing { ..sample_plan.side, green, walk, flashing } }
+}
+
+test "the longest walk and flashing take up spare green, and then make the green longer" {
+  // Base's side green is 20 s, with a walk of 5 s and a flashing of 12 s.
+  plans = [
+    sample_plan,
+    with_side(40_000, 7_000, 1_000),
+    with_side(40_000, 1_000, 14_000),
+    with_side(3_600_000, 3_599_999, 1),
+    with_side(3_600_000, 1, 3_599_999),
+  ]
+
+  (numbers, expected) = each(
+    ([base, base], sample_plan),
+    ([1, 1], with_side(20_000, 7_000, 12_000)),
+    ([2, 1], with_side(21_000, 7_000, 14_000)),
+    ([3, 4], with_side(7_199_998, 3_599_999, 3_599_999)),
+  )
+  entries =
+    List.filled_by(2, position => Entry { from: position * 60_000, plan: numbers[position] })
+  expect cautious_plan_for(plans, Schedule { entries: Frozen.of(entries) }) == expected
+}
+
+test "joining keeps a cycle's longer crossings, and corrections begin with the next cycle" {
+  // With no longer crossing to give, there's nothing to wait for.
+  (cautious_plan, spare, walk) =
+    each((with_side(21_000, 7_000, 14_000), 13_000, 7_002), (sample_plan, 7_000, 5_002))
+  var controller = Controller.start(Settings { ..settings(), cautious_plan }, :follower, 2, now: 0)
+  controller.run_until(:serving(:main, :flashing))
+  expect controller.receive(reply_to(25_000, 20), 25_040) == :used and controller.is_coordinated
+  expect controller.time_in(:serving(:main, :spare_green)) == spare
+  expect controller.time_in(:serving(:side, :walk)) == walk
+  expect controller.time_in(:serving(:main, :spare_green)) < 13_000
+  expect controller.time_in(:serving(:side, :walk)) == 5_002
 }

@@ -12,14 +12,15 @@ pub fn Street.other(self) -> Street {
   if self is :main { :side } else { :main }
 }
 
-// No interval is longer than an hour.
+// No interval is longer than an hour, but a green may have to hold two that long.
 pub type Period = Int where 1 <= it <= 3_600_000
 pub type PeriodOrZero = Int where 0 <= it <= 3_600_000
+type GreenPeriod = Int where 1 <= it <= 7_200_000
 
 // One street's turn. Its green begins with the walk and the flashing don't-walk of the crosswalk
 // beside it. What's left is the spare green, which is all that a correction may change.
 pub data Timing {
-  green: Period,
+  green: GreenPeriod,
   walk: Period,
   flashing: Period,
   yellow: Period,
@@ -29,6 +30,13 @@ pub data Timing {
 pub fn Timing.spare_green(self) -> Int { @green - @walk - @flashing }
 
 pub fn Timing.total(self) -> Int { @green + @yellow + @all_red }
+
+// Returns this turn with the other's walk and flashing, each where it's longer. They take up spare
+// green first.
+pub fn Timing.lengthened_for(self, other: Timing) -> Timing {
+  (walk, flashing) = (max(@walk, other.walk), max(@flashing, other.flashing))
+  Timing { ..self, walk, flashing, green: max(@green, walk + flashing) }
+}
 
 pub type CorrectionPercent = Int where 1 <= it <= 50
 
@@ -52,6 +60,15 @@ pub spec fn Plan.has_crossings_for(self, other: Plan) -> Bool {
     and @main.flashing >= other.main.flashing
     and @side.walk >= other.side.walk
     and @side.flashing >= other.side.flashing
+}
+
+// Whether it's the other plan, but for its crossings and for any green that they don't fit in.
+pub spec fn Plan.is_made_from(self, other: Plan) -> Bool {
+  (@offset, @max_correction) == (other.offset, other.max_correction) and every street: Street {
+    (ours, theirs) = (@timing(street), other.timing(street))
+    (ours.yellow, ours.all_red) == (theirs.yellow, theirs.all_red)
+      and ours.green == max(theirs.green, ours.walk + ours.flashing)
+  }
 }
 
 pub fn Plan.cycle(self) -> Int {

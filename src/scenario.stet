@@ -2,7 +2,7 @@
 // simulate. Its times are in seconds, and a value's `units` are milliseconds.
 import json { Json }
 import ./clock { MaxDrift, million }
-import ./controller { Settings, hold_for }
+import ./controller { Settings, cautious_plan_for, hold_for }
 import ./plan { CorrectionPercent, Plan, Street, Timing, base }
 import ./schedule { Entry, Schedule, TimeOfDay }
 import ./signal { Interval, cycle_padding, time_owed }
@@ -242,6 +242,8 @@ pub fn Scenario.settings(self, node: Int, schedule: Schedule) -> Settings {
   claim result.plans.size == @plans.size + 1 and result.schedule == schedule
   claim every plan in 0..=@plans.size { result.plans[plan] == @plan(@timings(node, plan)) }
   claim result.restart_hold == hold_for(result.plans.value, schedule)
+  claim result.cautious_plan == cautious_plan_for(result.plans.value, schedule)
+  claim result.restart_hold >= time_owed(result.cautious_plan, :starting)
   claim result.max_drift == @max_drift_ppm and result.uncertainty_limit == @uncertainty_limit.units
   claim result.rejoin_uncertainty
     == (@rejoin_uncertainty?.units else (@uncertainty_limit.units * 80 / 100))
@@ -250,10 +252,12 @@ pub fn Scenario.settings(self, node: Int, schedule: Schedule) -> Settings {
   limit = @uncertainty_limit.units
   plans = Frozen.of(List.filled_by(@plans.size + 1, plan => @plan(@timings(node, plan))))
   restart_hold = hold_for(plans.value, schedule)
+  cautious_plan = cautious_plan_for(plans.value, schedule)
   Settings {
     plans,
     schedule,
     restart_hold,
+    cautious_plan,
     max_drift: @max_drift_ppm,
     uncertainty_limit: limit,
     rejoin_uncertainty: @rejoin_uncertainty?.units else (limit * 4 / 5),

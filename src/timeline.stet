@@ -2,6 +2,7 @@
 import unicode
 import ./clock { million }
 import ./controller { Receipt }
+import ./crossings { Longest }
 import ./plan { Street, base }
 import ./scenario { Scenario, Seconds, Timings }
 import ./signal { Interval, Phase }
@@ -59,7 +60,12 @@ pub fn green_lateness(timings: Timings, corridor_time: Int) -> Int {
   if lateness * 2 > cycle { lateness - cycle } else { lateness }
 }
 
-type Showing { plan: Int = base, phase: Phase = :starting, since: Int = 0 }
+type Showing {
+  plan: Int = base,
+  crossings: Longest? = none,  // In a cycle that began with no estimate, these replace the plan's.
+  phase: Phase = :starting,
+  since: Int = 0,
+}
 
 pub type Timeline {
   scenario: Scenario,
@@ -67,6 +73,7 @@ pub type Timeline {
   shows_messages: Bool,
   time_width: Int,
   name_width: Int,
+  longest: List<Longest>,
   showing: List<Showing>,
 }
 
@@ -82,6 +89,7 @@ pub fn Timeline.new(scenario: Scenario, only: Int?, shows_messages: Bool) -> Tim
     shows_messages,
     time_width: time_text(scenario.duration.units).size,
     name_width,
+    longest: crossings.longest_in(scenario),
     showing: List.filled(scenario.intersections.size, Showing {}),
   }
 }
@@ -114,7 +122,7 @@ fn Timeline.describe_change(self, record: Record, phase: Phase) -> Text {
   }
 
   :serving(street, interval) = last.phase else return "{text} (held all red {lasted})"
-  planned = seconds_text(timings.planned(street, interval))
+  planned = seconds_text(crossings.planned(timings, last.crossings, street, interval))
   "{text} ({interval_name(interval)} took {lasted} of {planned})"
 }
 
@@ -144,6 +152,9 @@ pub fn Timeline.line(edit self, record: Record) -> Text? {
   if record.event is :starts { showing = Showing { since: record.at } }
   if record.event is :begins(plan) { showing.plan = plan }
   if record.event is :enters(phase) { showing = Showing { ..showing, phase, since: record.at } }
+  if record.event is :enters(:serving(:main, :walk)) {
+    showing.crossings = if record.accuracy is none { @longest[record.node] } else { none }
+  }
 
   mode = if record.event is :crashes {
     "down"
