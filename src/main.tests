@@ -157,3 +157,12 @@ test "a cycle that begins with no estimate has the longest scheduled crossings" 
     expect run_case(name, "--only Elm") == CommandResult { stdout: case_file("{name}.out") }
   })
 }
+
+test "a network on the reference is refused, with a pointer to outages" with scenarios {
+  with_tool(() => {
+    expect run_case("reference-network", "--summary") == refusal(
+      "Oak: the reference can't have a network, since it has no link of its own: "
+        + "use outages to cut it off"
+    )
+  })
+}
