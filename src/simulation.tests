@@ -166,6 +166,30 @@ test "an intersection's own network replaces the corridor's" {
   expect history(corridor, elm) == [(0, :starts), (7, :joins)]
 }
 
+test "trouble that's asked for at any intersection either shows in the run or is refused" {
+  trouble = each(
+    `"drift_ppm": 5000`,
+    `"crashes": [{"at": 100, "lasts": 30}]`,
+    `"outages": [{"at": 100, "lasts": 30}]`,
+    `"network": {"loss_percent": 100}`,
+    `"network": {"repeat_percent": 100}`,
+    `"network": {"straggler_percent": 100}`,
+    `"network": {"to_reference": {"min": 1, "max": 1}}`,
+    `"network": {"from_reference": {"min": 1, "max": 1}}`,
+  )
+  (reference, name) = (each("Oak", "Elm"), each("Oak", "Elm"))
+  healthy = sample_file.replace(`"reference": "Oak"`, "\"reference\": \"{reference}\"")
+  field = "\"name\": \"{name}\""
+  troubled = scenario.parse(healthy.replace(field, "{field}, {trouble}")) catch e {
+    expect name == reference and trouble.starts_with(`"network"`)
+    expect e.message.starts_with("{name}: ")
+    return
+  }
+
+  is_ignored = records_of(troubled) == records_of(scenario.parse(healthy))
+  expect not is_ignored
+}
+
 test "a controller is looked at just before each thing that happens to it, and at the end" {
   var corridor = scenario.parse(sample_file)
   node = each(oak, elm)
