@@ -21,7 +21,6 @@ Each holds under every plan, and across every change of plan. *Corridor time* is
 - A green is corrected only if the controller is in coordination as that green ends. So a signal that drops out at that point in every cycle can stay out of step, with no rule broken.
 - A signal that joins partway through a cycle with rule 10's longer crossings finishes that cycle uncorrected. Corrections begin with its next main green. If no scheduled plan has a longer crossing than `base` at that intersection, they begin at once.
 - A correction goes whichever way takes fewer cycles. With very little spare green, a small jump in the estimate can send a coordinated signal the long way round, up to half a cycle from the plan.
-- A `network` on the reference's own intersection is ignored, even at 100% loss.
 - The reference's clock runs through a crash, so a restarted reference rejoins at once, after the same all-red hold as any other controller. Nobody takes over while it's down.
 - A controller whose replies contradict each other has caught some clock beyond the drift limit. It leaves coordination and stays out until it restarts. It has no estimate, so it goes to `base` at its next main green, which doesn't count as going back.
 - A reply is fresh the first time that it's heard, however late, if its request was sent since the last restart. A repeated request gets two replies, and each is fresh.

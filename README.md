@@ -61,7 +61,7 @@ It's JSON, as in [scenarios/bad-day.json](scenarios/bad-day.json). Times are in 
 | . `name`, `offset` | Main's green starts `offset` into each cycle of corridor time | |
 | . `main`, `side` | `{"green", "walk", "flashing", "yellow", "all_red"}`, each up to an hour. Walk and flashing are part of the green | |
 | . `drift_ppm` | Fixes this clock's rate, even beyond the maximum | wanders within it |
-| . `network` | Replaces the whole of `network` for this link. The reference has no link, so its own is ignored | |
+| . `network` | Replaces the whole of `network` for this link. The reference has no link, so one there is refused unless it's `null`. Cut it off with `outages` | |
 | . `crashes`, `outages` | Lists of `{"at", "lasts"}`. An outage cuts it off from the network | none |
 | `plans` | Other timings, as in [scenarios/weekday.json](scenarios/weekday.json). The scenario's own are the plan `base` | none |
 | . `name`, `cycle` | Every plan's cycles count from corridor time 0, which is midnight | |

@@ -401,8 +401,8 @@ pub fn parse(source: [u8]) -> Scenario {
     fail Invalid { message: "{names_along(e.path, source)}{e}" }
   }
 
-  if scenario.find(scenario.reference) is none {
-    fail Invalid { message: "the reference, {scenario.reference}, isn't one of the intersections" }
+  reference = scenario.find(scenario.reference) else fail Invalid {
+    message: "the reference, {scenario.reference}, isn't one of the intersections",
   }
 
   var names = Set<Text>()
@@ -428,5 +428,12 @@ pub fn parse(source: [u8]) -> Scenario {
   }
 
   scenario.check_schedule()
+  if scenario.intersections[reference].network is not none {
+    fail Invalid {
+      message: "{scenario.reference}: the reference can't have a network, "
+        + "since it has no link of its own: use outages to cut it off",
+    }
+  }
+
   scenario
 }

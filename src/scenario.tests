@@ -33,6 +33,12 @@ test "a corridor that couldn't be coordinated is refused" {
   )
 }
 
+test "even an empty network on the reference is refused, but a null counts as left out" {
+  oak = `"name": "Oak"`
+  expect problem_after(oak, oak + `, "network": {}`).starts_with("Oak: the reference can't have")
+  expect parse(sample_file.replace(oak, oak + `, "network": null`)) == parse(sample_file)
+}
+
 test "a value that makes no sense is refused, with its place" {
   expect problem_after(`"yellow": 3,`, `"yellow": 0,`)
     == `"intersections[1].side.yellow": must be 0.001 to 3600`
