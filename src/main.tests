@@ -166,3 +166,12 @@ test "a network on the reference is refused, with a pointer to outages" with sce
     )
   })
 }
+
+test "each --only counts, and a repeated name counts once" with scenarios {
+  with_tool(() => {
+    expect run_case("three-signals", "--only Pine --only Oak --only Pine")
+      == CommandResult { stdout: case_file("three-signals.out") }
+    expect run_case("three-signals", "--only Ash --only Elm")
+      == refusal("no intersection is named Ash")
+  })
+}
