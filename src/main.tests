@@ -175,3 +175,21 @@ test "each --only counts, and a repeated name counts once" with scenarios {
       == refusal("no intersection is named Ash")
   })
 }
+
+test "any names pick their lines out of the full trace, unless one is unknown" with scenarios {
+  names = List.filled_by(each(1..=3), _ => each("Oak", "Elm", "Pine", "Ash"))
+  with_tool(() => {
+    result = run_case("three-signals", names.map(name => "--only {name}").join(" ") + " --messages")
+    if names.has("Ash") {
+      expect result == refusal("no intersection is named Ash")
+      return
+    }
+
+    // The lines of the trace are those that begin with a time.
+    whole = run_case("three-signals", "--messages").stdout.lines()
+    expect result.exit_code == 0
+    expect result.stdout.lines() == whole.filter(line => {
+      not line.starts_with("0:") or names.any(name => line.words().get(1) == name)
+    })
+  })
+}
