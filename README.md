@@ -9,6 +9,8 @@ Simulates traffic signal controllers that keep their clocks in step over an unre
     tmp/main scenarios/bad-clock.json --summary            # a clock beyond the limit breaks rules
     tmp/main scenarios/weekday.json --summary              # a day of rush-hour and night plans
 
+Give `--only` once for each intersection to trace. Their lines keep the full trace's order, and an unknown name is refused.
+
 It exits with 0 if it saw no rule broken, 1 if it saw one, 2 if the input is refused and 101 if the output couldn't be written. Here are a few lines of Elm's trace, as it corrects a green and then loses its link for 25 minutes:
 
            time  where  mode         uncertainty  true error  event

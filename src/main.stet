@@ -13,11 +13,11 @@ import ./timeline { Timeline }
 
 // Simulates traffic signals that keep their clocks in step over an unreliable network.
 data Options {
-  file: cli.File,  // a JSON file with the corridor's timings, limits and faults
-  seed: Int?,      // use this seed in place of the file's
-  only: Text?,     // trace just this intersection
-  messages: Bool,  // trace the timestamp exchanges too
-  summary: Bool,   // leave out the trace
+  file: cli.File,         // a JSON file with the corridor's timings, limits and faults
+  seed: Int?,             // use this seed in place of the file's
+  only: List<Text> = [],  // trace just this intersection, and any others named this way
+  messages: Bool,         // trace the timestamp exchanges too
+  summary: Bool,          // leave out the trace
 }
 
 Options is cli.Cli { file as "SCENARIO", only as "--only NAME" }
@@ -26,8 +26,9 @@ fn load(options: Options) -> Scenario {
   source = io.read(options.file.path()) catch e { fail Invalid { message: "{e}" } }
   var corridor = scenario.parse(source)
   if options.seed is some(seed) { corridor.seed = seed }
-  if options.only is some(name) and corridor.find(name) is none {
-    fail Invalid { message: "no intersection is named {name}" }
+  known = Set.of(corridor.intersections.map(intersection => intersection.name))
+  if options.only.first_where(name => not known.has(name)) is some(unknown) {
+    fail Invalid { message: "no intersection is named {unknown}" }
   }
 
   corridor
@@ -35,8 +36,7 @@ fn load(options: Options) -> Scenario {
 
 // Returns false if a rule was seen to be broken.
 fn simulate_and_print(corridor: Scenario, options: Options, add: fn([u8]) fails io.Error) -> Bool {
-  only = if options.only is some(name) { corridor.find(name) } else { none }
-  var lines = Timeline.new(corridor, only, options.messages)
+  var lines = Timeline.new(corridor, options.only, options.messages)
   var audit = Audit.new(corridor), totals = Summary.new(corridor)
   if not options.summary { add(lines.header()) }
   end = simulation.run(corridor, record => {

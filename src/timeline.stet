@@ -69,7 +69,7 @@ type Showing {
 
 pub type Timeline {
   scenario: Scenario,
-  only: Int?,  // The one intersection to show, if the engineer named one.
+  is_traced: List<Bool>,  // For each intersection.
   shows_messages: Bool,
   time_width: Int,
   name_width: Int,
@@ -77,7 +77,9 @@ pub type Timeline {
   showing: List<Showing>,
 }
 
-pub fn Timeline.new(scenario: Scenario, only: Int?, shows_messages: Bool) -> Timeline {
+// `only` names the intersections to trace. If it's empty, they all are.
+pub fn Timeline.new(scenario: Scenario, only: [Text], shows_messages: Bool) -> Timeline {
+  named = Set.of(only)
   var name_width = "where".size
   for intersection in scenario.intersections {
     name_width = max(name_width, unicode.display_width(intersection.name))
@@ -85,7 +87,7 @@ pub fn Timeline.new(scenario: Scenario, only: Int?, shows_messages: Bool) -> Tim
 
   Timeline {
     scenario,
-    only,
+    is_traced: scenario.intersections.map(own => named.is_empty() or named.has(own.name)),
     shows_messages,
     time_width: time_text(scenario.duration.units).size,
     name_width,
@@ -146,7 +148,7 @@ fn Timeline.describe(self, record: Record) -> Text? {
 
 // Returns the line for this record, if it has one. Pass it every record, in order.
 pub fn Timeline.line(edit self, record: Record) -> Text? {
-  if @only is some(node) and node != record.node { return none }
+  if not @is_traced[record.node] { return none }
   what = try @describe(record)
   edit showing = @showing[record.node]
   if record.event is :starts { showing = Showing { since: record.at } }
