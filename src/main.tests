@@ -193,3 +193,11 @@ test "any names pick their lines out of the full trace, unless one is unknown" w
     })
   })
 }
+
+test "a message that reaches a controller that's cut off or down has a line there" with scenarios {
+  with_tool(() => {
+    expect run_case("missed-messages", "--messages")
+      == CommandResult { stdout: case_file("missed-messages.out") }
+    expect not run_case("missed-messages").stdout.contains("misses")
+  })
+}
