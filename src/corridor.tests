@@ -9,6 +9,7 @@ import ./scenario {
 }
 import ./simulation
 import ./summary
+import ./timeline { Timeline }
 
 // The bounds keep a run short. Times are in milliseconds.
 type Length = Int where 1 <= it <= 20_000
@@ -144,6 +145,47 @@ fn unexcused_violations(corridor: Scenario) -> List<Violation> {
 test "no timings and no trouble break a rule" (drawn: DrawnCorridor) {
   set_time_limit(120s)
   expect unexcused_violations(drawn.scenario()) == []
+}
+
+// Returns whose exchange this line is about, if it tells of a message's arrival.
+fn arrival_in(line: Str, node: Int) -> Int? {
+  if line.contains("a reply") { return node }
+  [0, 2].first_where(asker => {
+    line.contains("answers signal {asker}") or line.contains("a request from signal {asker}")
+  })
+}
+
+// Delays are fixed here, so that what's sent says just when each copy has to arrive.
+test "each copy of a message has one line at its receiver, as it arrives" (drawn: DrawnCorridor) {
+  set_time_limit(120s)
+  var corridor = drawn.scenario()
+  for node, edit intersection in corridor.intersections {
+    intersection.network = DrawnLink { ..drawn.signals[node].link, jitter: 0, late: 0 }.link()
+  }
+
+  // Each arrival is a time, the receiver and the follower whose exchange it is.
+  var due = List<(Int, Int, Int)>(), traced = List<(Int, Int, Int)>(), is_down = [false; 3]
+  var timeline = Timeline.new(corridor, only: [], shows_messages: true)
+  _ = simulation.run(corridor, record => {
+    (at, node) = (record.at, record.node)
+    match record.event {
+      :starts | :crashes => is_down[node] = record.event is :crashes
+      :asks(copies) => due.grow_by(copies, (at + drawn.signals[node].link.outward, 1, node))
+      :answers(asker, copies) =>
+        due.grow_by(copies, (at + drawn.signals[asker].link.back, asker, asker))
+      else => {}
+    }
+
+    line = timeline.line(record) else return
+    follower = arrival_in(line, node) else return
+    traced.push((at, node, follower))
+    (from, lasts) = drawn.signals[node].outage
+    expect line.ends_with(" (down)\n") == is_down[node]
+    expect line.contains("  down             unknown           -  ") == is_down[node]
+    expect line.ends_with(" (cut off)\n") == (from <= at < from + lasts and not is_down[node])
+  })
+
+  expect traced.sorted() == due.filter(arrival => arrival.0 < corridor.duration.units).sorted()
 }
 
 // Rare polls over a jittery link make the estimate jump, which can knock a signal out of step.
