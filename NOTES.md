@@ -16,6 +16,7 @@ Each holds under every plan, and across every change of plan. *Corridor time* is
 8. While clocks keep to the drift limit, no signal changes to a plan before its entry's time has truly come, or goes back to an earlier entry except by restarting.
 9. A change of plan alone never gives a BROKEN verdict.
 10. In a cycle that begins with no estimate, for any reason and at any hour, no walk or flashing is shorter than `base` or any scheduled plan asks, unless a crash cuts it. That stands even if the signal joins partway through. The verdict checks this.
+11. With `--messages`, every copy of a message that arrives before the run ends has exactly one line at its receiver.
 
 ## Other rules that a user would notice
 - A green is corrected only if the controller is in coordination as that green ends. So a signal that drops out at that point in every cycle can stay out of step, with no rule broken.

@@ -9,7 +9,7 @@ Simulates traffic signal controllers that keep their clocks in step over an unre
     tmp/main scenarios/bad-clock.json --summary            # a clock beyond the limit breaks rules
     tmp/main scenarios/weekday.json --summary              # a day of rush-hour and night plans
 
-Give `--only` once for each intersection to trace. Their lines keep the full trace's order, and an unknown name is refused.
+Give `--only` once for each intersection to trace. Their lines keep the full trace's order, and an unknown name is refused. With `--messages`, a copy that reaches a controller in an outage or a crash has a line there, such as `misses a request from Elm (cut off)` or `misses a reply (down)`. One that's both down and cut off is `(down)`.
 
 It exits with 0 if it saw no rule broken, 1 if it saw one, 2 if the input is refused and 101 if the output couldn't be written. Here are a few lines of Elm's trace, as it corrects a green and then loses its link for 25 minutes:
 
@@ -104,6 +104,7 @@ It's also proved that a controller's arithmetic can't overflow, and that it's gi
 - Reading the scenario: that a good one is accepted, and that each of a plan's timings ends up at the intersection that it names.
 - The output and the audit itself. The waits are compared with a slow model.
 - That a change of plan alone never gives a BROKEN verdict (rule 9).
+- That every copy of a message has one line at its receiver (rule 11).
 
 **Checked on every run.** An audit (src/audit.stet, src/pace.stet, src/changes.stet, src/crossings.stet) gives the verdict. It takes its numbers from the scenario, and calls none of the controller's code. The tests feed it runs that break each rule, and run it on corridors with generated timings, crossings, schedules and faults.
 

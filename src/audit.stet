@@ -201,6 +201,7 @@ fn Audit.is_beyond_limit(self, node: Int) -> Bool {
 
 // Pass this every record of a run, in order.
 pub fn Audit.check(edit self, record: Record) {
+  if record.event is :misses(_, _) { return }
   node = record.node
   if record.event is :starts {
     has_bad_clock = @is_beyond_limit(node) or @is_beyond_limit(@reference)

@@ -154,6 +154,11 @@ test "coordination takes an exchange since the restart, and an uncertainty withi
   expect broken_by([joined(40, :hears(:used, :asked_before_restart))]) == [:justified_mode]
 }
 
+// It may arrive in the very millisecond that the controller is about to leave.
+test "a missed message isn't held against a controller" {
+  expect broken_by([joined(40, fresh_reply), joined(50, :misses(:reply, :cut_off), 101)]) == []
+}
+
 fn unsure(at: Int, event: Event, uncertainty: Int) -> Record {
   Record { ..joined(at, event, uncertainty), is_coordinated: false }
 }

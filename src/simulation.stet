@@ -12,6 +12,11 @@ import ./signal { Phase }
 // What a reply really is to the controller that hears it, whatever that controller makes of it.
 pub type Freshness = fresh | heard_before | asked_before_restart
 
+pub type Message = request(asker: Int) | reply
+
+// Why a controller missed a message. One that's both down and cut off counts as down.
+pub type Absence = cut_off | down
+
 pub type Event =
   | starts
   | crashes
@@ -22,6 +27,8 @@ pub type Event =
   | asks(copies: Int)  // How many copies of the request got onto the network.
   | answers(asker: Int, copies: Int)
   | hears(Receipt, Freshness)
+  // This is only for the trace, since the controller knows nothing of it.
+  | misses(Message, Absence)
   | observed  // Nothing happened. This is the last millisecond before something might.
 
 // A controller's stated offset and uncertainty in milliseconds, and its true error in nanoseconds.
@@ -223,20 +230,24 @@ fn Simulation.crash(edit self, node: Int, lasts: Int) {
   if @nodes[node].controller.take() is not none { @record(node, :crashes) }
 }
 
+fn Simulation.miss(edit self, node: Int, message: Message) {
+  @record(node, :misses(message, if @nodes[node].controller is none { :down } else { :cut_off }))
+}
+
 fn Simulation.deliver_request(edit self, from: Int, boot: Int, request: Request) {
-  if @is_cut_off(@reference, @now) { return }
+  if @is_cut_off(@reference, @now) { return @miss(@reference, :request(from)) }
   @observe(@reference)
-  running = @nodes[@reference].controller else return
+  running = @nodes[@reference].controller else return @miss(@reference, :request(from))
   reply = running.answer(request, @nodes[@reference].oscillator.reading(@now))
   copies = @send(from, :from_reference, is_repeat => :deliver_reply(from, boot, is_repeat, reply))
   @record(@reference, :answers(from, copies))
 }
 
 fn Simulation.deliver_reply(edit self, node: Int, boot: Int, is_repeat: Bool, reply: Reply) {
-  if @is_cut_off(node, @now) { return }
+  if @is_cut_off(node, @now) { return @miss(node, :reply) }
   @observe(node)
   reading = @nodes[node].oscillator.reading(@now)
-  edit running = @nodes[node].controller else return
+  edit running = @nodes[node].controller else return @miss(node, :reply)
   was_coordinated = running.is_coordinated
   receipt = running.receive(reply, reading)
   is_coordinated = running.is_coordinated

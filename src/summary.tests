@@ -11,6 +11,7 @@ test "the worst figures are from the time in coordination, which counts to the e
   var summary = Summary.new(scenario.parse(sample_file))
   summary.add(at_elm(60_000, :joins, true, 30, 4_000_000))
   summary.add(at_elm(69_000, green, true, 100, -25_500_000))
+  summary.add(at_elm(120_000, :misses(:reply, :cut_off), true, 101, 60_000_000))
   summary.add(at_elm(120_000, :leaves, false, 101, 60_000_000))
   summary.add(at_elm(131_001, green, false, 150, 90_000_000))
   summary.add(at_elm(200_000, :crashes, false, 150, 0))

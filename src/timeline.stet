@@ -6,7 +6,7 @@ import ./crossings { Longest }
 import ./plan { Street, base }
 import ./scenario { Scenario, Seconds, Timings }
 import ./signal { Interval, Phase }
-import ./simulation { Record }
+import ./simulation { Absence, Record }
 
 // Writes real time as hours, minutes and seconds, such as 1:02:03.450.
 pub fn time_text(at: Int) -> Text {
@@ -51,6 +51,11 @@ table fate_text(copies: Int) -> Str {
   0    => " (lost)"
   1    => ""
   else => " (repeated)"
+}
+
+table absence_text(absence: Absence) -> Str {
+  :cut_off => "(cut off)"
+  :down    => "(down)"
 }
 
 // Returns how late main's green is if it begins at this corridor time, or how early if negative.
@@ -142,7 +147,10 @@ fn Timeline.describe(self, record: Record) -> Text? {
     :asks(copies) if @shows_messages => "asks the time{fate_text(copies)}"
     :answers(asker, copies) if @shows_messages =>
       "answers {@scenario.intersections[asker].name}{fate_text(copies)}"
-    :hears(_, _) | :asks(_) | :answers(_, _) | :observed => none
+    :misses(:request(asker), absence) if @shows_messages =>
+      "misses a request from {@scenario.intersections[asker].name} {absence_text(absence)}"
+    :misses(:reply, absence) if @shows_messages => "misses a reply {absence_text(absence)}"
+    :hears(_, _) | :asks(_) | :answers(_, _) | :misses(_, _) | :observed => none
   }
 }
 
@@ -158,7 +166,7 @@ pub fn Timeline.line(edit self, record: Record) -> Text? {
     showing.crossings = if record.accuracy is none { @longest[record.node] } else { none }
   }
 
-  mode = if record.event is :crashes {
+  mode = if record.event is :crashes | :misses(_, :down) {
     "down"
   } else if record.is_coordinated {
     "coordinated"
