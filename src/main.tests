@@ -201,3 +201,10 @@ test "a message that reaches a controller that's cut off or down has a line ther
     expect not run_case("missed-messages").stdout.contains("misses")
   })
 }
+
+test "a field that's given twice in a plan is refused by plan and intersection" with scenarios {
+  with_tool(() => {
+    expect run_case("doubled-walk")
+      == refusal(`plan School: Elm: "plans[0].intersections[1].side.walk": appears twice`)
+  })
+}
