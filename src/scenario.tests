@@ -94,6 +94,42 @@ test "a value in a plan that makes no sense is refused, with the names of its pl
     == `plan AM: "plans[0].cycle": must be 0 to 86400`
 }
 
+test "any field that's given twice in a plan is refused with the names of its place" {
+  (field, names, path) = each(
+    (`"name": "AM"`, "", "name"),
+    (`"cycle": 80`, "", "cycle"),
+    (`"name": "Elm", "offset": 55`, "Elm: ", "intersections[0].name"),
+    (`"offset": 40`, "Oak: ", "intersections[1].offset"),
+    (`"main": {"green": 44}`, "Oak: ", "intersections[1].main"),
+    (`"side": {"green": 26}`, "Oak: ", "intersections[1].side"),
+    (`"green": 26`, "Oak: ", "intersections[1].side.green"),
+    (`"walk": 4`, "Elm: ", "intersections[0].main.walk"),
+    (`"flashing": 16`, "Elm: ", "intersections[0].side.flashing"),
+  )
+  expect problem_after(field, "{field}, {field}", crossing_file)
+    == "plan AM: {names}\"plans[0].{path}\": appears twice"
+  expect plan_problem(`"cycle": 80`, `"intersections": [], "cycle": 80`)
+    == `plan AM: "plans[0].intersections": appears twice`
+}
+
+test "a fault in a plan has its own names, whatever is doubled or too deep further on" {
+  others = `[{"name": "X", "intersections": [{"name": "Y"}, {"name": "Z"}]}, {"name": "Z"}]`
+  (after, added) = each(
+    (`"green": 26}`, `"name": "Z"`),
+    (`"green": 26}}` + "\n]", `"name": "X"`),
+    (`"green": 26}}` + "\n]", `"intersections": ` + others),
+    ("\n]}]", `"plans": ` + others),
+    ("\n]}]", `"cycle": 60`),
+    ("\n]}]", `"seed": ` + "[".repeat(200) + "]".repeat(200)),
+  )
+  expect planned_file.count(after) == 1
+  file = planned_file.replace(after, "{after}, {added}")
+  expect problem_after(`"offset": 40`, `"offset": 40, "offset": 40`, file)
+    == `plan AM: Oak: "plans[0].intersections[1].offset": appears twice`
+  expect problem_after(`"offset": 40`, `"offset": -1`, file)
+    == `plan AM: Oak: "plans[0].intersections[1].offset": must be 0 to 86400`
+}
+
 test "a plan may have its own walk or flashing, and any that's left out is the intersection's" {
   scenario = parse(crossing_file)
   expect scenario.timings(1, 1) == Timings {
