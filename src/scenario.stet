@@ -367,18 +367,24 @@ fn Scenario.check_schedule(self) {
   }
 }
 
+// If a field is given twice, this is the first copy, since reading a scenario stops at the second.
+fn first_field(object: json.Node, name: Str) -> json.Node? {
+  (try object.as_object()).first_where(member => member.name == name)?.value
+}
+
 // An error in the JSON gives only positions, as in plans[0].intersections[2].offset. This returns
 // the names of the plan and the intersection there, as far as the file has printable ones,
 // or else says that it's in the schedule.
 fn names_along(path: Str, source: [u8]) -> Text {
   if path.starts_with("schedule[") { return "schedule: " }
   if not path.starts_with("plans[") { return "" }
-  document = json.parse(source) catch _ { return "" }
+  lenient = json.Options { allow_duplicates: true, keep_deeper_raw: true }
+  document = json.parse_with(source, lenient) catch _ { return "" }
   var place = document.root(), names = "", label = "plan "
   for step in path.split('.') {
     (list, some(position)) = step.trim_suffix("]").cut('[') else break
-    place = place.at(list).item(position.to_int() else break)
-    if place.at("name").as_text() is some(name) and Name.of(name) is not none {
+    place = (first_field(place, list) else break).item(position.to_int() else break)
+    if first_field(place, "name")?.as_text() is some(name) and Name.of(name) is not none {
       names += "{label}{name}: "
     }
 
