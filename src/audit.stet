@@ -35,9 +35,9 @@ type Watch {
   has_bad_clock: Bool,  // Whether its clock or the reference's is set to drift beyond the limit.
   timings: Timings,  // Under the plan that it's running.
   crossings: Longest? = none,  // In a cycle that began with no estimate, these replace the plan's.
-  restart_hold: Int,
   changes: Changes = Changes.new(),
   phase: Phase = :starting,
+  planned: Int,  // How long this phase is meant to last, before any padding or correction.
   since: Int,
   since_reading: Int,
   is_coordinated: Bool = false,
@@ -84,16 +84,10 @@ fn restart_hold(timings: Timings, longest: Longest) -> Int {
 type Allowance { least: Int, most: Int, too_short: Rule, too_long: Rule = :bounded_phase }
 
 fn allowance(scenario: Scenario, watch: Watch) -> Allowance {
-  timings = watch.timings
-  :serving(street, interval) = watch.phase else {
-    hold = watch.restart_hold
-    return Allowance { least: hold, most: hold + slack(scenario, hold), too_short: :restart_hold }
-  }
-
-  planned = crossings.planned(timings, watch.crossings, street, interval)
-  if interval is not :spare_green {
-    most = planned + slack(scenario, planned)
-    return Allowance { least: planned, most, too_short: :protected_time }
+  (timings, planned) = (watch.timings, watch.planned)
+  :serving(street, :spare_green) = watch.phase else {
+    too_short: Rule = if watch.phase is :starting { :restart_hold } else { :protected_time }
+    return Allowance { least: planned, most: planned + slack(scenario, planned), too_short }
   }
 
   green = (if street is :main { timings.main } else { timings.side }).green.units
@@ -210,7 +204,7 @@ pub fn Audit.check(edit self, record: Record) {
       is_reference: node == @reference,
       has_bad_clock,
       timings,
-      restart_hold: restart_hold(timings, @longest[node]),
+      planned: restart_hold(timings, @longest[node]),
       since: record.at,
       since_reading: record.reading,
     }
@@ -231,8 +225,12 @@ pub fn Audit.check(edit self, record: Record) {
   check_clock(@scenario, edit watch, record, rule => broken.push(rule))
   check_pace(@scenario, edit watch, record, rule => broken.push(rule))
   watch.changes.check(@scenario, record, rule => broken.push(rule))
-  if record.event is :enters(:serving(:main, :walk)) {
-    watch.crossings = if record.accuracy is none { @longest[node] } else { none }
+  if record.event is :enters(:serving(street, interval)) {
+    if street is :main and interval is :walk {
+      watch.crossings = if record.accuracy is none { @longest[node] } else { none }
+    }
+
+    watch.planned = crossings.planned(watch.timings, watch.crossings, street, interval)
   }
 
   for rule in broken {
