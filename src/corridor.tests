@@ -534,6 +534,29 @@ test "someone who steps off the curb under a plan has that plan's time to cross 
   expect violations_in(corridor) == []
 }
 
+test "a walk and a flashing of nearly an hour each, from two plans, are both given in full" {
+  var corridor = Scenario { ..scenario.parse(scheduled_file), duration: 12_000 }
+  corridor.intersections[1].outages = [Window { at: 0, lasts: 8_000 }]
+  var am = copy corridor.plans[0]
+  am.cycle = 3_656
+  am.intersections[0].side.green = 3_600
+  am.intersections[0].main.green = 46
+  am.intersections[1].side = Green { green: 3_600, walk: 3_588 }
+  var pm = NamedPlan { ..am, name: "PM" }
+  pm.intersections[1].side = Green { green: 3_600, flashing: 3_595 }
+  corridor.plans = [am, pm]
+  corridor.schedule[1].plan = "PM"
+  expect refusal_of(corridor) is none and violations_in(corridor) == []
+
+  var changes = List<Int>()
+  _ = simulation.run(corridor, record => {
+    if record.node == 1 and record.event is :enters(:serving(:side, _)) { changes.push(record.at) }
+  })
+
+  // The spare green is all used up, though the signal joins during the flashing.
+  expect List.filled_by(3, n => (changes[n + 1] - changes[n]) / 1_000) == [3_588, 3_595, 0]
+}
+
 test "a fast clock that brings a plan in early is reported" {
   var corridor = scenario.parse(scheduled_file)
   corridor.intersections[1].drift_ppm = 100_000

@@ -33,3 +33,8 @@ END
 done
 
 seq 50000 | sed "s/.*/{\"name\": \"s&\", $plan}/" | expect_prompt_run intersections 60 s50000
+
+# Half of those intersections are named, each with an --only of its own.
+only=$(seq 2 2 50000 | sed 's/.*/--only s&/')
+timeout 30 "$PROGRAM" long.json $only > out || { echo "--only: failed, or took over 30 s"; exit 1; }
+[ "$(grep -c STARTS out)" = 25000 ]
