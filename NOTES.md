@@ -1,7 +1,7 @@
 # Notes
 
 ## Open questions about the spec
-- **May a plan's longer flashing lengthen the all-red hold at every start?** A crash can now interrupt a longer flashing don't-walk than the intersection's own, and a restarted controller knows neither the time nor the plan that it was running. To keep rule 5, it holds for the longest crossing of `base` and of every scheduled plan, at any hour and at the first power-up too. The alternative is for a controller to keep its plan through a crash, which would spare it the extra seconds at other hours.
+None.
 
 ## Rules that must always hold
 Each holds under every plan, and across every change of plan. *Corridor time* is the reference's clock, and a controller's error is measured against that. Yellow and pedestrian intervals are measured in real time.
@@ -19,24 +19,28 @@ Each holds under every plan, and across every change of plan. *Corridor time* is
 11. With `--messages`, every copy of a message that arrives before the run ends has exactly one line at its receiver.
 
 ## Other rules that a user would notice
-- A green is corrected only if the controller is in coordination as that green ends. So a signal that drops out at that point in every cycle can stay out of step, with no rule broken.
+- A signal that leaves coordination during a spare green gives up that green's correction, but for any stretch that has already run. So one that drops out at that point in every cycle can stay out of step, with no rule broken.
 - A signal that joins partway through a cycle with rule 10's longer crossings finishes that cycle uncorrected. Corrections begin with its next main green. If no scheduled plan has a longer crossing than `base` at that intersection, they begin at once.
 - A correction goes whichever way takes fewer cycles. With very little spare green, a small jump in the estimate can send a coordinated signal the long way round, up to half a cycle from the plan.
 - The reference's clock runs through a crash, so a restarted reference rejoins at once, after the same all-red hold as any other controller. Nobody takes over while it's down.
-- A controller whose replies contradict each other has caught some clock beyond the drift limit. It leaves coordination and stays out until it restarts. It has no estimate, so it goes to `base` at its next main green, which doesn't count as going back.
+- A controller whose replies contradict each other has caught some clock beyond the drift limit. It leaves coordination and stays out until it restarts. It has no estimate, so it goes to `base` at its next main green, which doesn't count as going back. It gets no more padding, and doesn't start its estimate afresh.
 - A reply is fresh the first time that it's heard, however late, if its request was sent since the last restart. A repeated request gets two replies, and each is fresh.
 - The reference states an uncertainty of 1 ms, so with a `rejoin_uncertainty` of 0 nobody joins.
 - With a maximum drift of 0, the uncertainty never grows.
 - A plan is refused if its greens have too little to cut to win back what padding and drift lose each cycle, since it could never stay in step.
 - A protected interval runs a few milliseconds long, and more at a high drift limit, so a signal on its own cycle slowly falls behind the plan.
+- Yellows, walks and flashings have no floor above a millisecond. Choosing them is the engineer's job.
 - A spare green may last no time at all, and still gets a line in the trace.
 - Every controller, the reference included, powers up at time 0 and has to work its way into step. The reference's clock starts at 0, and any other comes up at an arbitrary time at each start.
 - When crashes overlap, the controller is down until the last one ends.
 - An outage drops what its controller sends or would receive while it lasts. One at the reference cuts everybody off.
+- If `--seed` is given twice, the last one counts.
 - `--only` narrows the trace, but the summary and the verdict always cover the whole corridor.
 - Plans are told apart by name. An entry for the plan that a signal is already running adds no `BEGINS` line, though it starts a new wait, and nor does a restart's return to `base`.
 - A plan's walk and flashing apply from the main green at which a signal begins that plan. One that's left out, or is `null`, is the intersection's own, whichever plan ran before.
+- A scheduled plan's longer flashing lengthens the all-red hold at every start, at any hour and at the first power-up too.
 - A plan that's in no schedule entry can never run, so it lengthens neither the hold after a start nor rule 10's crossings. A longer walk doesn't lengthen the hold, and a shorter flashing never shortens it.
+- The schedule follows the reference's clock, however far that strays from real time.
 - There is a day before the run. If a controller's estimate less its uncertainty is just before time 0 as a main green begins, it runs the last entry's plan for that cycle, even if there's an entry at 00:00.
 - A plan's cycles don't start again at midnight, even if they don't divide a day.
 - An entry whose time is the very moment that the run ends never came, so the entry before it isn't missed.

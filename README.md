@@ -51,11 +51,11 @@ It's JSON, as in [scenarios/bad-day.json](scenarios/bad-day.json). Times are in 
 | `duration` | How long to simulate, up to 366 days | |
 | `seed` | The same seed gives the same run | 1 |
 | `cycle` | The common cycle. Each intersection's greens, yellows and all-reds add up to it | |
-| `max_drift_ppm` | The most that any clock gains or loses, up to 100,000 | |
+| `max_drift_ppm` | The most that any clock gains or loses, a whole number up to 100,000 | |
 | `uncertainty_limit` | A controller leaves coordination above this | |
 | `rejoin_uncertainty` | It joins at or below this | 80% of the limit |
 | `poll_interval` | How often it asks the reference the time | 10 |
-| `max_correction_percent` | How much of a green one correction may add or take, from 1 to 50 | 20 |
+| `max_correction_percent` | How much of a green one correction may add or take, a whole number from 1 to 50 | 20 |
 | `reference` | The name of the intersection whose clock is corridor time | |
 | `network` | The link between each controller and the reference | see below |
 | `random_crashes` | `{"mean_uptime", "lasts"}`, for every controller | none |

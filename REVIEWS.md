@@ -1,4 +1,5 @@
 # Reviews
+The owner has settled every question below. NOTES.md and README.md say what holds today.
 
 ## 2027-01-06, after plans got their own crossing times
 **No bug was found.**
