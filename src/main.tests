@@ -70,7 +70,7 @@ test "a reader that goes away ends the tool with 141" with scenarios {
   })
 }
 
-// The owner's scenarios with plans, and in NAME.out, all that each should print.
+// The owner's scenarios. Each that's accepted has a NAME.out, with all that it should print.
 const cases = embed "../test/cases/"
 
 fn run_case(name: Str, options: Str = "") -> CommandResult {
@@ -83,13 +83,30 @@ fn case_file(name: Str) -> Text {
   contents.utf8_lossy()
 }
 
-test "a run with a schedule prints its changes, its waits and its verdict" with scenarios {
+test "each case prints just what its .out file has" with scenarios {
   (name, options) = each(
+    // A run with a schedule prints its changes, its waits and its verdict.
     ("first-change", "--only Oak"),
     ("unsure-follower", "--only Elm"),
     ("restart", "--only Elm"),
     ("two-days", "--summary"),
     ("brief-entry", "--summary"),
+
+    // A plan's own crossing times run from the main green at which it begins.
+    ("school", "--only Oak"),
+    ("left-out-crossing", "--only Oak"),
+    ("short-crossings", "--only Elm"),
+    ("school-summary", "--summary"),
+
+    // A cycle that begins with no estimate has the longest crossings.
+    ("school-restart", "--only Elm"),
+    ("never-told", "--only Elm"),
+
+    // Each --only counts, and a repeated name counts once.
+    ("three-signals", "--only Pine --only Oak --only Pine"),
+
+    // A message that reaches a controller that's cut off or down has a line there.
+    ("missed-messages", "--messages"),
   )
   with_tool(() => {
     expect run_case(name, options) == CommandResult { stdout: case_file("{name}.out") }
@@ -103,18 +120,6 @@ test "a bad plan or schedule is refused by name, even if the plan isn't schedule
     expect run_case("left-out") == refusal("plan AM: Elm: it's left out")
     expect run_case("out-of-order")
       == refusal("schedule: 06:30 isn't later than the entry before, 09:00")
-  })
-}
-
-test "a plan's own crossing times run from the main green at which it begins" with scenarios {
-  (name, options) = each(
-    ("school", "--only Oak"),
-    ("left-out-crossing", "--only Oak"),
-    ("short-crossings", "--only Elm"),
-    ("school-summary", "--summary"),
-  )
-  with_tool(() => {
-    expect run_case(name, options) == CommandResult { stdout: case_file("{name}.out") }
   })
 }
 
@@ -151,13 +156,6 @@ test "a plan's longer flashing changes nothing if the plan isn't scheduled" with
   })
 }
 
-test "a cycle that begins with no estimate has the longest scheduled crossings" with scenarios {
-  name = each("school-restart", "never-told")
-  with_tool(() => {
-    expect run_case(name, "--only Elm") == CommandResult { stdout: case_file("{name}.out") }
-  })
-}
-
 test "a network on the reference is refused, with a pointer to outages" with scenarios {
   with_tool(() => {
     expect run_case("reference-network", "--summary") == refusal(
@@ -167,10 +165,8 @@ test "a network on the reference is refused, with a pointer to outages" with sce
   })
 }
 
-test "each --only counts, and a repeated name counts once" with scenarios {
+test "an unknown name is refused, even if a later --only has a known one" with scenarios {
   with_tool(() => {
-    expect run_case("three-signals", "--only Pine --only Oak --only Pine")
-      == CommandResult { stdout: case_file("three-signals.out") }
     expect run_case("three-signals", "--only Ash --only Elm")
       == refusal("no intersection is named Ash")
   })
@@ -194,10 +190,8 @@ test "any names pick their lines out of the full trace, unless one is unknown" w
   })
 }
 
-test "a message that reaches a controller that's cut off or down has a line there" with scenarios {
+test "a missed message is traced only with --messages" with scenarios {
   with_tool(() => {
-    expect run_case("missed-messages", "--messages")
-      == CommandResult { stdout: case_file("missed-messages.out") }
     expect not run_case("missed-messages").stdout.contains("misses")
   })
 }
