@@ -101,6 +101,21 @@ test "each case prints just what its .out file has" with scenarios {
     // A cycle that begins with no estimate has the longest crossings.
     ("school-restart", "--only Elm"),
     ("never-told", "--only Elm"),
+    ("joins-in-longest-crossings", "--only Elm"),
+
+    // A signal that leaves coordination in a spare green keeps only the stretch that has run.
+    ("leaves-in-green", "--only Elm"),
+
+    // A controller is down until its last crash ends, and then ignores replies from before it.
+    ("overlapping-crashes", "--only Oak"),
+    ("stale-replies", "--messages"),
+
+    // The verdict names a clock that's beyond the limit, whether or not a rule was seen broken.
+    ("fast-reference", "--summary"),
+    ("slow-reference", "--summary"),
+
+    // The last --seed counts.
+    ("last-seed", "--seed 3 --seed 7 --summary"),
 
     // Each --only counts, and a repeated name counts once.
     ("three-signals", "--only Pine --only Oak --only Pine"),
@@ -109,7 +124,9 @@ test "each case prints just what its .out file has" with scenarios {
     ("missed-messages", "--messages"),
   )
   with_tool(() => {
-    expect run_case(name, options) == CommandResult { stdout: case_file("{name}.out") }
+    stdout = case_file("{name}.out")
+    exit_code = if stdout.contains("BROKEN") { 1 } else { 0 }
+    expect run_case(name, options) == CommandResult { exit_code, stdout }
   })
 }
 
@@ -135,6 +152,13 @@ test "bad crossing times are refused by plan and intersection, and so is a yello
     expect result.exit_code == 2 and result.stdout.is_empty()
     expect result.stderr.starts_with("corridor: plan School: Elm: ")
     expect result.stderr.contains(reason)
+  })
+}
+
+test "a plan's fault is reported ahead of the schedule's and the reference's" with scenarios {
+  with_tool(() => {
+    expect run_case("three-faults")
+      == refusal("plan School: Elm: its offset has to be less than the cycle")
   })
 }
 
