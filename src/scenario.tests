@@ -221,6 +221,29 @@ test "an entry's time has to be HH:MM" {
     == `schedule: "schedule[1].from": must be HH:MM, from 00:00 to 23:59`
 }
 
+// Each fault is a replacement in the sample file, and has a message that starts this way.
+test "a file with two faults is refused for the one that's checked first" {
+  faults = [
+    (`"yellow": 3,`, `"yellow": 0,`, `"intersections[1].side.yellow": must be`),
+    (`"reference": "Oak"`, `"reference": "Ash"`, "the reference, Ash,"),
+    (`"offset": 0,`, `"offset": 60,`, "Oak: its offset"),
+    (`"Elm", "offset": 10`, `"Oak", "offset": 10`, "two intersections are named Oak"),
+    (`"green": 30`, `"green": 31`, "Elm: its timings add up"),
+    ("\n]}]", `]}, {"name": "base", "cycle": 80, "intersections": []}]`, "no plan may be named"),
+    (`"offset": 40`, `"offset": 80`, "plan AM: Oak: its offset"),
+    (`"offset": 55`, `"offset": 80`, "plan AM: Elm: its offset"),
+    (`"plan": "AM"`, `"plan": "PM"`, "schedule: 00:02: no plan"),
+    (`"main": {"green": 32`, `"network": {}, "main": {"green": 32`, "Oak: the reference can't"),
+  ]
+  first = each(0..faults.size)
+  (original, replacement, message) = faults[first]
+  expect problem_after(original, replacement, scheduled_file).starts_with(message)
+  for (later_original, later_replacement, _) in faults[first + 1..] {
+    file = scheduled_file.replace(later_original, later_replacement)
+    expect problem_after(original, replacement, file).starts_with(message)
+  }
+}
+
 test "a damaged file is read or refused, and never crashes" (position: u16, new_byte: u8?) {
   var source = copy each(sample_file, scheduled_file, crossing_file).bytes
   index = Int(position) % source.size
