@@ -11,8 +11,8 @@ pub type Time = Int where 0 <= it <= 1_000_000_000_000
 // How far corridor time is ahead of a clock's reading, in milliseconds.
 pub type Offset = Int where -2_000_000_000_000 <= it <= 2_000_000_000_000
 
-// A length of time in milliseconds, up to a day.
-pub type Span = Int where 0 <= it <= 86_400_000
+// A length of time, up to a day.
+pub type SpanMs = Int where 0 <= it <= 86_400_000
 
 // The most that any clock gains or loses against real time, in parts per million.
 pub type MaxDrift = Int where 0 <= it <= 100_000
@@ -38,7 +38,7 @@ pub spec fn can_follow(earlier: Instant, later: Instant, max_drift: Int) -> Bool
 }
 
 // Returns how far a clock's reading has to advance before `span` has surely passed in real time.
-pub fn padded(span: Span, max_drift: MaxDrift) -> Int {
+pub fn padded(span: SpanMs, max_drift: MaxDrift) -> Int {
   claim span < result <= span + span * max_drift / million + 2
 
   // The extra millisecond is for a first reading that was taken just before the clock ticked.
@@ -47,7 +47,7 @@ pub fn padded(span: Span, max_drift: MaxDrift) -> Int {
 
 // Waiting for the padded span takes at least the span itself, even on the fastest clock.
 pub proof fn padding_is_enough(
-  span: Span,
+  span: SpanMs,
   max_drift: MaxDrift,
   start: Instant,
   start_reading: Int,

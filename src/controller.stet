@@ -1,8 +1,8 @@
 // The rules that each controller follows. They use no ports: whoever drives a controller passes in
 // its clock's reading, carries its messages and calls `step` again by `next_deadline`.
-import ./clock { Instant, MaxDrift, Offset, Span, Time, can_follow, million, reads }
+import ./clock { Instant, MaxDrift, Offset, SpanMs, Time, can_follow, million, reads }
 import ./estimate { Bounds, Estimate, Exchange }
-import ./plan { Period, Plan, Street, base }
+import ./plan { IntervalMs, Plan, Street, base }
 import ./schedule { Due, Schedule }
 import ./signal { Signal, clearance, time_owed }
 
@@ -13,12 +13,12 @@ must only panic explicitly
 pub data Settings {
   plans: Frozen<List<Plan>>,  // By their numbers.
   schedule: Schedule,
-  restart_hold: Span,   // See `hold_for`.
-  cautious_plan: Plan,  // See `cautious_plan_for`.
+  restart_hold: SpanMs,  // See `hold_for`.
+  cautious_plan: Plan,   // See `cautious_plan_for`.
   max_drift: MaxDrift,
-  uncertainty_limit: Span,
-  rejoin_uncertainty: Span,  // A lower bar for rejoining keeps a controller from flapping.
-  poll_interval: Period,
+  uncertainty_limit: SpanMs,
+  rejoin_uncertainty: SpanMs,  // A lower bar for rejoining keeps a controller from flapping.
+  poll_interval: IntervalMs,
 }
   where rejoin_uncertainty <= uncertainty_limit,
     base < plans.size,
@@ -26,7 +26,7 @@ pub data Settings {
 
 // Returns how long to hold all red at a start. A controller that has crashed doesn't know which
 // plan it was on, so it allows for the slowest crossing of any that it may have been.
-pub fn hold_for(plans: [Plan], schedule: Schedule) -> Span {
+pub fn hold_for(plans: [Plan], schedule: Schedule) -> SpanMs {
   require base < plans.size
   claim every plan in 0..plans.size {
     if schedule.may_run(plan) { result >= time_owed(plans[plan], :starting) }

@@ -92,7 +92,7 @@ pub fn Bounds.estimate(self, now: Time) -> Estimate {
 }
 
 // Returns the first reading at which the uncertainty is over `limit`, or none if it never grows.
-pub fn Bounds.first_time_over(self, limit: clock.Span) -> Int? {
+pub fn Bounds.first_time_over(self, limit: clock.SpanMs) -> Int? {
   claim (result is none) == (@max_drift == 0)
   claim if result is some(first) {
     every now: Time { (@estimate(now).uncertainty > limit) == (now >= first) }

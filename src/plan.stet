@@ -1,6 +1,6 @@
 // An intersection's timing plan, and the rule that spreads a clock correction over its greens.
 // All times are in milliseconds.
-import ./clock { MaxDrift, Span, million }
+import ./clock { MaxDrift, SpanMs, million }
 
 part proofs/plan
 
@@ -13,18 +13,18 @@ pub fn Street.other(self) -> Street {
 }
 
 // No interval is longer than an hour, but a green may have to hold two that long.
-pub type Period = Int where 1 <= it <= 3_600_000
-pub type PeriodOrZero = Int where 0 <= it <= 3_600_000
-type GreenPeriod = Int where 1 <= it <= 7_200_000
+pub type IntervalMs = Int where 1 <= it <= 3_600_000
+pub type AllRedMs = Int where 0 <= it <= 3_600_000
+type GreenMs = Int where 1 <= it <= 7_200_000
 
 // One street's turn. Its green begins with the walk and the flashing don't-walk of the crosswalk
 // beside it. What's left is the spare green, which is all that a correction may change.
 pub data Timing {
-  green: GreenPeriod,
-  walk: Period,
-  flashing: Period,
-  yellow: Period,
-  all_red: PeriodOrZero,
+  green: GreenMs,
+  walk: IntervalMs,
+  flashing: IntervalMs,
+  yellow: IntervalMs,
+  all_red: AllRedMs,
 } where walk + flashing <= green
 
 pub fn Timing.spare_green(self) -> Int { @green - @walk - @flashing }
@@ -46,7 +46,8 @@ pub const base = 0
 pub data Plan {
   main: Timing,
   side: Timing,
-  offset: Span,  // In coordination, main's green begins this long into each cycle of corridor time.
+  // In coordination, main's green begins this long into each cycle of corridor time.
+  offset: SpanMs,
   max_correction: CorrectionPercent,  // How much of a green one correction may add or take.
 }
 

@@ -8,10 +8,10 @@ import ./schedule { Entry, Schedule, TimeOfDay }
 import ./signal { Interval, cycle_padding, time_owed }
 
 pub type Seconds = Decimal(3)
-pub type Period = Seconds where 0.001 <= it <= 3_600
-pub type PeriodOrZero = Seconds where 0 <= it <= 3_600
-pub type Span = Seconds where 0 <= it <= 86_400
-pub type RunTime = Seconds where 0 <= it <= 31_622_400  // A leap year.
+pub type IntervalSeconds = Seconds where 0.001 <= it <= 3_600
+pub type AllRedSeconds = Seconds where 0 <= it <= 3_600
+pub type SpanSeconds = Seconds where 0 <= it <= 86_400     // A day.
+pub type RunSeconds = Seconds where 0 <= it <= 31_622_400  // A leap year.
 pub type Percent = Decimal(2) where 0 <= it <= 100
 pub type Drift = Int where -100_000 <= it <= 100_000
 
@@ -20,14 +20,14 @@ pub type Name = Text
     "must be printable, and not blank"
 
 pub data Turn {
-  green: Period,
-  walk: Period,
-  flashing: Period,
-  yellow: Period,
-  all_red: PeriodOrZero,
+  green: IntervalSeconds,
+  walk: IntervalSeconds,
+  flashing: IntervalSeconds,
+  yellow: IntervalSeconds,
+  all_red: AllRedSeconds,
 } where walk + flashing <= green, "walk and flashing have to fit in the green"
 
-pub data Delay { min: Span, max: Span } where min <= max, "min is above max"
+pub data Delay { min: SpanSeconds, max: SpanSeconds } where min <= max, "min is above max"
 
 // The path between one controller and the reference.
 pub data Link {
@@ -36,17 +36,17 @@ pub data Link {
   loss_percent: Percent = 0,
   repeat_percent: Percent = 0,
   straggler_percent: Percent = 0,  // A straggler is held up for as much as `straggler_delay` more.
-  straggler_delay: Span = 60,
+  straggler_delay: SpanSeconds = 60,
 }
 
-pub data Window { at: RunTime, lasts: RunTime }
+pub data Window { at: RunSeconds, lasts: RunSeconds }
 
-pub data RandomCrashes { mean_uptime: RunTime, lasts: RunTime }
+pub data RandomCrashes { mean_uptime: RunSeconds, lasts: RunSeconds }
   where mean_uptime > 0, "mean_uptime has to be above 0"
 
 pub data Intersection {
   name: Name,
-  offset: Span,
+  offset: SpanSeconds,
   main: Turn,
   side: Turn,
   drift_ppm: Drift? = none,  // Fixes the clock's rate, even beyond the limit. Otherwise it wanders.
@@ -56,7 +56,11 @@ pub data Intersection {
 }
 
 // What a plan changes in one street's turn. A crossing time that's left out stays as it is.
-pub data Green { green: Period, walk: Period? = none, flashing: Period? = none }
+pub data Green {
+  green: IntervalSeconds,
+  walk: IntervalSeconds? = none,
+  flashing: IntervalSeconds? = none,
+}
 
 fn Green.has_room(self, own: Turn) -> Bool {
   (@walk else own.walk) + (@flashing else own.flashing) <= @green
@@ -69,10 +73,10 @@ fn Green.applied_to(self, own: Turn) -> Turn {
 }
 
 // What a plan changes at one intersection.
-pub data Retiming { name: Name, offset: Span, main: Green, side: Green }
+pub data Retiming { name: Name, offset: SpanSeconds, main: Green, side: Green }
 
 // `parse` puts a plan's intersections in the order of the scenario's own.
-pub data NamedPlan { name: Name, cycle: Span, intersections: List<Retiming> }
+pub data NamedPlan { name: Name, cycle: SpanSeconds, intersections: List<Retiming> }
 
 // A time of day, which is written as HH:MM.
 pub data HourAndMinute { hour: Int, minute: Int } where 0 <= hour < 24, 0 <= minute < 60
@@ -101,13 +105,13 @@ pub fn HourAndMinute.since_midnight(self) -> TimeOfDay { (@hour * 60 + @minute) 
 pub data NamedEntry { from: HourAndMinute, plan: Name }
 
 pub data Scenario {
-  duration: RunTime,
+  duration: RunSeconds,
   seed: Int = 1,
-  cycle: Span,
+  cycle: SpanSeconds,
   max_drift_ppm: MaxDrift,
-  uncertainty_limit: Span,
-  rejoin_uncertainty: Span? = none,
-  poll_interval: Period = 10,
+  uncertainty_limit: SpanSeconds,
+  rejoin_uncertainty: SpanSeconds? = none,
+  poll_interval: IntervalSeconds = 10,
   max_correction_percent: CorrectionPercent = 20,
   reference: Name,
   network: Link = Link {},
@@ -134,7 +138,7 @@ fn Turn.timing(self) -> Timing {
 }
 
 // All that one plan asks of one intersection's lights.
-pub data Timings { cycle: Span, offset: Span, main: Turn, side: Turn }
+pub data Timings { cycle: SpanSeconds, offset: SpanSeconds, main: Turn, side: Turn }
 
 // Plans are numbered from `base`, and the others follow in the file's order.
 pub fn Scenario.plan_name(self, plan: Int) -> Str {

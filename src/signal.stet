@@ -1,7 +1,7 @@
 // The lights of one intersection. Every interval is timed on the controller's own clock, which is
 // never adjusted. Corridor time only chooses how long a spare green is, so no correction can reach
 // a yellow or a crossing.
-import ./clock { Instant, MaxDrift, Offset, Span, Time, can_follow, million, padded, reads }
+import ./clock { Instant, MaxDrift, Offset, SpanMs, Time, can_follow, million, padded, reads }
 import ./plan { Plan, Slips, Street, Timing, it_arrives, it_stays_on_course }
 
 part proofs/signal
@@ -58,7 +58,7 @@ pub spec fn time_owed(plan: Plan, phase: Phase) -> Int {
 }
 
 // Returns how long it takes to clear the intersection after a crash under this plan.
-pub fn clearance(plan: Plan) -> Span {
+pub fn clearance(plan: Plan) -> SpanMs {
   claim result == time_owed(plan, :starting)
 
   (main, side) = (plan.main, plan.side)
@@ -67,11 +67,11 @@ pub fn clearance(plan: Plan) -> Span {
 
 pub type Signal {
   pub readonly phase: Phase,
-  pub readonly since: Time,         // The local clock's reading when the phase began.
-  pub readonly restart_hold: Span,  // How long it stays all red as it starts.
+  pub readonly since: Time,           // The local clock's reading when the phase began.
+  pub readonly restart_hold: SpanMs,  // How long it stays all red as it starts.
 }
 
-pub fn Signal.new(now: Time, restart_hold: Span) -> Signal {
+pub fn Signal.new(now: Time, restart_hold: SpanMs) -> Signal {
   claim result.phase == :starting and result.since == now and result.restart_hold == restart_hold
 
   Signal { phase: :starting, since: now, restart_hold }
