@@ -56,14 +56,13 @@ pub fn cautious_plan_for(plans: [Plan], schedule: Schedule) -> Plan {
   // Each is some such plan's, and base changes no more than it must to make room.
   claim every street: Street {
     any plan in 0..plans.size {
-      schedule.may_run(plan) and result.timing(street).walk == plans[plan].timing(street).walk
+      schedule.may_run(plan) and result.turn(street).walk == plans[plan].turn(street).walk
     }
   }
 
   claim every street: Street {
     any plan in 0..plans.size {
-      schedule.may_run(plan)
-        and result.timing(street).flashing == plans[plan].timing(street).flashing
+      schedule.may_run(plan) and result.turn(street).flashing == plans[plan].turn(street).flashing
     }
   }
 

@@ -88,7 +88,7 @@ test "a follower that catches a clock breaking the drift limit stays out" {
 
 // Plan 1 has 20 s more of main's green, and is due from this corridor time.
 fn scheduled(role: Role, from: schedule.TimeOfDay) -> Controller {
-  longer = Plan { ..sample_plan, main: plan.Timing { ..sample_plan.main, green: 50_000 } }
+  longer = Plan { ..sample_plan, main: plan.TurnMs { ..sample_plan.main, green: 50_000 } }
   entries: List<Entry> = [Entry { from: 0, plan: base }, Entry { from, plan: 1 }]
   with_schedule = Settings {
     ..settings(),
@@ -152,7 +152,7 @@ test "a start allows for the slowest crossing of base and the scheduled plans" {
   // Side's yellow and all-red add 5 s to its flashing, and base takes 17 s to clear.
   plans = [12_000, 15_000, 1_000, 14_000].map(flashing => Plan {
     ..sample_plan,
-    side: plan.Timing { ..sample_plan.side, flashing },
+    side: plan.TurnMs { ..sample_plan.side, flashing },
   })
 
   (numbers, hold) = each(
@@ -175,7 +175,7 @@ test "a controller holds all red for as long as it's told, though it starts on b
 }
 
 fn with_side(green: Int, walk: Int, flashing: Int) -> Plan {
-  Plan { ..sample_plan, side: plan.Timing { ..sample_plan.side, green, walk, flashing } }
+  Plan { ..sample_plan, side: plan.TurnMs { ..sample_plan.side, green, walk, flashing } }
 }
 
 test "the longest walk and flashing take up spare green, and then make the green longer" {

@@ -4,8 +4,8 @@ import ./audit { Audit, Violation }
 import ./plan { Street }
 import ./samples { crossing_file, sample_file, scheduled_file }
 import ./scenario {
-  Delay, Green, HourAndMinute, Intersection, Link, NamedEntry, NamedPlan, Percent, RandomCrashes,
-  Retiming, Scenario, Seconds, Turn, Window,
+  Delay, TurnRetiming, HourAndMinute, Intersection, Link, NamedEntry, NamedPlan, Percent,
+  RandomCrashes, Retiming, Scenario, Seconds, TurnSeconds, Window,
 }
 import ./simulation
 import ./summary
@@ -55,8 +55,8 @@ fn seconds(milliseconds: Int) -> Seconds { Seconds.units(milliseconds) }
 
 fn DrawnTurn.total(self) -> Int { @walk + @flashing + @spare + @yellow + @all_red }
 
-fn DrawnTurn.turn(self, more_green: Int) -> Turn {
-  Turn {
+fn DrawnTurn.turn(self, more_green: Int) -> TurnSeconds {
+  TurnSeconds {
     green: seconds(@walk + @flashing + @spare + more_green),
     walk: seconds(@walk),
     flashing: seconds(@flashing),
@@ -242,9 +242,9 @@ type PlanNumber = Int where 0 <= it <= 2
 
 data DrawnCrossing { walk: Length?, flashing: Length? }
 
-// A green with this crossing, and this much to spare.
-fn DrawnCrossing.green(self, own: Turn, spare: Seconds) -> Green {
-  Green {
+// A plan's turn with this crossing, and this much green to spare.
+fn DrawnCrossing.retiming(self, own: TurnSeconds, spare: Seconds) -> TurnRetiming {
+  TurnRetiming {
     green: seconds((@walk else own.walk.units) + (@flashing else own.flashing.units)) + spare,
     walk: if @walk is some(walk) { seconds(walk) } else { none },
     flashing: if @flashing is some(flashing) { seconds(flashing) } else { none },
@@ -265,13 +265,13 @@ data DrawnSchedule { plans: [DrawnPlan; 2], entries: [(Minutes, PlanNumber); 5] 
 
 fn DrawnPlan.plan(self, name: Str, corridor: Scenario) -> NamedPlan {
   sides = List.filled_by(3, node => {
-    @side_crossings[node].green(corridor.intersections[node].side, seconds(@side_spares[node]))
+    @side_crossings[node].retiming(corridor.intersections[node].side, seconds(@side_spares[node]))
   })
 
   // What each signal's cycle takes, apart from main's spare green.
   taken = List.filled_by(3, node => {
     Intersection { main, side, .. } = corridor.intersections[node]
-    main_turn = @main_crossings[node].green(main, 0).green + main.yellow + main.all_red
+    main_turn = @main_crossings[node].retiming(main, 0).green + main.yellow + main.all_red
     main_turn + sides[node].green + side.yellow + side.all_red
   })
 
@@ -281,7 +281,7 @@ fn DrawnPlan.plan(self, name: Str, corridor: Scenario) -> NamedPlan {
     Retiming {
       name: own.name,
       offset: seconds(Int(@offsets[node]) % cycle.units),
-      main: @main_crossings[node].green(own.main, cycle - taken[node]),
+      main: @main_crossings[node].retiming(own.main, cycle - taken[node]),
       side: sides[node],
     }
   })
@@ -442,8 +442,8 @@ test "a plan that's refused for too little to cut really would be too slow to ge
   oak = Intersection {
     name: "Oak",
     offset: 0,
-    main: Turn { green: 10.251, walk: 0.238, flashing: 0.001, yellow: 0.001, all_red: 0 },
-    side: Turn { green: 1.208, walk: 0.001, flashing: 0.001, yellow: 8.539, all_red: 0.001 },
+    main: TurnSeconds { green: 10.251, walk: 0.238, flashing: 0.001, yellow: 0.001, all_red: 0 },
+    side: TurnSeconds { green: 1.208, walk: 0.001, flashing: 0.001, yellow: 8.539, all_red: 0.001 },
     drift_ppm: 54_691,
   }
 
@@ -541,9 +541,9 @@ test "a walk and a flashing of nearly an hour each, from two plans, are both giv
   am.cycle = 3_656
   am.intersections[0].side.green = 3_600
   am.intersections[0].main.green = 46
-  am.intersections[1].side = Green { green: 3_600, walk: 3_588 }
+  am.intersections[1].side = TurnRetiming { green: 3_600, walk: 3_588 }
   var pm = NamedPlan { ..am, name: "PM" }
-  pm.intersections[1].side = Green { green: 3_600, flashing: 3_595 }
+  pm.intersections[1].side = TurnRetiming { green: 3_600, flashing: 3_595 }
   corridor.plans = [am, pm]
   corridor.schedule[1].plan = "PM"
   expect refusal_of(corridor) is none and violations_in(corridor) == []

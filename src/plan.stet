@@ -19,7 +19,7 @@ type GreenMs = Int where 1 <= it <= 7_200_000
 
 // One street's turn. Its green begins with the walk and the flashing don't-walk of the crosswalk
 // beside it. What's left is the spare green, which is all that a correction may change.
-pub data Timing {
+pub data TurnMs {
   green: GreenMs,
   walk: IntervalMs,
   flashing: IntervalMs,
@@ -27,15 +27,15 @@ pub data Timing {
   all_red: AllRedMs,
 } where walk + flashing <= green
 
-pub fn Timing.spare_green(self) -> Int { @green - @walk - @flashing }
+pub fn TurnMs.spare_green(self) -> Int { @green - @walk - @flashing }
 
-pub fn Timing.total(self) -> Int { @green + @yellow + @all_red }
+pub fn TurnMs.total(self) -> Int { @green + @yellow + @all_red }
 
 // Returns this turn with the other's walk and flashing, each where it's longer. They take up spare
 // green first.
-pub fn Timing.lengthened_for(self, other: Timing) -> Timing {
+pub fn TurnMs.lengthened_for(self, other: TurnMs) -> TurnMs {
   (walk, flashing) = (max(@walk, other.walk), max(@flashing, other.flashing))
-  Timing { ..self, walk, flashing, green: max(@green, walk + flashing) }
+  TurnMs { ..self, walk, flashing, green: max(@green, walk + flashing) }
 }
 
 pub type CorrectionPercent = Int where 1 <= it <= 50
@@ -44,14 +44,14 @@ pub type CorrectionPercent = Int where 1 <= it <= 50
 pub const base = 0
 
 pub data Plan {
-  main: Timing,
-  side: Timing,
+  main: TurnMs,
+  side: TurnMs,
   // In coordination, main's green begins this long into each cycle of corridor time.
   offset: SpanMs,
   max_correction: CorrectionPercent,  // How much of a green one correction may add or take.
 }
 
-pub fn Plan.timing(self, street: Street) -> Timing {
+pub fn Plan.turn(self, street: Street) -> TurnMs {
   if street is :main { @main } else { @side }
 }
 
@@ -66,7 +66,7 @@ pub spec fn Plan.has_crossings_for(self, other: Plan) -> Bool {
 // Whether it's the other plan, but for its crossings and for any green that they don't fit in.
 pub spec fn Plan.is_made_from(self, other: Plan) -> Bool {
   (@offset, @max_correction) == (other.offset, other.max_correction) and every street: Street {
-    (ours, theirs) = (@timing(street), other.timing(street))
+    (ours, theirs) = (@turn(street), other.turn(street))
     (ours.yellow, ours.all_red) == (theirs.yellow, theirs.all_red)
       and ours.green == max(theirs.green, ours.walk + ours.flashing)
   }
@@ -81,19 +81,18 @@ pub fn Plan.cycle(self) -> Int {
 
 pub fn Plan.max_stretch(self, street: Street) -> Int {
   // It's the whole share, to the millisecond.
-  claim result * 100 <= @timing(street).green * @max_correction < (result + 1) * 100
+  claim result * 100 <= @turn(street).green * @max_correction < (result + 1) * 100
 
-  @timing(street).green * @max_correction / 100
+  @turn(street).green * @max_correction / 100
 }
 
 pub fn Plan.max_cut(self, street: Street) -> Int {
   // It's the whole share too, unless that would reach into the crossing.
-  spec timing = @timing(street)
-  claim 0 <= result <= @max_stretch(street)
-    and timing.green - result >= timing.walk + timing.flashing
-  claim result == @max_stretch(street) or timing.green - result == timing.walk + timing.flashing
+  spec turn = @turn(street)
+  claim 0 <= result <= @max_stretch(street) and turn.green - result >= turn.walk + turn.flashing
+  claim result == @max_stretch(street) or turn.green - result == turn.walk + turn.flashing
 
-  min(@max_stretch(street), @timing(street).spare_green())
+  min(@max_stretch(street), @turn(street).spare_green())
 }
 
 pub fn Plan.cut_per_cycle(self) -> Int { @max_cut(:main) + @max_cut(:side) }
@@ -125,16 +124,16 @@ pub fn Plan.lateness(self, street: Street, corridor_time: Int) -> Int {
   claim (corridor_time - result - @spare_green_due(street)).floor_mod(@cycle()) == 0
 
   turn_starts = @offset + if street is :main { 0 } else { @main.total() }
-  timing = @timing(street)
-  (corridor_time - turn_starts - timing.walk - timing.flashing).floor_mod(@cycle())
+  turn = @turn(street)
+  (corridor_time - turn_starts - turn.walk - turn.flashing).floor_mod(@cycle())
 }
 
 // Returns what to add to a spare green that began this late. The signal either cuts greens to catch
 // up or stretches them to wait for the next cycle, whichever takes fewer cycles.
 pub fn Plan.correction(self, street: Street, lateness: Int) -> Int {
   require 0 <= lateness < @cycle()
-  claim -@timing(street).spare_green() <= result
-  claim result.abs() * 100 <= @timing(street).green * @max_correction
+  claim -@turn(street).spare_green() <= result
+  claim result.abs() * 100 <= @turn(street).green * @max_correction
 
   // It never overshoots, and it does all that it may to arrive.
   claim 0 <= lateness + result <= @cycle()

@@ -3,7 +3,7 @@
 import json { Json }
 import ./clock { MaxDrift, million }
 import ./controller { Settings, cautious_plan_for, hold_for }
-import ./plan { CorrectionPercent, Plan, Street, Timing, base }
+import ./plan { CorrectionPercent, Plan, Street, TurnMs, base }
 import ./schedule { Entry, Schedule, TimeOfDay }
 import ./signal { Interval, cycle_padding, time_owed }
 
@@ -19,7 +19,8 @@ pub type Name = Text
   where not it.is_blank() and not it.chars.any(c => c.is_unsafe_to_print()),
     "must be printable, and not blank"
 
-pub data Turn {
+// One street's turn, as the engineer writes it. A controller is given it as a `TurnMs`.
+pub data TurnSeconds {
   green: IntervalSeconds,
   walk: IntervalSeconds,
   flashing: IntervalSeconds,
@@ -47,8 +48,8 @@ pub data RandomCrashes { mean_uptime: RunSeconds, lasts: RunSeconds }
 pub data Intersection {
   name: Name,
   offset: SpanSeconds,
-  main: Turn,
-  side: Turn,
+  main: TurnSeconds,
+  side: TurnSeconds,
   drift_ppm: Drift? = none,  // Fixes the clock's rate, even beyond the limit. Otherwise it wanders.
   network: Link? = none,
   crashes: List<Window> = [],
@@ -56,24 +57,29 @@ pub data Intersection {
 }
 
 // What a plan changes in one street's turn. A crossing time that's left out stays as it is.
-pub data Green {
+pub data TurnRetiming {
   green: IntervalSeconds,
   walk: IntervalSeconds? = none,
   flashing: IntervalSeconds? = none,
 }
 
-fn Green.has_room(self, own: Turn) -> Bool {
+fn TurnRetiming.has_room(self, own: TurnSeconds) -> Bool {
   (@walk else own.walk) + (@flashing else own.flashing) <= @green
 }
 
-fn Green.applied_to(self, own: Turn) -> Turn {
+fn TurnRetiming.applied_to(self, own: TurnSeconds) -> TurnSeconds {
   require @has_room(own)
 
-  Turn { ..own, green: @green, walk: @walk else own.walk, flashing: @flashing else own.flashing }
+  TurnSeconds {
+    ..own,
+    green: @green,
+    walk: @walk else own.walk,
+    flashing: @flashing else own.flashing,
+  }
 }
 
 // What a plan changes at one intersection.
-pub data Retiming { name: Name, offset: SpanSeconds, main: Green, side: Green }
+pub data Retiming { name: Name, offset: SpanSeconds, main: TurnRetiming, side: TurnRetiming }
 
 // `parse` puts a plan's intersections in the order of the scenario's own.
 pub data NamedPlan { name: Name, cycle: SpanSeconds, intersections: List<Retiming> }
@@ -127,8 +133,8 @@ pub Scenario is Json
 
 pub data Invalid { message: Text }
 
-fn Turn.timing(self) -> Timing {
-  Timing {
+fn TurnSeconds.in_ms(self) -> TurnMs {
+  TurnMs {
     green: @green.units,
     walk: @walk.units,
     flashing: @flashing.units,
@@ -138,7 +144,7 @@ fn Turn.timing(self) -> Timing {
 }
 
 // All that one plan asks of one intersection's lights.
-pub data Timings { cycle: SpanSeconds, offset: SpanSeconds, main: Turn, side: Turn }
+pub data Timings { cycle: SpanSeconds, offset: SpanSeconds, main: TurnSeconds, side: TurnSeconds }
 
 // Plans are numbered from `base`, and the others follow in the file's order.
 pub fn Scenario.plan_name(self, plan: Int) -> Str {
@@ -224,7 +230,7 @@ fn Scenario.plan(self, timings: Timings) -> Plan {
   // What's proved of a controller is about these, so they have to be the engineer's own numbers.
   claim every street: Street, interval: Interval {
     if interval is :spare_green {
-      result.timing(street).spare_green() == timings.planned(street, interval)
+      result.turn(street).spare_green() == timings.planned(street, interval)
     } else {
       time_owed(result, :serving(street, interval)) == timings.planned(street, interval)
     }
@@ -233,8 +239,8 @@ fn Scenario.plan(self, timings: Timings) -> Plan {
   claim result.offset == timings.offset.units and result.max_correction == @max_correction_percent
 
   Plan {
-    main: timings.main.timing(),
-    side: timings.side.timing(),
+    main: timings.main.in_ms(),
+    side: timings.side.in_ms(),
     offset: timings.offset.units,
     max_correction: @max_correction_percent,
   }

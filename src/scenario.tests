@@ -60,8 +60,8 @@ test "a plan has its own cycle, offsets and greens, and keeps the rest" {
   expect scenario.timings(1, 1) == Timings {
     cycle: 80,
     offset: 55,
-    main: Turn { green: 46, walk: 7, flashing: 10, yellow: 4, all_red: 1 },
-    side: Turn { green: 24, walk: 5, flashing: 12, yellow: 3, all_red: 2 },
+    main: TurnSeconds { green: 46, walk: 7, flashing: 10, yellow: 4, all_red: 1 },
+    side: TurnSeconds { green: 24, walk: 5, flashing: 12, yellow: 3, all_red: 2 },
   }
 }
 
@@ -135,8 +135,8 @@ test "a plan may have its own walk or flashing, and any that's left out is the i
   expect scenario.timings(1, 1) == Timings {
     cycle: 80,
     offset: 55,
-    main: Turn { green: 46, walk: 4, flashing: 10, yellow: 4, all_red: 1 },
-    side: Turn { green: 24, walk: 5, flashing: 16, yellow: 3, all_red: 2 },
+    main: TurnSeconds { green: 46, walk: 4, flashing: 10, yellow: 4, all_red: 1 },
+    side: TurnSeconds { green: 24, walk: 5, flashing: 16, yellow: 3, all_red: 2 },
   }
 
   (node, plan) = each((0, base), (0, 1), (1, base))

@@ -20,7 +20,7 @@ pub fn Schedule.may_run(self, plan: Int) -> Bool {
   plan == base or @entries.any(entry => entry.plan == plan)
 }
 
-// One day's turn of an entry, whose time came at the corridor time `since`.
+// One day's occurrence of an entry, whose time came at the corridor time `since`.
 pub data Due { plan: Size, since: Int }
 
 // Returns the entry that's due at this corridor time, or none if there are no entries.

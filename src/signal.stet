@@ -2,7 +2,7 @@
 // never adjusted. Corridor time only chooses how long a spare green is, so no correction can reach
 // a yellow or a crossing.
 import ./clock { Instant, MaxDrift, Offset, SpanMs, Time, can_follow, million, padded, reads }
-import ./plan { Plan, Slips, Street, Timing, it_arrives, it_stays_on_course }
+import ./plan { Plan, Slips, Street, TurnMs, it_arrives, it_stays_on_course }
 
 part proofs/signal
 
@@ -86,10 +86,10 @@ pub spec fn Signal.owes(self, plan: Plan) -> Int {
 // of that clock, or none for a controller that's running its own cycle.
 pub fn Signal.length(self, plan: Plan, max_drift: MaxDrift, offset: Offset?) -> Int {
   claim if @phase is :serving(street, :spare_green) {
-    timing = plan.timing(street)
-    change = timing.walk + timing.flashing + result - timing.green
+    turn = plan.turn(street)
+    change = turn.walk + turn.flashing + result - turn.green
     result >= 0
-      and change.abs() * 100 <= timing.green * plan.max_correction
+      and change.abs() * 100 <= turn.green * plan.max_correction
       and if offset is none { change == 0 }
   } else {
     result == padded(@owes(plan), max_drift)
@@ -98,20 +98,20 @@ pub fn Signal.length(self, plan: Plan, max_drift: MaxDrift, offset: Offset?) -> 
   // In coordination, a green is corrected for how late it is by the offset that was passed in.
   claim if @phase is :serving(street, :spare_green) and offset is some(ahead) {
     lateness = (@since + ahead - plan.spare_green_due(street)).floor_mod(plan.cycle())
-    result == plan.timing(street).spare_green() + plan.correction(street, lateness)
+    result == plan.turn(street).spare_green() + plan.correction(street, lateness)
   }
 
   :serving(street, interval) = @phase else return padded(@restart_hold, max_drift)
 
-  timing = plan.timing(street)
+  turn = plan.turn(street)
   match interval {
-    :walk => padded(timing.walk, max_drift)
-    :flashing => padded(timing.flashing, max_drift)
-    :yellow => padded(timing.yellow, max_drift)
-    :all_red => padded(timing.all_red, max_drift)
+    :walk => padded(turn.walk, max_drift)
+    :flashing => padded(turn.flashing, max_drift)
+    :yellow => padded(turn.yellow, max_drift)
+    :all_red => padded(turn.all_red, max_drift)
     :spare_green => {
-      ahead = offset else return timing.spare_green()
-      timing.spare_green() + plan.correction(street, plan.lateness(street, @since + ahead))
+      ahead = offset else return turn.spare_green()
+      turn.spare_green() + plan.correction(street, plan.lateness(street, @since + ahead))
     }
   }
 }

@@ -20,10 +20,10 @@ pub type Waits {
   entries: List<Entry>,
   rows: List<Row>,
 
-  // The entries take turns day after day, from turn 0. The one before that is due as the run
-  // begins, but its time never came, so nobody waits for it.
-  turn: Int = -1,
-  is_waiting: List<Bool>,  // For each signal, in this turn.
+  // Each entry has one occurrence a day, and they're counted from 0. The one before that is due as
+  // the run begins, but its time never came, so nobody waits for it.
+  occurrence: Int = -1,
+  is_waiting: List<Bool>,  // For each signal, in this occurrence.
 }
 
 pub fn Waits.new(scenario: Scenario) -> Waits {
@@ -34,29 +34,29 @@ pub fn Waits.new(scenario: Scenario) -> Waits {
   }
 }
 
-fn Waits.position(self) -> Int { @turn.floor_mod(@entries.size) }
+fn Waits.position(self) -> Int { @occurrence.floor_mod(@entries.size) }
 
-fn Waits.start_of(self, turn: Int) -> Int {
-  turn.floor_div(@entries.size) * day + @entries[turn.floor_mod(@entries.size)].from
+fn Waits.start_of(self, occurrence: Int) -> Int {
+  occurrence.floor_div(@entries.size) * day + @entries[occurrence.floor_mod(@entries.size)].from
 }
 
 fn Waits.end_wait(edit self, node: Int, time: Int) {
   if not replace(edit @is_waiting[node], false) { return }
-  wait = Wait { length: time - @start_of(@turn), node }
+  wait = Wait { length: time - @start_of(@occurrence), node }
   @rows[@position()].add(wait)
 }
 
-// Begins each turn whose time has come. Time mustn't go back from one call to the next.
+// Begins each occurrence whose time has come. Time mustn't go back from one call to the next.
 fn Waits.advance(edit self, time: Int) {
-  while not @entries.is_empty() and @start_of(@turn + 1) <= time {
-    next_start = @start_of(@turn + 1)
+  while not @entries.is_empty() and @start_of(@occurrence + 1) <= time {
+    next_start = @start_of(@occurrence + 1)
     @rows[@position()].missed += @is_waiting.count(is_waiting => is_waiting)
     for node in 0..@is_waiting.size {
       @end_wait(node, next_start)
       @is_waiting[node] = true
     }
 
-    @turn += 1
+    @occurrence += 1
   }
 }
 

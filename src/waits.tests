@@ -6,9 +6,9 @@ const elm = 1
 const am = 1
 
 // A main green that's at its place in its plan's cycle.
-data Green { node: Int, plan: Int, time: Int }
+data MainGreen { node: Int, plan: Int, time: Int }
 
-fn waits_after(greens: [Green], end: Int) -> Waits {
+fn waits_after(greens: [MainGreen], end: Int) -> Waits {
   var waits = Waits.new(scenario.parse(scheduled_file))
   for green in greens { _ = waits.count_green(green.node, green.plan, green.time) }
   waits.finish(end)
@@ -16,7 +16,7 @@ fn waits_after(greens: [Green], end: Int) -> Waits {
 }
 
 fn table_after(greens: [(Int, Int, Int)], end: Int) -> List<Text> {
-  waits = waits_after(greens.map(((node, plan, time)) => Green { node, plan, time }), end)
+  waits = waits_after(greens.map(((node, plan, time)) => MainGreen { node, plan, time }), end)
   waits.table_text(scenario.parse(scheduled_file)).lines().map(line => Text(line))
 }
 
@@ -47,7 +47,7 @@ test "a tie names the first intersection, even if it's from a later day" {
 }
 
 // A slow model from the rule's words, which finds each signal's wait on each day by itself.
-fn model_row(greens: [Green], end: Int, plan: Int, from: Int, until: Int) -> Row {
+fn model_row(greens: [MainGreen], end: Int, plan: Int, from: Int, until: Int) -> Row {
   var row = Row {}
   for node in [oak, elm] {
     for midnight in 0..end by day {
@@ -71,7 +71,11 @@ fn Minute.time(self) -> Int { @days * day + @minutes * 60_000 }
 test "the rows match a slow model" (drawn: List<(Bool, Bool, Minute)>, last: Minute) {
   end = last.time()
   greens = drawn
-    .map(((is_elm, is_am, at)) => Green { node: Int(is_elm), plan: Int(is_am), time: at.time() })
+    .map(((is_elm, is_am, at)) => MainGreen {
+      node: Int(is_elm),
+      plan: Int(is_am),
+      time: at.time(),
+    })
     .filter(green => green.time < end)
     .sorted_by(green => green.time)
   expect waits_after(greens, end).rows == [

@@ -5,7 +5,7 @@ part of signal
 // One phase of a coordinated signal, and the offset that it was steering by as that phase ended.
 pub spec data Steered { signal: Signal, offset: Offset }
 
-pub spec data Turn {
+pub spec data SteeredTurn {
   walk: Steered,
   flashing: Steered,
   spare_green: Steered,
@@ -13,7 +13,7 @@ pub spec data Turn {
   all_red: Steered,
 }
 
-pub spec data Cycle { main: Turn, side: Turn }
+pub spec data Cycle { main: SteeredTurn, side: SteeredTurn }
 
 // The corridor time at which the phase began, by the controller's estimate.
 pub spec fn Steered.start(self) -> Int { @signal.since + @offset }
@@ -32,7 +32,7 @@ pub spec fn Steered.upset(self, next: Steered, plan: Plan, max_drift: MaxDrift) 
   @overrun(next, plan, max_drift) + (next.offset - @offset).abs()
 }
 
-pub spec fn Turn.leads_to(self, next: Steered, plan: Plan, max_drift: MaxDrift) -> Bool {
+pub spec fn SteeredTurn.leads_to(self, next: Steered, plan: Plan, max_drift: MaxDrift) -> Bool {
   @walk.leads_to(@flashing, plan, max_drift)
     and @flashing.leads_to(@spare_green, plan, max_drift)
     and @spare_green.leads_to(@yellow, plan, max_drift)
@@ -40,7 +40,7 @@ pub spec fn Turn.leads_to(self, next: Steered, plan: Plan, max_drift: MaxDrift) 
     and @all_red.leads_to(next, plan, max_drift)
 }
 
-pub spec fn Turn.upset(self, next: Steered, plan: Plan, max_drift: MaxDrift) -> Int {
+pub spec fn SteeredTurn.upset(self, next: Steered, plan: Plan, max_drift: MaxDrift) -> Int {
   @walk.upset(@flashing, plan, max_drift)
     + @flashing.upset(@spare_green, plan, max_drift)
     + @spare_green.upset(@yellow, plan, max_drift)
@@ -124,20 +124,20 @@ proof fn it_is_on_course(
 }
 
 // How much a turn loses on the plan before its spare green.
-spec fn Turn.slip_before(self, timing: Timing) -> Int {
-  @spare_green.start() - @walk.start() - timing.walk - timing.flashing
+spec fn SteeredTurn.slip_before(self, planned: TurnMs) -> Int {
+  @spare_green.start() - @walk.start() - planned.walk - planned.flashing
 }
 
 // How much it loses from then on, apart from the correction.
-spec fn Turn.slip_after(
+spec fn SteeredTurn.slip_after(
   self,
   next: Steered,
-  timing: Timing,
+  planned: TurnMs,
   plan: Plan,
   max_drift: MaxDrift,
 ) -> Int {
   corrected = @spare_green.signal.length(plan, max_drift, @spare_green.offset)
-  next.start() - @spare_green.start() - corrected - timing.yellow - timing.all_red
+  next.start() - @spare_green.start() - corrected - planned.yellow - planned.all_red
 }
 
 spec fn Cycle.slips(self, next: Cycle, plan: Plan, max_drift: MaxDrift) -> Slips {
@@ -149,16 +149,23 @@ spec fn Cycle.slips(self, next: Cycle, plan: Plan, max_drift: MaxDrift) -> Slips
   }
 }
 
-proof fn a_turn_slips(turn: Turn, next: Steered, street: Street, plan: Plan, max_drift: MaxDrift) {
+proof fn a_turn_slips(
+  turn: SteeredTurn,
+  next: Steered,
+  street: Street,
+  plan: Plan,
+  max_drift: MaxDrift,
+) {
   require turn.walk.signal.phase == :serving(street, :walk), turn.leads_to(next, plan, max_drift)
 
-  spec timing = plan.timing(street)
-  spec slip = turn.slip_before(timing).abs() + turn.slip_after(next, timing, plan, max_drift).abs()
+  spec planned = plan.turn(street)
+  spec slip =
+    turn.slip_before(planned).abs() + turn.slip_after(next, planned, plan, max_drift).abs()
   claim turn.spare_green.signal.phase == :serving(street, :spare_green)
   claim next.signal.phase == :serving(street.other(), :walk)
-  claim (slip - turn.upset(next, plan, max_drift) - 4 * 2) * million <= timing.total() * max_drift
+  claim (slip - turn.upset(next, plan, max_drift) - 4 * 2) * million <= planned.total() * max_drift
 
-  mul_nonnegative(timing.spare_green(), max_drift)
+  mul_nonnegative(planned.spare_green(), max_drift)
 }
 
 proof fn a_cycle_slips(cycle: Cycle, next: Cycle, plan: Plan, max_drift: MaxDrift, max_upset: Int) {
