@@ -5,7 +5,7 @@ import ./clock { million }
 import ./crossings { Longest }
 import ./pace { Pace }
 import ./plan { Street, base }
-import ./scenario { Scenario, Timings }
+import ./scenario { Scenario, PlanSeconds }
 import ./signal { Interval, Phase }
 import ./simulation { Record }
 
@@ -33,7 +33,7 @@ pub data Violation { node: Int, rule: Rule, first_at: Int, count: Int }
 type Watch {
   is_reference: Bool,
   has_bad_clock: Bool,  // Whether its clock or the reference's is set to drift beyond the limit.
-  timings: Timings,  // Under the plan that it's running.
+  plan: PlanSeconds,  // The one that it's running.
   crossings: Longest? = none,  // In a cycle that began with no estimate, these replace the plan's.
   changes: Changes = Changes.new(),
   phase: Phase = :starting,
@@ -72,11 +72,11 @@ fn phase_after(phase: Phase) -> Phase {
 
 // Returns how long an intersection has to hold all red as it starts. It may have crashed during
 // either street's crossing, under base or any plan in the schedule.
-fn restart_hold(timings: Timings, longest: Longest) -> Int {
+fn restart_hold(plan: PlanSeconds, longest: Longest) -> Int {
   clearing = [Interval.flashing, :yellow, :all_red]
   max(
-    clearing.sum(interval => crossings.planned(timings, longest, :main, interval)),
-    clearing.sum(interval => crossings.planned(timings, longest, :side, interval)),
+    clearing.sum(interval => crossings.planned_ms(plan, longest, :main, interval)),
+    clearing.sum(interval => crossings.planned_ms(plan, longest, :side, interval)),
   )
 }
 
@@ -84,13 +84,13 @@ fn restart_hold(timings: Timings, longest: Longest) -> Int {
 type Allowance { least: Int, most: Int, too_short: Rule, too_long: Rule = :bounded_phase }
 
 fn allowance(scenario: Scenario, watch: Watch) -> Allowance {
-  (timings, planned) = (watch.timings, watch.planned)
+  (plan, planned) = (watch.plan, watch.planned)
   :serving(street, :spare_green) = watch.phase else {
     too_short: Rule = if watch.phase is :starting { :restart_hold } else { :protected_time }
     return Allowance { least: planned, most: planned + slack(scenario, planned), too_short }
   }
 
-  green = (if street is :main { timings.main } else { timings.side }).green.units
+  green = (if street is :main { plan.main } else { plan.side }).green.units
   change = if watch.was_steered { green * scenario.max_correction_percent / 100 } else { 0 }
   rule: Rule = if watch.was_steered { :bounded_phase } else { :own_cycle }
   leeway = change + slack(scenario, planned + change)
@@ -182,7 +182,7 @@ fn check_clock(scenario: Scenario, edit watch: Watch, record: Record, broke: fn(
 fn check_pace(scenario: Scenario, edit watch: Watch, record: Record, broke: fn(Rule)) {
   if record.is_coordinated and record.accuracy is some(accuracy) {
     var pace = watch.pace else Pace.new(accuracy)
-    if not pace.check(scenario, watch.timings, record, accuracy) { broke(:getting_in_step) }
+    if not pace.check(scenario, watch.plan, record, accuracy) { broke(:getting_in_step) }
     watch.pace = pace
   } else {
     watch.pace = none
@@ -199,12 +199,12 @@ pub fn Audit.check(edit self, record: Record) {
   node = record.node
   if record.event is :starts {
     has_bad_clock = @is_beyond_limit(node) or @is_beyond_limit(@reference)
-    timings = @scenario.timings(node, base)
+    plan = @scenario.plan_seconds(node, base)
     @watches[node] = Watch {
       is_reference: node == @reference,
       has_bad_clock,
-      timings,
-      planned: restart_hold(timings, @longest[node]),
+      plan,
+      planned: restart_hold(plan, @longest[node]),
       since: record.at,
       since_reading: record.reading,
     }
@@ -214,8 +214,8 @@ pub fn Audit.check(edit self, record: Record) {
   edit watch = @watches[node] else return
 
   // A new plan has its own place in the cycle, so getting in step starts again.
-  if record.event is :begins(plan) {
-    watch.timings = @scenario.timings(node, plan)
+  if record.event is :begins(number) {
+    watch.plan = @scenario.plan_seconds(node, number)
     watch.pace = none
   }
 
@@ -230,7 +230,7 @@ pub fn Audit.check(edit self, record: Record) {
       watch.crossings = if record.accuracy is none { @longest[node] } else { none }
     }
 
-    watch.planned = crossings.planned(watch.timings, watch.crossings, street, interval)
+    watch.planned = crossings.planned_ms(watch.plan, watch.crossings, street, interval)
   }
 
   for rule in broken {

@@ -2,7 +2,7 @@
 // its clock's reading, carries its messages and calls `step` again by `next_deadline`.
 import ./clock { Instant, MaxDrift, Offset, SpanMs, Time, can_follow, million, reads }
 import ./estimate { Bounds, Estimate, Exchange }
-import ./plan { IntervalMs, Plan, Street, base }
+import ./plan { IntervalMs, PlanMs, Street, base }
 import ./schedule { Due, Schedule }
 import ./signal { Signal, clearance, time_owed }
 
@@ -11,10 +11,10 @@ part proofs/changes, proofs/controller
 must only panic explicitly
 
 pub data Settings {
-  plans: Frozen<List<Plan>>,  // By their numbers.
+  plans: Frozen<List<PlanMs>>,  // By their numbers.
   schedule: Schedule,
-  restart_hold: SpanMs,  // See `hold_for`.
-  cautious_plan: Plan,   // See `cautious_plan_for`.
+  restart_hold: SpanMs,   // See `hold_for`.
+  cautious_plan: PlanMs,  // See `cautious_plan_for`.
   max_drift: MaxDrift,
   uncertainty_limit: SpanMs,
   rejoin_uncertainty: SpanMs,  // A lower bar for rejoining keeps a controller from flapping.
@@ -26,7 +26,7 @@ pub data Settings {
 
 // Returns how long to hold all red at a start. A controller that has crashed doesn't know which
 // plan it was on, so it allows for the slowest crossing of any that it may have been.
-pub fn hold_for(plans: [Plan], schedule: Schedule) -> SpanMs {
+pub fn hold_for(plans: [PlanMs], schedule: Schedule) -> SpanMs {
   require base < plans.size
   claim every plan in 0..plans.size {
     if schedule.may_run(plan) { result >= time_owed(plans[plan], :starting) }
@@ -47,7 +47,7 @@ pub fn hold_for(plans: [Plan], schedule: Schedule) -> SpanMs {
 
 // Returns the timings for a cycle that begins with no estimate. Any plan may be due then, so
 // they're base's with the longest walks and flashings of all that can run.
-pub fn cautious_plan_for(plans: [Plan], schedule: Schedule) -> Plan {
+pub fn cautious_plan_for(plans: [PlanMs], schedule: Schedule) -> PlanMs {
   require base < plans.size
   claim every plan in 0..plans.size {
     if schedule.may_run(plan) { result.has_crossings_for(plans[plan]) }
@@ -72,7 +72,7 @@ pub fn cautious_plan_for(plans: [Plan], schedule: Schedule) -> Plan {
   for number, plan in plans {
     main = cautious.main.lengthened_for(plan.main)
     side = cautious.side.lengthened_for(plan.side)
-    longer = Plan { ..cautious, main, side }
+    longer = PlanMs { ..cautious, main, side }
     if longer != cautious and schedule.may_run(number) { cautious = longer }
   }
 
@@ -189,7 +189,7 @@ pub fn Controller.start(settings: Settings, role: Role, boot: Int, now: Time) ->
 }
 
 // The timings that it's running.
-pub fn Controller.plan(self) -> read Plan {
+pub fn Controller.plan(self) -> read PlanMs {
   if @is_cautious { @settings.cautious_plan } else { @settings.plans[@plan_number] }
 }
 

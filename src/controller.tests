@@ -88,7 +88,7 @@ test "a follower that catches a clock breaking the drift limit stays out" {
 
 // Plan 1 has 20 s more of main's green, and is due from this corridor time.
 fn scheduled(role: Role, from: schedule.TimeOfDay) -> Controller {
-  longer = Plan { ..sample_plan, main: plan.TurnMs { ..sample_plan.main, green: 50_000 } }
+  longer = PlanMs { ..sample_plan, main: plan.TurnMs { ..sample_plan.main, green: 50_000 } }
   entries: List<Entry> = [Entry { from: 0, plan: base }, Entry { from, plan: 1 }]
   with_schedule = Settings {
     ..settings(),
@@ -150,7 +150,7 @@ test "out of coordination it follows the schedule uncorrected, unless it has no 
 
 test "a start allows for the slowest crossing of base and the scheduled plans" {
   // Side's yellow and all-red add 5 s to its flashing, and base takes 17 s to clear.
-  plans = [12_000, 15_000, 1_000, 14_000].map(flashing => Plan {
+  plans = [12_000, 15_000, 1_000, 14_000].map(flashing => PlanMs {
     ..sample_plan,
     side: plan.TurnMs { ..sample_plan.side, flashing },
   })
@@ -174,8 +174,8 @@ test "a controller holds all red for as long as it's told, though it starts on b
   expect controller.now == 20_003 and controller.plan_number == base
 }
 
-fn with_side(green: Int, walk: Int, flashing: Int) -> Plan {
-  Plan { ..sample_plan, side: plan.TurnMs { ..sample_plan.side, green, walk, flashing } }
+fn with_side(green: Int, walk: Int, flashing: Int) -> PlanMs {
+  PlanMs { ..sample_plan, side: plan.TurnMs { ..sample_plan.side, green, walk, flashing } }
 }
 
 test "the longest walk and flashing take up spare green, and then make the green longer" {

@@ -1,7 +1,7 @@
 // What's planned for a cycle that begins with no estimate. The audit and the trace go by this,
 // which is worked out from the scenario and apart from what the controllers are given.
 import ./plan { Street, base }
-import ./scenario { Scenario, Timings }
+import ./scenario { Scenario, PlanSeconds }
 import ./signal { Interval }
 
 // In milliseconds.
@@ -14,14 +14,14 @@ pub type Longest { main: Crossing = Crossing {}, side: Crossing = Crossing {} }
 pub fn longest_in(scenario: Scenario) -> List<Longest> {
   scheduled = Set.of(scenario.schedule.map(entry => entry.plan))
   var found = List.filled(scenario.intersections.size, Longest {})
-  for plan in 0..=scenario.plans.size {
-    if plan != base and not scheduled.has(scenario.plan_name(plan)) { continue }
+  for number in 0..=scenario.plans.size {
+    if number != base and not scheduled.has(scenario.plan_name(number)) { continue }
     for node, edit longest in found {
-      timings = scenario.timings(node, plan)
+      plan = scenario.plan_seconds(node, number)
       for street in Street.all {
         edit crossing = if street is :main { longest.main } else { longest.side }
-        crossing.walk = max(crossing.walk, timings.planned(street, :walk))
-        crossing.flashing = max(crossing.flashing, timings.planned(street, :flashing))
+        crossing.walk = max(crossing.walk, plan.planned_ms(street, :walk))
+        crossing.flashing = max(crossing.flashing, plan.planned_ms(street, :flashing))
       }
     }
   }
@@ -29,20 +29,25 @@ pub fn longest_in(scenario: Scenario) -> List<Longest> {
   found
 }
 
-// The milliseconds that are planned for an interval of `timings`, if it has these crossings in
+// The milliseconds that are planned for an interval of `plan`, if it has these crossings in
 // place of its own. They take up spare green, as far as there is any.
-pub fn planned(timings: Timings, crossings: Longest?, street: Street, interval: Interval) -> Int {
-  longest = crossings else return timings.planned(street, interval)
+pub fn planned_ms(
+  plan: PlanSeconds,
+  crossings: Longest?,
+  street: Street,
+  interval: Interval,
+) -> Int {
+  longest = crossings else return plan.planned_ms(street, interval)
   (turn, crossing) = if street is :main {
-    (timings.main, longest.main)
+    (plan.main, longest.main)
   } else {
-    (timings.side, longest.side)
+    (plan.side, longest.side)
   }
 
   match interval {
     :walk => crossing.walk
     :flashing => crossing.flashing
     :spare_green => max(turn.green.units - crossing.walk - crossing.flashing, 0)
-    :yellow | :all_red => timings.planned(street, interval)
+    :yellow | :all_red => plan.planned_ms(street, interval)
   }
 }

@@ -30,7 +30,7 @@ fn first_objection(lateness: fn(Int) -> Int, error: fn(Int) -> Int) -> Int? {
     ]
     for record in records {
       accuracy = record.accuracy else panic("it has an estimate")
-      if not pace.check(corridor, corridor.timings(1, base), record, accuracy) { return cycle }
+      if not pace.check(corridor, corridor.plan_seconds(1, base), record, accuracy) { return cycle }
     }
   }
 

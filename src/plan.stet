@@ -43,7 +43,7 @@ pub type CorrectionPercent = Int where 1 <= it <= 50
 // The number of the plan that a controller starts on.
 pub const base = 0
 
-pub data Plan {
+pub data PlanMs {
   main: TurnMs,
   side: TurnMs,
   // In coordination, main's green begins this long into each cycle of corridor time.
@@ -51,12 +51,12 @@ pub data Plan {
   max_correction: CorrectionPercent,  // How much of a green one correction may add or take.
 }
 
-pub fn Plan.turn(self, street: Street) -> TurnMs {
+pub fn PlanMs.turn(self, street: Street) -> TurnMs {
   if street is :main { @main } else { @side }
 }
 
 // Whether each of its walks and flashings is at least as long as the other plan's.
-pub spec fn Plan.has_crossings_for(self, other: Plan) -> Bool {
+pub spec fn PlanMs.has_crossings_for(self, other: PlanMs) -> Bool {
   @main.walk >= other.main.walk
     and @main.flashing >= other.main.flashing
     and @side.walk >= other.side.walk
@@ -64,7 +64,7 @@ pub spec fn Plan.has_crossings_for(self, other: Plan) -> Bool {
 }
 
 // Whether it's the other plan, but for its crossings and for any green that they don't fit in.
-pub spec fn Plan.is_made_from(self, other: Plan) -> Bool {
+pub spec fn PlanMs.is_made_from(self, other: PlanMs) -> Bool {
   (@offset, @max_correction) == (other.offset, other.max_correction) and every street: Street {
     (ours, theirs) = (@turn(street), other.turn(street))
     (ours.yellow, ours.all_red) == (theirs.yellow, theirs.all_red)
@@ -72,21 +72,21 @@ pub spec fn Plan.is_made_from(self, other: Plan) -> Bool {
   }
 }
 
-pub fn Plan.cycle(self) -> Int {
+pub fn PlanMs.cycle(self) -> Int {
   claim result
     == @main.green + @main.yellow + @main.all_red + @side.green + @side.yellow + @side.all_red
 
   @main.total() + @side.total()
 }
 
-pub fn Plan.max_stretch(self, street: Street) -> Int {
+pub fn PlanMs.max_stretch(self, street: Street) -> Int {
   // It's the whole share, to the millisecond.
   claim result * 100 <= @turn(street).green * @max_correction < (result + 1) * 100
 
   @turn(street).green * @max_correction / 100
 }
 
-pub fn Plan.max_cut(self, street: Street) -> Int {
+pub fn PlanMs.max_cut(self, street: Street) -> Int {
   // It's the whole share too, unless that would reach into the crossing.
   spec turn = @turn(street)
   claim 0 <= result <= @max_stretch(street) and turn.green - result >= turn.walk + turn.flashing
@@ -95,19 +95,19 @@ pub fn Plan.max_cut(self, street: Street) -> Int {
   min(@max_stretch(street), @turn(street).spare_green())
 }
 
-pub fn Plan.cut_per_cycle(self) -> Int { @max_cut(:main) + @max_cut(:side) }
+pub fn PlanMs.cut_per_cycle(self) -> Int { @max_cut(:main) + @max_cut(:side) }
 
-pub fn Plan.stretch_per_cycle(self) -> Int { @max_stretch(:main) + @max_stretch(:side) }
+pub fn PlanMs.stretch_per_cycle(self) -> Int { @max_stretch(:main) + @max_stretch(:side) }
 
 // Padding and a slow clock make a cycle run long, and coordination has to win that time back. This
 // is twice what a cycle can lose, so that a late signal gains on the plan at a useful pace.
-pub fn Plan.cut_needed_per_cycle(self, max_drift: MaxDrift) -> Int {
+pub fn PlanMs.cut_needed_per_cycle(self, max_drift: MaxDrift) -> Int {
   rounding = 10 * 3  // A cycle has ten intervals, and each can lose up to 3 ms to whole readings.
   2 * (rounding + (4 * max_drift * @cycle()).ceil_div(million))
 }
 
 // The corridor time at which a street's spare green is due in the first cycle.
-pub spec fn Plan.spare_green_due(self, street: Street) -> Int {
+pub spec fn PlanMs.spare_green_due(self, street: Street) -> Int {
   match street {
     :main => @offset + @main.walk + @main.flashing
     :side => @offset + @main.green + @main.yellow + @main.all_red + @side.walk + @side.flashing
@@ -116,7 +116,7 @@ pub spec fn Plan.spare_green_due(self, street: Street) -> Int {
 
 // Returns how far behind the plan a street's spare green is if it begins at this corridor time.
 // Being a little early is the same as being almost a whole cycle late.
-pub fn Plan.lateness(self, street: Street, corridor_time: Int) -> Int {
+pub fn PlanMs.lateness(self, street: Street, corridor_time: Int) -> Int {
   require corridor_time >= -2_000_000_000_000  // No reading plus an offset is less.
   claim 0 <= result < @cycle()
 
@@ -130,7 +130,7 @@ pub fn Plan.lateness(self, street: Street, corridor_time: Int) -> Int {
 
 // Returns what to add to a spare green that began this late. The signal either cuts greens to catch
 // up or stretches them to wait for the next cycle, whichever takes fewer cycles.
-pub fn Plan.correction(self, street: Street, lateness: Int) -> Int {
+pub fn PlanMs.correction(self, street: Street, lateness: Int) -> Int {
   require 0 <= lateness < @cycle()
   claim -@turn(street).spare_green() <= result
   claim result.abs() * 100 <= @turn(street).green * @max_correction

@@ -1,9 +1,9 @@
-// The file that a traffic engineer writes: the corridor's timings and limits, and the trouble to
+// The file that a traffic engineer writes: the corridor's asked and limits, and the trouble to
 // simulate. Its times are in seconds, and a value's `units` are milliseconds.
 import json { Json }
 import ./clock { MaxDrift, million }
 import ./controller { Settings, cautious_plan_for, hold_for }
-import ./plan { CorrectionPercent, Plan, Street, TurnMs, base }
+import ./plan { CorrectionPercent, PlanMs, Street, TurnMs, base }
 import ./schedule { Entry, Schedule, TimeOfDay }
 import ./signal { Interval, cycle_padding, time_owed }
 
@@ -143,8 +143,13 @@ fn TurnSeconds.in_ms(self) -> TurnMs {
   }
 }
 
-// All that one plan asks of one intersection's lights.
-pub data Timings { cycle: SpanSeconds, offset: SpanSeconds, main: TurnSeconds, side: TurnSeconds }
+// All that one plan asks of one intersection's lights. Its controller is given this as a `PlanMs`.
+pub data PlanSeconds {
+  cycle: SpanSeconds,
+  offset: SpanSeconds,
+  main: TurnSeconds,
+  side: TurnSeconds,
+}
 
 // Plans are numbered from `base`, and the others follow in the file's order.
 pub fn Scenario.plan_name(self, plan: Int) -> Str {
@@ -173,7 +178,7 @@ pub fn Scenario.numbered_schedule(self) -> Schedule {
 }
 
 // `node` is the intersection's position in the scenario.
-pub fn Scenario.timings(self, node: Int, plan: Int) -> Timings {
+pub fn Scenario.plan_seconds(self, node: Int, plan: Int) -> PlanSeconds {
   // No plan changes a yellow or an all-red.
   spec asked = @intersections[node]
   claim (result.main.yellow, result.main.all_red) == (asked.main.yellow, asked.main.all_red)
@@ -200,12 +205,12 @@ pub fn Scenario.timings(self, node: Int, plan: Int) -> Timings {
 
   own = @intersections[node]
   if plan == base {
-    return Timings { cycle: @cycle, offset: own.offset, main: own.main, side: own.side }
+    return PlanSeconds { cycle: @cycle, offset: own.offset, main: own.main, side: own.side }
   }
 
   named = @plans[plan - 1]
   retiming = named.intersections[node]
-  Timings {
+  PlanSeconds {
     cycle: named.cycle,
     offset: retiming.offset,
     main: retiming.main.applied_to(own.main),
@@ -214,7 +219,7 @@ pub fn Scenario.timings(self, node: Int, plan: Int) -> Timings {
 }
 
 // The milliseconds that the engineer asked for.
-pub fn Timings.planned(self, street: Street, interval: Interval) -> Int {
+pub fn PlanSeconds.planned_ms(self, street: Street, interval: Interval) -> Int {
   turn = if street is :main { @main } else { @side }
   match interval {
     :walk => turn.walk.units
@@ -226,22 +231,22 @@ pub fn Timings.planned(self, street: Street, interval: Interval) -> Int {
 }
 
 // The same timings, as a controller is given them.
-fn Scenario.plan(self, timings: Timings) -> Plan {
+fn Scenario.plan_ms(self, asked: PlanSeconds) -> PlanMs {
   // What's proved of a controller is about these, so they have to be the engineer's own numbers.
   claim every street: Street, interval: Interval {
     if interval is :spare_green {
-      result.turn(street).spare_green() == timings.planned(street, interval)
+      result.turn(street).spare_green() == asked.planned_ms(street, interval)
     } else {
-      time_owed(result, :serving(street, interval)) == timings.planned(street, interval)
+      time_owed(result, :serving(street, interval)) == asked.planned_ms(street, interval)
     }
   }
 
-  claim result.offset == timings.offset.units and result.max_correction == @max_correction_percent
+  claim result.offset == asked.offset.units and result.max_correction == @max_correction_percent
 
-  Plan {
-    main: timings.main.in_ms(),
-    side: timings.side.in_ms(),
-    offset: timings.offset.units,
+  PlanMs {
+    main: asked.main.in_ms(),
+    side: asked.side.in_ms(),
+    offset: asked.offset.units,
     max_correction: @max_correction_percent,
   }
 }
@@ -250,7 +255,7 @@ fn Scenario.plan(self, timings: Timings) -> Plan {
 // `numbered_schedule()`, which all the controllers share.
 pub fn Scenario.settings(self, node: Int, schedule: Schedule) -> Settings {
   claim result.plans.size == @plans.size + 1 and result.schedule == schedule
-  claim every plan in 0..=@plans.size { result.plans[plan] == @plan(@timings(node, plan)) }
+  claim every plan in 0..=@plans.size { result.plans[plan] == @plan_ms(@plan_seconds(node, plan)) }
   claim result.restart_hold == hold_for(result.plans.value, schedule)
   claim result.cautious_plan == cautious_plan_for(result.plans.value, schedule)
   claim result.restart_hold >= time_owed(result.cautious_plan, :starting)
@@ -260,7 +265,7 @@ pub fn Scenario.settings(self, node: Int, schedule: Schedule) -> Settings {
   claim result.poll_interval == @poll_interval.units
 
   limit = @uncertainty_limit.units
-  plans = Frozen.of(List.filled_by(@plans.size + 1, plan => @plan(@timings(node, plan))))
+  plans = Frozen.of(List.filled_by(@plans.size + 1, plan => @plan_ms(@plan_seconds(node, plan))))
   restart_hold = hold_for(plans.value, schedule)
   cautious_plan = cautious_plan_for(plans.value, schedule)
   Settings {
@@ -283,23 +288,23 @@ pub fn Scenario.find(self, name: Str) -> Int? {
 // Whether a plan has the common cycle, and can cut enough for `signal.it_gets_in_step` to apply
 // even if every phase overruns by a millisecond and the estimate moves at three times the drift
 // limit.
-pub spec fn Scenario.can_keep_in_step(self, timings: Timings) -> Bool {
-  plan = @plan(timings)
+pub spec fn Scenario.can_keep_in_step(self, asked: PlanSeconds) -> Bool {
+  plan = @plan_ms(asked)
   upset = 10 + 3 * @max_drift_ppm * plan.cycle() / million
-  plan.cycle() == timings.cycle.units
+  plan.cycle() == asked.cycle.units
     and 2 * (cycle_padding(plan, @max_drift_ppm) + upset) <= plan.cut_per_cycle()
 }
 
 // Returns why a signal with these timings couldn't keep in step, if there's a reason.
-fn Scenario.problem_with(self, timings: Timings) -> Text? {
-  claim if result is none { @can_keep_in_step(timings) }
+fn Scenario.problem_with(self, asked: PlanSeconds) -> Text? {
+  claim if result is none { @can_keep_in_step(asked) }
 
-  (plan, cycle) = (@plan(timings), timings.cycle)
+  (plan, cycle) = (@plan_ms(asked), asked.cycle)
   if plan.cycle() != cycle.units {
     return "its timings add up to {Seconds.units(plan.cycle())} s, but the cycle is {cycle} s"
   }
 
-  if timings.offset >= cycle { return "its offset has to be less than the cycle" }
+  if asked.offset >= cycle { return "its offset has to be less than the cycle" }
 
   needed = plan.cut_needed_per_cycle(@max_drift_ppm)
   if plan.cut_per_cycle() < needed {
@@ -408,7 +413,7 @@ pub fn parse(source: [u8]) -> Scenario {
   claim if succeeds {
     every plan in 0..=result.plans.size {
       every node in 0..result.intersections.size {
-        result.can_keep_in_step(result.timings(node, plan))
+        result.can_keep_in_step(result.plan_seconds(node, plan))
       }
     }
   }
@@ -429,7 +434,7 @@ pub fn parse(source: [u8]) -> Scenario {
     }
 
     names.add(name)
-    if scenario.problem_with(scenario.timings(node, base)) is some(problem) {
+    if scenario.problem_with(scenario.plan_seconds(node, base)) is some(problem) {
       fail Invalid { message: "{name}: {problem}" }
     }
   }
@@ -437,7 +442,7 @@ pub fn parse(source: [u8]) -> Scenario {
   scenario.match_plans()
   for index, named in scenario.plans {
     for node, intersection in scenario.intersections {
-      if scenario.problem_with(scenario.timings(node, index + 1)) is some(problem) {
+      if scenario.problem_with(scenario.plan_seconds(node, index + 1)) is some(problem) {
         fail named.refusal(intersection.name, problem)
       }
     }

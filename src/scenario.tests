@@ -55,9 +55,9 @@ test "a value that makes no sense is refused, with its place" {
 
 test "a plan has its own cycle, offsets and greens, and keeps the rest" {
   scenario = parse(planned_file)
-  expect scenario.timings(1, base) == parse(sample_file).timings(1, base)
-  expect scenario.timings(0, 1).offset == 40
-  expect scenario.timings(1, 1) == Timings {
+  expect scenario.plan_seconds(1, base) == parse(sample_file).plan_seconds(1, base)
+  expect scenario.plan_seconds(0, 1).offset == 40
+  expect scenario.plan_seconds(1, 1) == PlanSeconds {
     cycle: 80,
     offset: 55,
     main: TurnSeconds { green: 46, walk: 7, flashing: 10, yellow: 4, all_red: 1 },
@@ -132,7 +132,7 @@ test "a fault in a plan has its own names, whatever is doubled or too deep furth
 
 test "a plan may have its own walk or flashing, and any that's left out is the intersection's" {
   scenario = parse(crossing_file)
-  expect scenario.timings(1, 1) == Timings {
+  expect scenario.plan_seconds(1, 1) == PlanSeconds {
     cycle: 80,
     offset: 55,
     main: TurnSeconds { green: 46, walk: 4, flashing: 10, yellow: 4, all_red: 1 },
@@ -140,7 +140,7 @@ test "a plan may have its own walk or flashing, and any that's left out is the i
   }
 
   (node, plan) = each((0, base), (0, 1), (1, base))
-  expect scenario.timings(node, plan) == parse(scheduled_file).timings(node, plan)
+  expect scenario.plan_seconds(node, plan) == parse(scheduled_file).plan_seconds(node, plan)
 }
 
 test "it's the plan's own crossing that has to fit in its green" {

@@ -2,7 +2,7 @@
 // never adjusted. Corridor time only chooses how long a spare green is, so no correction can reach
 // a yellow or a crossing.
 import ./clock { Instant, MaxDrift, Offset, SpanMs, Time, can_follow, million, padded, reads }
-import ./plan { Plan, Slips, Street, TurnMs, it_arrives, it_stays_on_course }
+import ./plan { PlanMs, Slips, Street, TurnMs, it_arrives, it_stays_on_course }
 
 part proofs/signal
 
@@ -38,7 +38,7 @@ pub proof fn no_warning_is_skipped(phase: Phase) {
 }
 
 // The real time that people are owed in a phase, in the words of the rules and not of the code.
-pub spec fn time_owed(plan: Plan, phase: Phase) -> Int {
+pub spec fn time_owed(plan: PlanMs, phase: Phase) -> Int {
   match phase {
     // Someone may have stepped off either curb just as the controller crashed.
     :starting => max(
@@ -58,7 +58,7 @@ pub spec fn time_owed(plan: Plan, phase: Phase) -> Int {
 }
 
 // Returns how long it takes to clear the intersection after a crash under this plan.
-pub fn clearance(plan: Plan) -> SpanMs {
+pub fn clearance(plan: PlanMs) -> SpanMs {
   claim result == time_owed(plan, :starting)
 
   (main, side) = (plan.main, plan.side)
@@ -78,13 +78,13 @@ pub fn Signal.new(now: Time, restart_hold: SpanMs) -> Signal {
 }
 
 // What's owed at a start is left over from before the crash, so the running plan has no say in it.
-pub spec fn Signal.owes(self, plan: Plan) -> Int {
+pub spec fn Signal.owes(self, plan: PlanMs) -> Int {
   if @phase is :starting { @restart_hold } else { time_owed(plan, @phase) }
 }
 
 // Returns how long the phase lasts on the local clock. `offset` is how far corridor time is ahead
 // of that clock, or none for a controller that's running its own cycle.
-pub fn Signal.length(self, plan: Plan, max_drift: MaxDrift, offset: Offset?) -> Int {
+pub fn Signal.length(self, plan: PlanMs, max_drift: MaxDrift, offset: Offset?) -> Int {
   claim if @phase is :serving(street, :spare_green) {
     turn = plan.turn(street)
     change = turn.walk + turn.flashing + result - turn.green
@@ -118,7 +118,7 @@ pub fn Signal.length(self, plan: Plan, max_drift: MaxDrift, offset: Offset?) -> 
 
 // Whether the phase has had all the real time that it's owed when the local clock reads `now`,
 // however that clock has drifted within the limit.
-pub spec fn Signal.has_paid(self, plan: Plan, max_drift: Int, now: Int) -> Bool {
+pub spec fn Signal.has_paid(self, plan: PlanMs, max_drift: Int, now: Int) -> Bool {
   every start: Instant, end: Instant {
     if can_follow(start, end, max_drift) and reads(start.local, @since) and reads(end.local, now) {
       end.real - start.real >= @owes(plan) * million
@@ -128,7 +128,7 @@ pub spec fn Signal.has_paid(self, plan: Plan, max_drift: Int, now: Int) -> Bool 
 
 // Moves to the next phase if this one is over. That phase is timed from `now`, so a late call
 // lengthens one phase and takes nothing from the next.
-pub fn Signal.advance(edit self, plan: Plan, max_drift: MaxDrift, offset: Offset?, now: Time) {
+pub fn Signal.advance(edit self, plan: PlanMs, max_drift: MaxDrift, offset: Offset?, now: Time) {
   spec before = old self
   claim @restart_hold == before.restart_hold
   claim if now - before.since >= before.length(plan, max_drift, offset) {

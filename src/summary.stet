@@ -48,9 +48,9 @@ pub fn Summary.add(edit self, record: Record) {
   if record.event is :crashes { tally.crashes += 1 }
   if record.event is :leaves { tally.departures += 1 }
   if record.event is :enters(:serving(:main, :walk)) {
-    timings = @scenario.timings(record.node, tally.plan)
+    plan = @scenario.plan_seconds(record.node, tally.plan)
     tally.greens += 1
-    if green_lateness(timings, record.corridor_time).abs() <= on_time
+    if green_lateness(plan, record.corridor_time).abs() <= on_time
         and @waits.count_green(record.node, tally.plan, record.corridor_time) {
       tally.greens_on_time += 1
     }

@@ -4,7 +4,7 @@ import ./clock { million }
 import ./controller { Receipt }
 import ./crossings { Longest }
 import ./plan { Street, base }
-import ./scenario { Scenario, Seconds, Timings }
+import ./scenario { Scenario, Seconds, PlanSeconds }
 import ./signal { Interval, Phase }
 import ./simulation { Absence, Record }
 
@@ -59,9 +59,9 @@ table absence_text(absence: Absence) -> Str {
 }
 
 // Returns how late main's green is if it begins at this corridor time, or how early if negative.
-pub fn green_lateness(timings: Timings, corridor_time: Int) -> Int {
-  cycle = timings.cycle.units
-  lateness = (corridor_time - timings.offset.units).floor_mod(cycle)
+pub fn green_lateness(plan: PlanSeconds, corridor_time: Int) -> Int {
+  cycle = plan.cycle.units
+  lateness = (corridor_time - plan.offset.units).floor_mod(cycle)
   if lateness * 2 > cycle { lateness - cycle } else { lateness }
 }
 
@@ -120,16 +120,16 @@ pub fn Timeline.header(self) -> Text {
 // Describes a change of the lights, with how long the last phase took beside its planned time.
 fn Timeline.describe_change(self, record: Record, phase: Phase) -> Text {
   last = @showing[record.node]
-  timings = @scenario.timings(record.node, last.plan)
+  plan = @scenario.plan_seconds(record.node, last.plan)
   lasted = seconds_text(record.at - last.since)
   var text = lights(phase)
   if phase == :serving(Street.main, :walk) {
-    late = green_lateness(timings, record.corridor_time)
+    late = green_lateness(plan, record.corridor_time)
     text += ", {seconds_text(late.abs())} {if late < 0 { "early" } else { "late" }}"
   }
 
   :serving(street, interval) = last.phase else return "{text} (held all red {lasted})"
-  planned = seconds_text(crossings.planned(timings, last.crossings, street, interval))
+  planned = seconds_text(crossings.planned_ms(plan, last.crossings, street, interval))
   "{text} ({interval_name(interval)} took {lasted} of {planned})"
 }
 

@@ -9,33 +9,33 @@ pub spec data Slips { before_main: Int, before_side: Int, after_side: Int }
 
 pub spec fn Slips.total(self) -> Int { @before_main.abs() + @before_side.abs() + @after_side.abs() }
 
-pub spec fn Plan.after_spare_green(self, street: Street, lateness: Int, slip: Int) -> Int {
+pub spec fn PlanMs.after_spare_green(self, street: Street, lateness: Int, slip: Int) -> Int {
   late = lateness.floor_mod(@cycle())
   (late + @correction(street, late) + slip).floor_mod(@cycle())
 }
 
 // How late main's next green begins, if this one begins `lateness` late.
-pub spec fn Plan.after_cycle(self, lateness: Int, slips: Slips) -> Int {
+pub spec fn PlanMs.after_cycle(self, lateness: Int, slips: Slips) -> Int {
   at_side = @after_spare_green(:main, lateness + slips.before_main, slips.before_side)
   @after_spare_green(:side, at_side, slips.after_side)
 }
 
 // Whether a signal that's this late is within `tolerance` of the plan, either way.
-pub spec fn Plan.is_in_step(self, lateness: Int, tolerance: Int) -> Bool {
+pub spec fn PlanMs.is_in_step(self, lateness: Int, tolerance: Int) -> Bool {
   lateness <= tolerance or lateness >= @cycle() - tolerance
 }
 
 // Whether this many cycles get a signal into step from anywhere.
-pub spec fn Plan.are_enough(self, cycles: Int) -> Bool {
+pub spec fn PlanMs.are_enough(self, cycles: Int) -> Bool {
   (cycles - 1) * (@cut_per_cycle() + @stretch_per_cycle()) >= 2 * @cycle()
 }
 
-spec fn Plan.tipping_point(self) -> Int {
+spec fn PlanMs.tipping_point(self) -> Int {
   @cycle() * @cut_per_cycle() / max(@cut_per_cycle() + @stretch_per_cycle(), 1)
 }
 
 // Whether a signal will be in step after this many more cycles, if none slips more than `max_slip`.
-pub spec fn Plan.is_on_course(self, lateness: Int, max_slip: Int, cycles: Int) -> Bool {
+pub spec fn PlanMs.is_on_course(self, lateness: Int, max_slip: Int, cycles: Int) -> Bool {
   @is_in_step(lateness, max_slip)
     or @are_enough(cycles)
     or (lateness + max_slip <= @tipping_point() and 2 * lateness <= cycles * @cut_per_cycle())
@@ -43,7 +43,7 @@ pub spec fn Plan.is_on_course(self, lateness: Int, max_slip: Int, cycles: Int) -
       and 2 * (@cycle() - lateness) <= cycles * @stretch_per_cycle())
 }
 
-proof fn where_it_tips(plan: Plan, street: Street, lateness: Int) {
+proof fn where_it_tips(plan: PlanMs, street: Street, lateness: Int) {
   require plan.cut_per_cycle() > 0, 0 <= lateness < plan.cycle()
 
   claim plan.cut_per_cycle() <= plan.tipping_point() < plan.cycle() - plan.stretch_per_cycle()
@@ -65,7 +65,7 @@ proof fn wraps_once(time: Int, cycle: Int) {
   claim time.floor_mod(cycle) == wrapped(time, cycle)
 }
 
-proof fn a_cycle_gains(plan: Plan, lateness: Int, slips: Slips, max_slip: Int) {
+proof fn a_cycle_gains(plan: PlanMs, lateness: Int, slips: Slips, max_slip: Int) {
   spec cut = plan.cut_per_cycle()
 
   require 0 <= lateness < plan.cycle(), slips.total() <= max_slip, 2 * max_slip <= cut, cut > 0
@@ -93,7 +93,7 @@ proof fn a_cycle_gains(plan: Plan, lateness: Int, slips: Slips, max_slip: Int) {
 
 // Each cycle leaves one fewer to go, and a signal that's in step stays so.
 pub proof fn it_stays_on_course(
-  plan: Plan,
+  plan: PlanMs,
   lateness: Int,
   slips: Slips,
   max_slip: Int,
@@ -109,7 +109,7 @@ pub proof fn it_stays_on_course(
   if plan.are_enough(cycles) { enough_to_go_either_way(plan, cycles - 1) }
 }
 
-proof fn enough_to_go_either_way(plan: Plan, cycles: Int) {
+proof fn enough_to_go_either_way(plan: PlanMs, cycles: Int) {
   require plan.cut_per_cycle() > 0, plan.are_enough(cycles + 1)
 
   claim 2 * plan.tipping_point() <= cycles * plan.cut_per_cycle()
@@ -119,7 +119,7 @@ proof fn enough_to_go_either_way(plan: Plan, cycles: Int) {
   mul_monotonic(2 * plan.cycle(), cycles * reach, plan.cut_per_cycle())
 }
 
-pub proof fn it_arrives(plan: Plan, lateness: Int, max_slip: Int) {
+pub proof fn it_arrives(plan: PlanMs, lateness: Int, max_slip: Int) {
   require 0 <= lateness < plan.cycle(), max_slip >= 0, plan.is_on_course(lateness, max_slip, 0)
 
   claim plan.is_in_step(lateness, max_slip)

@@ -18,21 +18,21 @@ pub spec data Cycle { main: SteeredTurn, side: SteeredTurn }
 // The corridor time at which the phase began, by the controller's estimate.
 pub spec fn Steered.start(self) -> Int { @signal.since + @offset }
 
-pub spec fn Steered.overrun(self, next: Steered, plan: Plan, max_drift: MaxDrift) -> Int {
+pub spec fn Steered.overrun(self, next: Steered, plan: PlanMs, max_drift: MaxDrift) -> Int {
   next.signal.since - @signal.since - @signal.length(plan, max_drift, @offset)
 }
 
 // Whether `advance` can take this phase to the next one, going by its claim.
-pub spec fn Steered.leads_to(self, next: Steered, plan: Plan, max_drift: MaxDrift) -> Bool {
+pub spec fn Steered.leads_to(self, next: Steered, plan: PlanMs, max_drift: MaxDrift) -> Bool {
   next.signal.phase == @signal.phase.next() and @overrun(next, plan, max_drift) >= 0
 }
 
 // How much the phase overran, plus how far the estimate moved before the next one ended.
-pub spec fn Steered.upset(self, next: Steered, plan: Plan, max_drift: MaxDrift) -> Int {
+pub spec fn Steered.upset(self, next: Steered, plan: PlanMs, max_drift: MaxDrift) -> Int {
   @overrun(next, plan, max_drift) + (next.offset - @offset).abs()
 }
 
-pub spec fn SteeredTurn.leads_to(self, next: Steered, plan: Plan, max_drift: MaxDrift) -> Bool {
+pub spec fn SteeredTurn.leads_to(self, next: Steered, plan: PlanMs, max_drift: MaxDrift) -> Bool {
   @walk.leads_to(@flashing, plan, max_drift)
     and @flashing.leads_to(@spare_green, plan, max_drift)
     and @spare_green.leads_to(@yellow, plan, max_drift)
@@ -40,7 +40,7 @@ pub spec fn SteeredTurn.leads_to(self, next: Steered, plan: Plan, max_drift: Max
     and @all_red.leads_to(next, plan, max_drift)
 }
 
-pub spec fn SteeredTurn.upset(self, next: Steered, plan: Plan, max_drift: MaxDrift) -> Int {
+pub spec fn SteeredTurn.upset(self, next: Steered, plan: PlanMs, max_drift: MaxDrift) -> Int {
   @walk.upset(@flashing, plan, max_drift)
     + @flashing.upset(@spare_green, plan, max_drift)
     + @spare_green.upset(@yellow, plan, max_drift)
@@ -52,7 +52,7 @@ pub spec fn SteeredTurn.upset(self, next: Steered, plan: Plan, max_drift: MaxDri
 pub spec fn Cycle.leads_to(
   self,
   next: Cycle,
-  plan: Plan,
+  plan: PlanMs,
   max_drift: MaxDrift,
   max_upset: Int,
 ) -> Bool {
@@ -67,18 +67,18 @@ pub spec fn Cycle.starts_with_main(self) -> Bool {
 }
 
 // How long after the engineer's offset main's green began.
-pub spec fn Cycle.lateness(self, plan: Plan) -> Int {
+pub spec fn Cycle.lateness(self, plan: PlanMs) -> Int {
   (@main.walk.start() - plan.offset).floor_mod(plan.cycle())
 }
 
 // The most that padding adds to a cycle, whose eight protected intervals are each rounded up.
-pub spec fn cycle_padding(plan: Plan, max_drift: MaxDrift) -> Int {
+pub spec fn cycle_padding(plan: PlanMs, max_drift: MaxDrift) -> Int {
   plan.cycle() * max_drift / million + 8 * 2
 }
 
 // However far out it began, after enough cycles every main green begins on time, give or take what
 // one cycle slips.
-pub proof fn it_gets_in_step(run: [Cycle], plan: Plan, max_drift: MaxDrift, max_upset: Int) {
+pub proof fn it_gets_in_step(run: [Cycle], plan: PlanMs, max_drift: MaxDrift, max_upset: Int) {
   spec max_slip = cycle_padding(plan, max_drift) + max_upset
 
   require max_upset >= 0, 2 * max_slip <= plan.cut_per_cycle()
@@ -101,7 +101,7 @@ proof fn it_is_on_course(
   run: [Cycle],
   done: Int,
   cycles: Int,
-  plan: Plan,
+  plan: PlanMs,
   max_drift: MaxDrift,
   max_upset: Int,
 ) {
@@ -133,14 +133,14 @@ spec fn SteeredTurn.slip_after(
   self,
   next: Steered,
   planned: TurnMs,
-  plan: Plan,
+  plan: PlanMs,
   max_drift: MaxDrift,
 ) -> Int {
   corrected = @spare_green.signal.length(plan, max_drift, @spare_green.offset)
   next.start() - @spare_green.start() - corrected - planned.yellow - planned.all_red
 }
 
-spec fn Cycle.slips(self, next: Cycle, plan: Plan, max_drift: MaxDrift) -> Slips {
+spec fn Cycle.slips(self, next: Cycle, plan: PlanMs, max_drift: MaxDrift) -> Slips {
   Slips {
     before_main: @main.slip_before(plan.main),
     before_side: @main.slip_after(@side.walk, plan.main, plan, max_drift)
@@ -153,7 +153,7 @@ proof fn a_turn_slips(
   turn: SteeredTurn,
   next: Steered,
   street: Street,
-  plan: Plan,
+  plan: PlanMs,
   max_drift: MaxDrift,
 ) {
   require turn.walk.signal.phase == :serving(street, :walk), turn.leads_to(next, plan, max_drift)
@@ -168,7 +168,13 @@ proof fn a_turn_slips(
   mul_nonnegative(planned.spare_green(), max_drift)
 }
 
-proof fn a_cycle_slips(cycle: Cycle, next: Cycle, plan: Plan, max_drift: MaxDrift, max_upset: Int) {
+proof fn a_cycle_slips(
+  cycle: Cycle,
+  next: Cycle,
+  plan: PlanMs,
+  max_drift: MaxDrift,
+  max_upset: Int,
+) {
   require cycle.starts_with_main(), cycle.leads_to(next, plan, max_drift, max_upset)
 
   spec slips = cycle.slips(next, plan, max_drift)
