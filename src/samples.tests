@@ -1,5 +1,6 @@
 // Values that several modules' tests share.
 import ./plan { PlanMs, TurnMs }
+import ./scenario
 
 // A 60-second cycle. Main's spare green is due from 27 s to 40 s of each minute, and side's from
 // 62 s to 65 s.
@@ -53,3 +54,13 @@ pub const scheduled_file = planned_file.replace(
 pub const crossing_file = scheduled_file
   .replace(`"green": 46`, `"green": 46, "walk": 4`)
   .replace(`"green": 24`, `"green": 24, "flashing": 16`)
+
+// Returns what's wrong with a sample file after one replacement.
+pub fn problem_after(original: Str, replacement: Str, file: Str = sample_file) -> Text {
+  _ = scenario.parse(file.replace(original, replacement)) catch e { return e.message }
+  "nothing"
+}
+
+pub fn plan_problem(original: Str, replacement: Str) -> Text {
+  problem_after(original, replacement, planned_file)
+}

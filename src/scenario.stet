@@ -3,6 +3,7 @@
 import json { Json }
 import ./clock { MaxDrift, million }
 import ./controller { Settings, cautious_plan_for, hold_for }
+import ./json_faults
 import ./plan { CorrectionPercent, PlanMs, Street, TurnMs, base }
 import ./schedule { Entry, Schedule, TimeOfDay }
 import ./signal { Interval, cycle_padding, time_owed }
@@ -382,33 +383,6 @@ fn Scenario.check_schedule(self) {
   }
 }
 
-// If a field is given twice, this is the first copy, since reading a scenario stops at the second.
-fn first_field(object: json.Node, name: Str) -> json.Node? {
-  (try object.as_object()).first_where(member => member.name == name)?.value
-}
-
-// An error in the JSON gives only positions, as in plans[0].intersections[2].offset. This returns
-// the names of the plan and the intersection there, as far as the file has printable ones,
-// or else says that it's in the schedule.
-fn names_along(path: Str, source: [u8]) -> Text {
-  if path.starts_with("schedule[") { return "schedule: " }
-  if not path.starts_with("plans[") { return "" }
-  lenient = json.Options { allow_duplicates: true, keep_deeper_raw: true }
-  document = json.parse_with(source, lenient) catch _ { return "" }
-  var place = document.root(), names = "", label = "plan "
-  for step in path.split('.') {
-    (list, some(position)) = step.trim_suffix("]").cut('[') else break
-    place = (first_field(place, list) else break).item(position.to_int() else break)
-    if first_field(place, "name")?.as_text() is some(name) and Name.of(name) is not none {
-      names += "{label}{name}: "
-    }
-
-    label = ""
-  }
-
-  names
-}
-
 pub fn parse(source: [u8]) -> Scenario {
   claim if succeeds {
     every plan in 0..=result.plans.size {
@@ -419,7 +393,7 @@ pub fn parse(source: [u8]) -> Scenario {
   }
 
   var scenario = json.decode_strict<Scenario>(source) catch e {
-    fail Invalid { message: "{names_along(e.path, source)}{e}" }
+    fail Invalid { message: json_faults.describe(e, source) }
   }
 
   reference = scenario.find(scenario.reference) else fail Invalid {
