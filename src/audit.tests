@@ -2,6 +2,7 @@
 import ./controller { Receipt }
 import ./samples { crossing_file, sample_file, scheduled_file }
 import ./simulation { Accuracy, Event, Freshness }
+import ./validation
 
 const fresh_reply: Event = :hears(:used, :fresh)
 
@@ -24,7 +25,7 @@ fn enters(interval: Interval) -> Event { :enters(:serving(:main, interval)) }
 
 // Returns the rules that Elm breaks, if it starts at time 0 and then does this.
 fn broken_by(records: [Record], file: Str = sample_file) -> List<Rule> {
-  var audit = Audit.new(scenario.parse(file))
+  var audit = Audit.new(validation.parse(file))
   audit.check(free(0, :starts))
   for record in records { audit.check(record) }
   audit.violations().map(violation => violation.rule)

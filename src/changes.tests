@@ -1,6 +1,7 @@
 // AM is due from 120 s to 360 s of each day, and base at all other times.
 import ./samples { planned_file, scheduled_file }
 import ./simulation { Accuracy, Event }
+import ./validation
 
 const am = 1
 
@@ -30,7 +31,7 @@ fn change(at: Int, plan: Int, error: Int? = 0) -> List<Record> {
 }
 
 fn broken_by(records: [Record], file: Str = scheduled_file) -> List<Rule> {
-  corridor = scenario.parse(file)
+  corridor = validation.parse(file)
   var changes = Changes {}, broken = List<Rule>()
   for record in records { changes.check(corridor, record, rule => broken.push(rule)) }
   broken

@@ -10,6 +10,7 @@ import ./scenario {
 import ./simulation
 import ./summary
 import ./timeline { Timeline }
+import ./validation
 
 // The bounds keep a run short. Times are in milliseconds.
 type Length = Int where 1 <= it <= 20_000
@@ -127,7 +128,7 @@ fn violations_in(corridor: Scenario) -> List<Violation> {
 }
 
 fn refusal_of(corridor: Scenario) -> Text? {
-  _ = scenario.parse(json.encode(corridor)) catch e { return e.message }
+  _ = validation.parse(json.encode(corridor)) catch e { return e.message }
   none
 }
 
@@ -203,7 +204,7 @@ test "once the trouble is over, any plan that's accepted gets in step" (drawn: D
   var corridor = Scenario { ..drawn.scenario(), random_crashes: none, poll_interval: 10 }
   corridor.uncertainty_limit = seconds(200 + corridor.max_drift_ppm / 10)
   for edit intersection in corridor.intersections { intersection.network = none }
-  _ = scenario.parse(json.encode(corridor)) catch e {
+  _ = validation.parse(json.encode(corridor)) catch e {
     expect e.message.contains("corrections can cut only")
     return
   }
@@ -463,7 +464,7 @@ test "a plan that's refused for too little to cut really would be too slow to ge
 }
 
 test "a signal that keeps in step with the wrong plan is reported" {
-  corridor = Scenario { ..scenario.parse(sample_file), duration: 900 }
+  corridor = Scenario { ..validation.parse(sample_file), duration: 900 }
   var intended = copy corridor
   intended.intersections[1].offset = 10.1
   var audit = Audit.new(intended)
@@ -472,7 +473,7 @@ test "a signal that keeps in step with the wrong plan is reported" {
 }
 
 test "a corridor changes plan and back as main greens begin, with no rule broken" {
-  corridor = scenario.parse(scheduled_file)
+  corridor = validation.parse(scheduled_file)
   var changes = List<(Int, Int, Int)>()
   _ = simulation.run(corridor, record => {
     if record.event is :begins(plan) {
@@ -486,7 +487,7 @@ test "a corridor changes plan and back as main greens begin, with no rule broken
 
 test "a signal that keeps in step with the wrong offset after a change is reported" {
   corridor = Scenario {
-    ..scenario.parse(scheduled_file.replace("00:06", "01:00")),
+    ..validation.parse(scheduled_file.replace("00:06", "01:00")),
     duration: 1_500,
   }
 
@@ -498,11 +499,11 @@ test "a signal that keeps in step with the wrong offset after a change is report
 }
 
 test "a crossing that's a little shorter than the running plan asks is reported" {
-  corridor = scenario.parse(crossing_file)
+  corridor = validation.parse(crossing_file)
   expect violations_in(corridor) == []
 
   (given, asked) = each((`"walk": 4}`, `"walk": 4.01}`), (`"flashing": 16`, `"flashing": 16.01`))
-  var audit = Audit.new(scenario.parse(crossing_file.replace(given, asked)))
+  var audit = Audit.new(validation.parse(crossing_file.replace(given, asked)))
   _ = simulation.run(corridor, record => audit.check(record))
   expect audit.violations().any(
     found => found.node == 1
@@ -512,7 +513,7 @@ test "a crossing that's a little shorter than the running plan asks is reported"
 }
 
 test "someone who steps off the curb under a plan has that plan's time to cross after a crash" {
-  var corridor = scenario.parse(crossing_file), stepped_off = 0
+  var corridor = validation.parse(crossing_file), stepped_off = 0
   _ = simulation.run(corridor, record => {
     is_flashing = record.node == 1 and record.event is :enters(:serving(:side, :flashing))
     if is_flashing and record.at < 360_000 { stepped_off = record.at }
@@ -535,7 +536,7 @@ test "someone who steps off the curb under a plan has that plan's time to cross 
 }
 
 test "a walk and a flashing of nearly an hour each, from two plans, are both given in full" {
-  var corridor = Scenario { ..scenario.parse(scheduled_file), duration: 12_000 }
+  var corridor = Scenario { ..validation.parse(scheduled_file), duration: 12_000 }
   corridor.intersections[1].outages = [Window { at: 0, lasts: 8_000 }]
   var am = copy corridor.plans[0]
   am.cycle = 3_656
@@ -558,7 +559,7 @@ test "a walk and a flashing of nearly an hour each, from two plans, are both giv
 }
 
 test "a fast clock that brings a plan in early is reported" {
-  var corridor = scenario.parse(scheduled_file)
+  var corridor = validation.parse(scheduled_file)
   corridor.intersections[1].drift_ppm = 100_000
   corridor.intersections[1].outages = [Window { at: 1, lasts: 600 }]
   broken = violations_in(corridor).map(violation => (violation.node, violation.rule))
@@ -566,14 +567,14 @@ test "a fast clock that brings a plan in early is reported" {
 }
 
 test "a follower isn't blamed for leaving when the reference's clock is beyond the limit" {
-  var corridor = scenario.parse(sample_file)
+  var corridor = validation.parse(sample_file)
   corridor.intersections[0].drift_ppm = -20_000
   broken = violations_in(corridor).map(violation => (violation.node, violation.rule))
   expect broken.has((1, :covered_error)) and not broken.has((1, :prompt_joining))
 }
 
 test "a clock that's far beyond the limit is reported, and takes itself out of coordination" {
-  var corridor = scenario.parse(sample_file)
+  var corridor = validation.parse(sample_file)
   corridor.intersections[1].drift_ppm = 20_000
   broken = violations_in(corridor).map(violation => (violation.node, violation.rule))
   expect broken.has((1, :covered_error)) and broken.has((1, :protected_time))
@@ -588,7 +589,7 @@ test "a clock that's far beyond the limit is reported, and takes itself out of c
 test "a run isn't said to keep every rule if its first minute alone breaks one" {
   instant = Delay { min: 0, max: 0 }
   var corridor = Scenario {
-    ..scenario.parse(sample_file),
+    ..validation.parse(sample_file),
     duration: 59.573,
     poll_interval: 60,
     network: Link { to_reference: instant, from_reference: instant },

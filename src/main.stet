@@ -6,10 +6,11 @@ import cli
 import io
 import system
 import ./audit { Audit }
-import ./scenario { Invalid, Scenario }
+import ./scenario { Scenario }
 import ./simulation
 import ./summary { Summary }
 import ./timeline { Timeline }
+import ./validation { Invalid }
 
 // Simulates traffic signals that keep their clocks in step over an unreliable network.
 data Options {
@@ -24,7 +25,7 @@ Options is cli.Cli { file as "SCENARIO", only as "--only NAME" }
 
 fn load(options: Options) -> Scenario {
   source = io.read(options.file.path()) catch e { fail Invalid { message: "{e}" } }
-  var corridor = scenario.parse(source)
+  var corridor = validation.parse(source)
   if options.seed is some(seed) { corridor.seed = seed }
   known = Set.of(corridor.intersections.map(intersection => intersection.name))
   if options.only.first_where(name => not known.has(name)) is some(unknown) {

@@ -2,6 +2,7 @@
 import ./plan { base }
 import ./samples { sample_file }
 import ./simulation { Event }
+import ./validation
 
 // Elm's record of an event at this corridor time, when its estimate of that time is `error` ahead.
 fn at_elm(at: Int, event: Event, error: Int) -> Record {
@@ -19,7 +20,7 @@ fn at_elm(at: Int, event: Event, error: Int) -> Record {
 
 // Returns the first cycle that's objected to, in a run of 30 whose greens are this late.
 fn first_objection(lateness: fn(Int) -> Int, error: fn(Int) -> Int) -> Int? {
-  corridor = scenario.parse(sample_file)
+  corridor = validation.parse(sample_file)
   var pace = Pace { offset: 500 + error(1) }
   for cycle in 1..=30 {
     start = cycle * 60_000 + 10_000 + lateness(cycle)

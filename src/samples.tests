@@ -1,6 +1,6 @@
 // Values that several modules' tests share.
 import ./plan { PlanMs, TurnMs }
-import ./scenario
+import ./validation
 
 // A 60-second cycle. Main's spare green is due from 27 s to 40 s of each minute, and side's from
 // 62 s to 65 s.
@@ -57,7 +57,7 @@ pub const crossing_file = scheduled_file
 
 // Returns what's wrong with a sample file after one replacement.
 pub fn problem_after(original: Str, replacement: Str, file: Str = sample_file) -> Text {
-  _ = scenario.parse(file.replace(original, replacement)) catch e { return e.message }
+  _ = validation.parse(file.replace(original, replacement)) catch e { return e.message }
   "nothing"
 }
 

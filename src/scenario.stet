@@ -1,12 +1,11 @@
 // The file that a traffic engineer writes: the corridor's asked and limits, and the trouble to
 // simulate. Its times are in seconds, and a value's `units` are milliseconds.
 import json { Json }
-import ./clock { MaxDrift, million }
+import ./clock { MaxDrift }
 import ./controller { Settings, cautious_plan_for, hold_for }
-import ./json_faults
 import ./plan { CorrectionPercent, PlanMs, Street, TurnMs, base }
 import ./schedule { Entry, Schedule, TimeOfDay }
-import ./signal { Interval, cycle_padding, time_owed }
+import ./signal { Interval, time_owed }
 
 pub type Seconds = Decimal(3)
 pub type IntervalSeconds = Seconds where 0.001 <= it <= 3_600
@@ -64,7 +63,7 @@ pub data TurnRetiming {
   flashing: IntervalSeconds? = none,
 }
 
-fn TurnRetiming.has_room(self, own: TurnSeconds) -> Bool {
+pub fn TurnRetiming.has_room(self, own: TurnSeconds) -> Bool {
   (@walk else own.walk) + (@flashing else own.flashing) <= @green
 }
 
@@ -132,8 +131,6 @@ pub data Scenario {
 
 pub Scenario is Json
 
-pub data Invalid { message: Text }
-
 fn TurnSeconds.in_ms(self) -> TurnMs {
   TurnMs {
     green: @green.units,
@@ -157,7 +154,7 @@ pub fn Scenario.plan_name(self, plan: Int) -> Str {
   if plan == base { "base" } else { @plans[plan - 1].name }
 }
 
-fn Scenario.find_plan(self, name: Str) -> Size? {
+pub fn Scenario.find_plan(self, name: Str) -> Size? {
   if name == "base" { return base }
   (try @plans.find_where(named => named.name == name)) + 1
 }
@@ -232,7 +229,7 @@ pub fn PlanSeconds.planned_ms(self, street: Street, interval: Interval) -> Int {
 }
 
 // The same timings, as a controller is given them.
-fn Scenario.plan_ms(self, asked: PlanSeconds) -> PlanMs {
+pub fn Scenario.plan_ms(self, asked: PlanSeconds) -> PlanMs {
   // What's proved of a controller is about these, so they have to be the engineer's own numbers.
   claim every street: Street, interval: Interval {
     if interval is :spare_green {
@@ -284,151 +281,4 @@ pub fn Scenario.settings(self, node: Int, schedule: Schedule) -> Settings {
 // Returns the position of the intersection with this name.
 pub fn Scenario.find(self, name: Str) -> Int? {
   @intersections.find_where(intersection => intersection.name == name)
-}
-
-// Whether a plan has the common cycle, and can cut enough for `signal.it_gets_in_step` to apply
-// even if every phase overruns by a millisecond and the estimate moves at three times the drift
-// limit.
-pub spec fn Scenario.can_keep_in_step(self, asked: PlanSeconds) -> Bool {
-  plan = @plan_ms(asked)
-  upset = 10 + 3 * @max_drift_ppm * plan.cycle() / million
-  plan.cycle() == asked.cycle.units
-    and 2 * (cycle_padding(plan, @max_drift_ppm) + upset) <= plan.cut_per_cycle()
-}
-
-// Returns why a signal with these timings couldn't keep in step, if there's a reason.
-fn Scenario.problem_with(self, asked: PlanSeconds) -> Text? {
-  claim if result is none { @can_keep_in_step(asked) }
-
-  (plan, cycle) = (@plan_ms(asked), asked.cycle)
-  if plan.cycle() != cycle.units {
-    return "its timings add up to {Seconds.units(plan.cycle())} s, but the cycle is {cycle} s"
-  }
-
-  if asked.offset >= cycle { return "its offset has to be less than the cycle" }
-
-  needed = plan.cut_needed_per_cycle(@max_drift_ppm)
-  if plan.cut_per_cycle() < needed {
-    return "corrections can cut only {Seconds.units(plan.cut_per_cycle())} s of green a cycle, "
-      + "and keeping in step takes {Seconds.units(needed)} s: "
-      + "make a green longer than its walk and flashing, or raise max_correction_percent"
-  }
-
-  none
-}
-
-fn NamedPlan.refusal(self, intersection: Str, problem: Str) -> Invalid {
-  Invalid { message: "plan {@name}: {intersection}: {problem}" }
-}
-
-// Returns what a plan has for each of these intersections, in their order.
-fn NamedPlan.matched_to(self, intersections: [Intersection]) -> List<Retiming> {
-  claim if succeeds {
-    result.size == intersections.size and every node in 0..result.size {
-      result[node].name == intersections[node].name and @intersections.has(result[node])
-    }
-  }
-
-  known = Set.of(intersections.map(intersection => intersection.name))
-  var by_name = Map<Text, Retiming>()
-  for retiming in @intersections {
-    invariant every key, listed in by_name { listed.name == key and @intersections.has(listed) }
-
-    name = retiming.name
-    if not known.has(name) { fail @refusal(name, "it isn't one of the intersections") }
-    if by_name.has(name) { fail @refusal(name, "it's listed twice") }
-    by_name[name] = retiming
-  }
-
-  var matched = List<Retiming>()
-  for done, own in intersections {
-    invariant matched.size == done
-
-    retiming = by_name.get(own.name) else fail @refusal(own.name, "it's left out")
-    if not retiming.main.has_room(own.main) or not retiming.side.has_room(own.side) {
-      fail @refusal(own.name, "walk and flashing have to fit in the green")
-    }
-
-    matched.push(retiming)
-  }
-
-  matched
-}
-
-fn Scenario.match_plans(edit self) {
-  var names = Set<Text>()
-  for edit named in @plans {
-    if named.name == "base" {
-      fail Invalid { message: "no plan may be named base, since that's the scenario's own timings" }
-    }
-
-    if names.has(named.name) { fail Invalid { message: "two plans are named {named.name}" } }
-    names.add(named.name)
-    named.intersections = named.matched_to(@intersections)
-  }
-}
-
-fn Scenario.check_schedule(self) {
-  for index, entry in @schedule {
-    if @find_plan(entry.plan) is none {
-      fail Invalid { message: "schedule: {entry.from}: no plan is named {entry.plan}" }
-    }
-
-    if @schedule.get(index - 1) is some(last)
-        and entry.from.since_midnight() <= last.from.since_midnight() {
-      fail Invalid {
-        message: "schedule: {entry.from} isn't later than the entry before, {last.from}",
-      }
-    }
-  }
-}
-
-pub fn parse(source: [u8]) -> Scenario {
-  claim if succeeds {
-    every plan in 0..=result.plans.size {
-      every node in 0..result.intersections.size {
-        result.can_keep_in_step(result.plan_seconds(node, plan))
-      }
-    }
-  }
-
-  var scenario = json.decode_strict<Scenario>(source) catch e {
-    fail Invalid { message: json_faults.describe(e, source) }
-  }
-
-  reference = scenario.find(scenario.reference) else fail Invalid {
-    message: "the reference, {scenario.reference}, isn't one of the intersections",
-  }
-
-  var names = Set<Text>()
-  for node, intersection in scenario.intersections {
-    name = intersection.name
-    if names.has(name) {
-      fail Invalid { message: "two intersections are named {name}" }
-    }
-
-    names.add(name)
-    if scenario.problem_with(scenario.plan_seconds(node, base)) is some(problem) {
-      fail Invalid { message: "{name}: {problem}" }
-    }
-  }
-
-  scenario.match_plans()
-  for index, named in scenario.plans {
-    for node, intersection in scenario.intersections {
-      if scenario.problem_with(scenario.plan_seconds(node, index + 1)) is some(problem) {
-        fail named.refusal(intersection.name, problem)
-      }
-    }
-  }
-
-  scenario.check_schedule()
-  if scenario.intersections[reference].network is not none {
-    fail Invalid {
-      message: "{scenario.reference}: the reference can't have a network, "
-        + "since it has no link of its own: use outages to cut it off",
-    }
-  }
-
-  scenario
 }

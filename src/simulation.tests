@@ -2,13 +2,14 @@ import ./audit { Audit, Violation }
 import ./samples { sample_file }
 import ./scenario { Delay, Link, RandomCrashes, Seconds, Window }
 import ./summary
+import ./validation
 
 const oak = 0  // The reference.
 const elm = 1
 
 // The sample corridor with perfect clocks, where a request takes 30 ms and a reply 10 ms.
 fn steady_corridor() -> Scenario {
-  var corridor = scenario.parse(sample_file)
+  var corridor = validation.parse(sample_file)
   corridor.network = Link {
     to_reference: Delay { min: 0.03, max: 0.03 },
     from_reference: Delay { min: 0.01, max: 0.01 },
@@ -120,7 +121,7 @@ test "followers ride out a short crash of the reference" {
 
 // A verdict means little if the trouble never happens, or nobody is looking when it does.
 test "a clock's rate wanders right across the limit, and never beyond it" {
-  var simulation = Simulation.new(scenario.parse(sample_file)), rates = List<Int>()
+  var simulation = Simulation.new(validation.parse(sample_file)), rates = List<Int>()
   for _ in 0..5_000 {
     simulation.wander()
     rates.push(simulation.nodes[elm].oscillator.drift)
@@ -130,7 +131,7 @@ test "a clock's rate wanders right across the limit, and never beyond it" {
 }
 
 test "clocks start at rates across the limit, and change them as the run goes on" {
-  corridor = Scenario { ..scenario.parse(sample_file), max_drift_ppm: 10_000 }
+  corridor = Scenario { ..validation.parse(sample_file), max_drift_ppm: 10_000 }
   var first_gains = List<Int>(), changes = 0
   for seed in 0..40 {
     readings = records_of(Scenario { ..corridor, seed, duration: 120 })
@@ -180,18 +181,18 @@ test "trouble that's asked for at any intersection either shows in the run or is
   (reference, name) = (each("Oak", "Elm"), each("Oak", "Elm"))
   healthy = sample_file.replace(`"reference": "Oak"`, "\"reference\": \"{reference}\"")
   field = "\"name\": \"{name}\""
-  troubled = scenario.parse(healthy.replace(field, "{field}, {trouble}")) catch e {
+  troubled = validation.parse(healthy.replace(field, "{field}, {trouble}")) catch e {
     expect name == reference and trouble.starts_with(`"network"`)
     expect e.message.starts_with("{name}: ")
     return
   }
 
-  is_ignored = records_of(troubled) == records_of(scenario.parse(healthy))
+  is_ignored = records_of(troubled) == records_of(validation.parse(healthy))
   expect not is_ignored
 }
 
 test "a controller is looked at just before each thing that happens to it, and at the end" {
-  var corridor = scenario.parse(sample_file)
+  var corridor = validation.parse(sample_file)
   node = each(oak, elm)
   corridor.intersections[node].crashes = [Window { at: 100, lasts: 30 }]
   var last_seen = 0
@@ -210,7 +211,7 @@ test "a run ends at the corridor time that the reference's clock then shows" {
 }
 
 test "a seed repeats its run, and another seed doesn't" {
-  corridor = scenario.parse(sample_file)
+  corridor = validation.parse(sample_file)
   expect records_of(corridor) == records_of(corridor)
   expect records_of(corridor) != records_of(Scenario { ..corridor, seed: 2 })
 }
@@ -247,7 +248,7 @@ test "if the verdict is that every rule held, it held in every millisecond" (
   set_time_limit(120s)
   delay = Delay { min: 0, max: Seconds.units(lag) }
   var corridor = Scenario {
-    ..scenario.parse(sample_file),
+    ..validation.parse(sample_file),
     seed,
     duration: 20,
     max_drift_ppm: limit,

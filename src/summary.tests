@@ -1,5 +1,6 @@
 import ./samples { sample_file, scheduled_file }
 import ./simulation { Accuracy, Event }
+import ./validation
 
 fn at_elm(at: Int, event: Event, is_coordinated: Bool, uncertainty: Int, error: Int) -> Record {
   accuracy = Accuracy { offset: 0, uncertainty, error }
@@ -8,7 +9,7 @@ fn at_elm(at: Int, event: Event, is_coordinated: Bool, uncertainty: Int, error: 
 
 test "the worst figures are from the time in coordination, which counts to the end of the run" {
   green: Event = :enters(:serving(:main, :walk))
-  var summary = Summary.new(scenario.parse(sample_file))
+  var summary = Summary.new(validation.parse(sample_file))
   summary.add(at_elm(60_000, :joins, true, 30, 4_000_000))
   summary.add(at_elm(69_000, green, true, 100, -25_500_000))
   summary.add(at_elm(120_000, :misses(:reply, :cut_off), true, 101, 60_000_000))
@@ -26,7 +27,7 @@ test "the worst figures are from the time in coordination, which counts to the e
 
 test "a green is on time only in the plan that it's running, and only if that's due" {
   green: Event = :enters(:serving(:main, :walk))
-  var summary = Summary.new(scenario.parse(scheduled_file))
+  var summary = Summary.new(validation.parse(scheduled_file))
   events: List<(Int, Event)> = [
     (70_000, green),
     (130_000, green),  // It's at its place in base, but AM is due.
@@ -43,7 +44,7 @@ test "a green is on time only in the plan that it's running, and only if that's 
 }
 
 test "the verdict names a clock that's beyond the limit, whether or not a rule was seen broken" {
-  var corridor = scenario.parse(sample_file)
+  var corridor = validation.parse(sample_file)
   corridor.intersections[1].drift_ppm = -100
   expect verdict(corridor, []) == "Every rule held.\n"
 

@@ -1,5 +1,6 @@
 import ./samples { planned_file, sample_file }
 import ./simulation { Accuracy, Event }
+import ./validation
 
 fn at_elm(at: Int, event: Event, accuracy: Accuracy?) -> Record {
   Record {
@@ -25,7 +26,7 @@ test "each line has the mode, the clock's accuracy and what the last phase took"
     at_elm(75_000, :crashes, none),
   ]
 
-  var timeline = Timeline.new(scenario.parse(sample_file), only: [], shows_messages: true)
+  var timeline = Timeline.new(validation.parse(sample_file), only: [], shows_messages: true)
   var text = timeline.header()
   for record in records { text += timeline.line(record) else "" }
 
@@ -41,7 +42,7 @@ test "each line has the mode, the clock's accuracy and what the last phase took"
 }
 
 test "lateness and planned lengths go by the running plan, which is base after a restart" {
-  var timeline = Timeline.new(scenario.parse(planned_file), only: [], shows_messages: false)
+  var timeline = Timeline.new(validation.parse(planned_file), only: [], shows_messages: false)
   records = [
     at_elm(0, :starts, none),
     at_elm(17_000, :begins(1), none),

@@ -1,5 +1,6 @@
 // AM is due from 120 s to 360 s of each day, and base at all other times.
 import ./samples { scheduled_file }
+import ./validation
 
 const oak = 0
 const elm = 1
@@ -9,7 +10,7 @@ const am = 1
 data MainGreen { node: Int, plan: Int, time: Int }
 
 fn waits_after(greens: [MainGreen], end: Int) -> Waits {
-  var waits = Waits.new(scenario.parse(scheduled_file))
+  var waits = Waits.new(validation.parse(scheduled_file))
   for green in greens { _ = waits.count_green(green.node, green.plan, green.time) }
   waits.finish(end)
   waits
@@ -17,7 +18,7 @@ fn waits_after(greens: [MainGreen], end: Int) -> Waits {
 
 fn table_after(greens: [(Int, Int, Int)], end: Int) -> List<Text> {
   waits = waits_after(greens.map(((node, plan, time)) => MainGreen { node, plan, time }), end)
-  waits.table_text(scenario.parse(scheduled_file)).lines().map(line => Text(line))
+  waits.table_text(validation.parse(scheduled_file)).lines().map(line => Text(line))
 }
 
 test "a wait ends at a green on time, at the next entry or at the end of the run" {
