@@ -7,6 +7,7 @@ import ./scenario {
   Delay, TurnRetiming, HourAndMinute, Intersection, Link, NamedEntry, NamedPlan, Percent,
   RandomCrashes, Retiming, Scenario, Seconds, TurnSeconds, Window,
 }
+import ./setup
 import ./simulation
 import ./summary
 import ./timeline { Timeline }
@@ -212,7 +213,7 @@ test "once the trouble is over, any plan that's accepted gets in step" (drawn: D
   // The last outage ends by 1,200 s. Corrections then net at least half of what they may change.
   plans = List.filled_by(
     corridor.intersections.size,
-    node => corridor.settings(node, corridor.numbered_schedule()).plans[0],
+    node => setup.settings_for(corridor, node, corridor.numbered_schedule()).plans[0],
   )
   cycle = corridor.cycle.units
   var settled_at = 0, tolerance = 0

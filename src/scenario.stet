@@ -2,10 +2,9 @@
 // simulate. Its times are in seconds, and a value's `units` are milliseconds.
 import json { Json }
 import ./clock { MaxDrift }
-import ./controller { Settings, cautious_plan_for, hold_for }
-import ./plan { CorrectionPercent, PlanMs, Street, TurnMs, base }
+import ./plan { CorrectionPercent, Street, base }
 import ./schedule { Entry, Schedule, TimeOfDay }
-import ./signal { Interval, time_owed }
+import ./signal { Interval }
 
 pub type Seconds = Decimal(3)
 pub type IntervalSeconds = Seconds where 0.001 <= it <= 3_600
@@ -131,16 +130,6 @@ pub data Scenario {
 
 pub Scenario is Json
 
-fn TurnSeconds.in_ms(self) -> TurnMs {
-  TurnMs {
-    green: @green.units,
-    walk: @walk.units,
-    flashing: @flashing.units,
-    yellow: @yellow.units,
-    all_red: @all_red.units,
-  }
-}
-
 // All that one plan asks of one intersection's lights. Its controller is given this as a `PlanMs`.
 pub data PlanSeconds {
   cycle: SpanSeconds,
@@ -225,56 +214,6 @@ pub fn PlanSeconds.planned_ms(self, street: Street, interval: Interval) -> Int {
     :spare_green => (turn.green - turn.walk - turn.flashing).units
     :yellow => turn.yellow.units
     :all_red => turn.all_red.units
-  }
-}
-
-// The same timings, as a controller is given them.
-pub fn Scenario.plan_ms(self, asked: PlanSeconds) -> PlanMs {
-  // What's proved of a controller is about these, so they have to be the engineer's own numbers.
-  claim every street: Street, interval: Interval {
-    if interval is :spare_green {
-      result.turn(street).spare_green() == asked.planned_ms(street, interval)
-    } else {
-      time_owed(result, :serving(street, interval)) == asked.planned_ms(street, interval)
-    }
-  }
-
-  claim result.offset == asked.offset.units and result.max_correction == @max_correction_percent
-
-  PlanMs {
-    main: asked.main.in_ms(),
-    side: asked.side.in_ms(),
-    offset: asked.offset.units,
-    max_correction: @max_correction_percent,
-  }
-}
-
-// What this intersection's controller is told. It knows nothing of the simulated trouble. Pass
-// `numbered_schedule()`, which all the controllers share.
-pub fn Scenario.settings(self, node: Int, schedule: Schedule) -> Settings {
-  claim result.plans.size == @plans.size + 1 and result.schedule == schedule
-  claim every plan in 0..=@plans.size { result.plans[plan] == @plan_ms(@plan_seconds(node, plan)) }
-  claim result.restart_hold == hold_for(result.plans.value, schedule)
-  claim result.cautious_plan == cautious_plan_for(result.plans.value, schedule)
-  claim result.restart_hold >= time_owed(result.cautious_plan, :starting)
-  claim result.max_drift == @max_drift_ppm and result.uncertainty_limit == @uncertainty_limit.units
-  claim result.rejoin_uncertainty
-    == (@rejoin_uncertainty?.units else (@uncertainty_limit.units * 80 / 100))
-  claim result.poll_interval == @poll_interval.units
-
-  limit = @uncertainty_limit.units
-  plans = Frozen.of(List.filled_by(@plans.size + 1, plan => @plan_ms(@plan_seconds(node, plan))))
-  restart_hold = hold_for(plans.value, schedule)
-  cautious_plan = cautious_plan_for(plans.value, schedule)
-  Settings {
-    plans,
-    schedule,
-    restart_hold,
-    cautious_plan,
-    max_drift: @max_drift_ppm,
-    uncertainty_limit: limit,
-    rejoin_uncertainty: @rejoin_uncertainty?.units else (limit * 4 / 5),
-    poll_interval: @poll_interval.units,
   }
 }
 

@@ -1,19 +1,5 @@
-import ./samples { crossing_file, planned_file, sample_file, sample_plan, scheduled_file }
+import ./samples { crossing_file, planned_file, sample_file, scheduled_file }
 import ./validation { parse }
-
-test "a controller's settings are the file's, in milliseconds, with defaults for the rest" {
-  scenario = parse(sample_file)
-  expect scenario.settings(1, scenario.numbered_schedule()) == Settings {
-    plans: Frozen.of([sample_plan]),
-    schedule: Schedule { entries: Frozen.of([]) },
-    restart_hold: 17_000,
-    cautious_plan: sample_plan,
-    max_drift: 100,
-    uncertainty_limit: 100,
-    rejoin_uncertainty: 80,
-    poll_interval: 10_000,
-  }
-}
 
 test "a plan has its own cycle, offsets and greens, and keeps the rest" {
   scenario = parse(planned_file)

@@ -7,6 +7,7 @@ import ./network { Direction, Outages }
 import ./oscillator { Oscillator }
 import ./scenario { Drift, Scenario }
 import ./schedule { day }
+import ./setup
 import ./signal { Phase }
 
 // What a reply really is to the controller that hears it, whatever that controller makes of it.
@@ -93,7 +94,7 @@ fn Simulation.new(scenario: Scenario) -> Simulation {
     limit = scenario.max_drift_ppm
     drift: Drift = intersection.drift_ppm else simulation.rng.between(-limit, limit)
     outages = Outages.new(intersection.outages)
-    settings = scenario.settings(node, schedule)
+    settings = setup.settings_for(scenario, node, schedule)
     simulation.nodes.push(Node { settings, oscillator: Oscillator.new(0, 0, drift), outages })
     simulation.schedule(0, :boot(node))
     for crash in intersection.crashes {

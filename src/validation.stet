@@ -5,6 +5,7 @@ import ./clock { million }
 import ./json_faults
 import ./plan { base }
 import ./scenario { Intersection, NamedPlan, PlanSeconds, Retiming, Scenario, Seconds }
+import ./setup { plan_ms }
 import ./signal { cycle_padding }
 
 pub data Invalid { message: Text }
@@ -13,7 +14,7 @@ pub data Invalid { message: Text }
 // even if every phase overruns by a millisecond and the estimate moves at three times the drift
 // limit.
 spec fn can_keep_in_step(scenario: Scenario, asked: PlanSeconds) -> Bool {
-  plan = scenario.plan_ms(asked)
+  plan = plan_ms(scenario, asked)
   upset = 10 + 3 * scenario.max_drift_ppm * plan.cycle() / million
   plan.cycle() == asked.cycle.units
     and 2 * (cycle_padding(plan, scenario.max_drift_ppm) + upset) <= plan.cut_per_cycle()
@@ -23,7 +24,7 @@ spec fn can_keep_in_step(scenario: Scenario, asked: PlanSeconds) -> Bool {
 fn problem_with(scenario: Scenario, asked: PlanSeconds) -> Text? {
   claim if result is none { can_keep_in_step(scenario, asked) }
 
-  (plan, cycle) = (scenario.plan_ms(asked), asked.cycle)
+  (plan, cycle) = (plan_ms(scenario, asked), asked.cycle)
   if plan.cycle() != cycle.units {
     return "its timings add up to {Seconds.units(plan.cycle())} s, but the cycle is {cycle} s"
   }
