@@ -45,6 +45,42 @@ fn plan_refusal(named: NamedPlan, intersection: Str, problem: Str) -> Invalid {
   Invalid { message: "plan {named.name}: {intersection}: {problem}" }
 }
 
+// Checks one plan's timings at the first `count` intersections.
+fn check_timings(scenario: Scenario, plan: Int, count: Int) {
+  claim if succeeds {
+    every node in 0..count {
+      can_keep_in_step(scenario, scenario.plan_seconds(node, plan))
+    }
+  }
+
+  for node in 0..count {
+    problem = problem_with(scenario, scenario.plan_seconds(node, plan)) else continue
+    name = scenario.intersections[node].name
+    if plan == base { fail Invalid { message: "{name}: {problem}" } }
+    fail plan_refusal(scenario.plans[plan - 1], name, problem)
+  }
+}
+
+// Returns the position of the first intersection that has an earlier one's name.
+fn first_repeated_name(intersections: [Intersection]) -> Int? {
+  var names = Set<Text>()
+  for node, intersection in intersections {
+    if names.has(intersection.name) { return node }
+    names.add(intersection.name)
+  }
+
+  none
+}
+
+// Faults come in the file's order, so bad timings before a repeated name are reported ahead of it.
+fn check_intersections(scenario: Scenario) {
+  repeat = first_repeated_name(scenario.intersections)
+  check_timings(scenario, base, count: repeat else scenario.intersections.size)
+  if repeat is some(node) {
+    fail Invalid { message: "two intersections are named {scenario.intersections[node].name}" }
+  }
+}
+
 // Returns what a plan has for each of these intersections, in their order.
 fn matched_retimings(named: NamedPlan, intersections: [Intersection]) -> List<Retiming> {
   claim if succeeds {
@@ -112,6 +148,17 @@ fn check_schedule(scenario: Scenario) {
   }
 }
 
+// A network belongs to a follower's link with the reference, so one here would be silently ignored.
+fn check_reference_network(reference: Intersection) {
+  if reference.network is not none {
+    fail Invalid {
+      message: "{reference.name}: the reference can't have a network, "
+        + "since it has no link of its own: use outages to cut it off",
+    }
+  }
+}
+
+// Only the first fault is reported, so the order of the checks decides a file's message.
 pub fn parse(source: [u8]) -> Scenario {
   claim if succeeds {
     every plan in 0..=result.plans.size {
@@ -129,35 +176,16 @@ pub fn parse(source: [u8]) -> Scenario {
     message: "the reference, {scenario.reference}, isn't one of the intersections",
   }
 
-  var names = Set<Text>()
-  for node, intersection in scenario.intersections {
-    name = intersection.name
-    if names.has(name) {
-      fail Invalid { message: "two intersections are named {name}" }
-    }
-
-    names.add(name)
-    if problem_with(scenario, scenario.plan_seconds(node, base)) is some(problem) {
-      fail Invalid { message: "{name}: {problem}" }
-    }
-  }
-
+  check_intersections(scenario)
   match_plans(edit scenario)
-  for index, named in scenario.plans {
-    for node, intersection in scenario.intersections {
-      if problem_with(scenario, scenario.plan_seconds(node, index + 1)) is some(problem) {
-        fail plan_refusal(named, intersection.name, problem)
-      }
-    }
+  for plan in 1..=scenario.plans.size {
+    check_timings(scenario, plan, count: scenario.intersections.size)
   }
 
   check_schedule(scenario)
-  if scenario.intersections[reference].network is not none {
-    fail Invalid {
-      message: "{scenario.reference}: the reference can't have a network, "
-        + "since it has no link of its own: use outages to cut it off",
-    }
-  }
 
+  // This is last so that a file with another fault too keeps the message that it had when such a
+  // network was allowed. Put any new check after it, for the same reason.
+  check_reference_network(scenario.intersections[reference])
   scenario
 }
