@@ -106,7 +106,7 @@ It's also proved that a controller's arithmetic can't overflow, and that it's gi
 - That a change of plan alone never gives a BROKEN verdict (rule 9).
 - That every copy of a message has one line at its receiver (rule 11).
 
-**Checked on every run.** An audit (src/audit.stet, src/pace.stet, src/changes.stet, src/crossings.stet) gives the verdict. It takes its numbers from the scenario, and calls none of the controller's code. The tests feed it runs that break each rule, and run it on corridors with generated timings, crossings, schedules and faults.
+**Checked on every run.** An audit (src/audit.stet, src/pace.stet, src/changes.stet, src/longest_crossings.stet) gives the verdict. It takes its numbers from the scenario, and calls none of the controller's code. The tests feed it runs that break each rule, and run it on corridors with generated timings, crossings, schedules and faults.
 
 | Rule | What the audit checks |
 |-|-|

@@ -2,7 +2,7 @@
 // from the scenario file and calls none of the controller's code, so it doesn't share its mistakes.
 import ./changes { Changes }
 import ./clock { million }
-import ./crossings { Longest }
+import ./longest_crossings { LongestCrossings }
 import ./pace { Pace }
 import ./plan { Street, base }
 import ./scenario { Scenario, PlanSeconds }
@@ -33,8 +33,9 @@ pub data Violation { node: Int, rule: Rule, first_at: Int, count: Int }
 type Watch {
   is_reference: Bool,
   has_bad_clock: Bool,  // Whether its clock or the reference's is set to drift beyond the limit.
-  plan: PlanSeconds,  // The one that it's running.
-  crossings: Longest? = none,  // In a cycle that began with no estimate, these replace the plan's.
+  plan: PlanSeconds,    // The one that it's running.
+  // In a cycle that began with no estimate, these replace the plan's.
+  crossings: LongestCrossings? = none,
   changes: Changes = Changes.new(),
   phase: Phase = :starting,
   planned: Int,  // How long this phase is meant to last, before any padding or correction.
@@ -50,7 +51,7 @@ type Watch {
 pub type Audit {
   scenario: Scenario,
   reference: Int,
-  longest: List<Longest>,
+  longest: List<LongestCrossings>,
   watches: List<Watch?>,
   found: Map<(Int, Rule), Violation> = Map(),
 }
@@ -58,7 +59,7 @@ pub type Audit {
 pub fn Audit.new(scenario: Scenario) -> Audit {
   reference = scenario.find(scenario.reference) else panic("parse checks the reference")
   watches: List<Watch?> = List.filled(scenario.intersections.size, none)
-  Audit { scenario, reference, longest: crossings.longest_in(scenario), watches }
+  Audit { scenario, reference, longest: longest_crossings.of_each_intersection(scenario), watches }
 }
 
 // Returns each rule that an intersection broke, in the order that they were first broken.
@@ -72,11 +73,11 @@ fn phase_after(phase: Phase) -> Phase {
 
 // Returns how long an intersection has to hold all red as it starts. It may have crashed during
 // either street's crossing, under base or any plan in the schedule.
-fn restart_hold(plan: PlanSeconds, longest: Longest) -> Int {
+fn restart_hold(plan: PlanSeconds, longest: LongestCrossings) -> Int {
   clearing = [Interval.flashing, :yellow, :all_red]
   max(
-    clearing.sum(interval => crossings.planned_ms(plan, longest, :main, interval)),
-    clearing.sum(interval => crossings.planned_ms(plan, longest, :side, interval)),
+    clearing.sum(interval => longest_crossings.planned_ms(plan, longest, :main, interval)),
+    clearing.sum(interval => longest_crossings.planned_ms(plan, longest, :side, interval)),
   )
 }
 
@@ -230,7 +231,7 @@ pub fn Audit.check(edit self, record: Record) {
       watch.crossings = if record.accuracy is none { @longest[node] } else { none }
     }
 
-    watch.planned = crossings.planned_ms(watch.plan, watch.crossings, street, interval)
+    watch.planned = longest_crossings.planned_ms(watch.plan, watch.crossings, street, interval)
   }
 
   for rule in broken {

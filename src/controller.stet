@@ -13,8 +13,8 @@ must only panic explicitly
 pub data Settings {
   plans: Frozen<List<PlanMs>>,  // By their numbers.
   schedule: Schedule,
-  restart_hold: SpanMs,   // See `hold_for`.
-  cautious_plan: PlanMs,  // See `cautious_plan_for`.
+  restart_hold: SpanMs,            // See `hold_for`.
+  longest_crossings_plan: PlanMs,  // See `longest_crossings_plan_for`.
   max_drift: MaxDrift,
   uncertainty_limit: SpanMs,
   rejoin_uncertainty: SpanMs,  // A lower bar for rejoining keeps a controller from flapping.
@@ -47,7 +47,7 @@ pub fn hold_for(plans: [PlanMs], schedule: Schedule) -> SpanMs {
 
 // Returns the timings for a cycle that begins with no estimate. Any plan may be due then, so
 // they're base's with the longest walks and flashings of all that can run.
-pub fn cautious_plan_for(plans: [PlanMs], schedule: Schedule) -> PlanMs {
+pub fn longest_crossings_plan_for(plans: [PlanMs], schedule: Schedule) -> PlanMs {
   require base < plans.size
   claim every plan in 0..plans.size {
     if schedule.may_run(plan) { result.has_crossings_for(plans[plan]) }
@@ -68,15 +68,15 @@ pub fn cautious_plan_for(plans: [PlanMs], schedule: Schedule) -> PlanMs {
 
   claim result.is_made_from(plans[base])
 
-  var cautious = plans[base]
+  var longest = plans[base]
   for number, plan in plans {
-    main = cautious.main.lengthened_for(plan.main)
-    side = cautious.side.lengthened_for(plan.side)
-    longer = PlanMs { ..cautious, main, side }
-    if longer != cautious and schedule.may_run(number) { cautious = longer }
+    main = longest.main.lengthened_for(plan.main)
+    side = longest.side.lengthened_for(plan.side)
+    longer = PlanMs { ..longest, main, side }
+    if longer != longest and schedule.may_run(number) { longest = longer }
   }
 
-  cautious
+  longest
 }
 
 pub type Role = reference | follower
@@ -143,11 +143,12 @@ pub type Controller {
   pub readonly is_coordinated: Bool,
   pub readonly signal: Signal,
   pub readonly plan_number: Size,
-  pub readonly is_cautious: Bool,  // Whether this cycle has longer crossings than base's own.
+  // In this cycle. It's false if they're just base's own.
+  pub readonly has_longest_crossings: Bool,
   pub readonly next_poll: Int,
 }
   claim @plan_number < @settings.plans.size and @settings.schedule.may_run(@plan_number)
-  claim if @is_cautious { @plan_number == base }
+  claim if @has_longest_crossings { @plan_number == base }
   claim @signal.restart_hold == @settings.restart_hold
   claim if @knowledge is :nothing or @settings.schedule.entries.is_empty() { @plan_number == base }
   claim if @knowledge is :bounded(bounds) {
@@ -173,7 +174,7 @@ pub fn Controller.start(settings: Settings, role: Role, boot: Int, now: Time) ->
   claim not result.is_coordinated and result.signal == Signal.new(now, settings.restart_hold)
   claim result.knowledge == if role is :reference { Knowledge.exact } else { Knowledge.nothing }
   claim result.settings == settings and result.boot == boot and result.plan_number == base
-  claim result.now == now and result.next_poll == now and not result.is_cautious
+  claim result.now == now and result.next_poll == now and not result.has_longest_crossings
 
   Controller {
     settings,
@@ -183,25 +184,33 @@ pub fn Controller.start(settings: Settings, role: Role, boot: Int, now: Time) ->
     is_coordinated: false,
     signal: Signal.new(now, settings.restart_hold),
     plan_number: base,
-    is_cautious: false,
+    has_longest_crossings: false,
     next_poll: now,
   }
 }
 
 // The timings that it's running.
 pub fn Controller.plan(self) -> read PlanMs {
-  if @is_cautious { @settings.cautious_plan } else { @settings.plans[@plan_number] }
+  if @has_longest_crossings {
+    @settings.longest_crossings_plan
+  } else {
+    @settings.plans[@plan_number]
+  }
 }
 
 pub fn Controller.is_reference(self) -> Bool { @knowledge is :exact }
 
-// The offset that the signal steers by, or none while it runs its own cycle. A cautious cycle may
-// be longer than base's, so it has no place in corridor time, and is left to finish uncorrected.
+// The offset that the signal steers by, or none while it runs its own cycle. A cycle with the
+// longest crossings may outlast base's, so it has no place in corridor time, and isn't corrected.
 pub fn Controller.steering_offset(self) -> Offset? {
-  claim (result is not none) == (@is_coordinated and not @is_cautious)
+  claim (result is not none) == (@is_coordinated and not @has_longest_crossings)
   claim if result is not none { result == @knowledge.estimate(@now)?.offset }
 
-  if @is_coordinated and not @is_cautious { @knowledge.estimate(@now)?.offset } else { none }
+  if @is_coordinated and not @has_longest_crossings {
+    @knowledge.estimate(@now)?.offset
+  } else {
+    none
+  }
 }
 
 // Does whatever is due, and returns a request if one should go to the reference.
@@ -239,13 +248,13 @@ pub fn Controller.step(edit self, now: Time) -> Request? {
   claim @plan_number
     == if @begins_cycle(before) { @entry_due()?.plan else base } else { before.plan_number }
 
-  // So do the crossings. A cycle that begins with an estimate is never cautious.
+  // So do the crossings. A cycle that begins with an estimate has its own plan's.
   claim if not @begins_cycle(before) {
-    @is_cautious == before.is_cautious
+    @has_longest_crossings == before.has_longest_crossings
   } else if @knowledge.estimate(now) is none {
-    @plan() == @settings.cautious_plan
+    @plan() == @settings.longest_crossings_plan
   } else {
-    not @is_cautious
+    not @has_longest_crossings
   }
 
   @is_coordinated = may_coordinate(@settings, @knowledge.estimate(now), @is_coordinated)
@@ -254,8 +263,8 @@ pub fn Controller.step(edit self, now: Time) -> Request? {
   @signal.advance(plan, @settings.max_drift, offset, now)
   if @signal.phase is :serving(:main, :walk) and last_phase is not :serving(:main, :walk) {
     @plan_number = plan_to_take(@settings, @knowledge, now)
-    @is_cautious =
-      @knowledge.estimate(now) is none and @settings.cautious_plan != @settings.plans[base]
+    @has_longest_crossings =
+      @knowledge.estimate(now) is none and @settings.longest_crossings_plan != @settings.plans[base]
   }
 
   if @is_reference() or now < @next_poll { return none }
@@ -311,7 +320,7 @@ pub fn Controller.receive(edit self, reply: Reply, now: Time) -> Receipt {
   spec before = old self
   claim @now == now and @signal == before.signal and @next_poll == before.next_poll
   claim @settings == before.settings and @boot == before.boot and @plan_number == before.plan_number
-  claim @is_cautious == before.is_cautious
+  claim @has_longest_crossings == before.has_longest_crossings
   claim if reply.request.boot != @boot or reply.request.sent > now {
     @knowledge == before.knowledge
   }

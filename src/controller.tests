@@ -6,7 +6,7 @@ fn settings() -> Settings {
     plans: Frozen.of([sample_plan]),
     schedule: Schedule { entries: Frozen.of([]) },
     restart_hold: 17_000,
-    cautious_plan: sample_plan,
+    longest_crossings_plan: sample_plan,
     max_drift: 100,
     uncertainty_limit: 100,
     rejoin_uncertainty: 80,
@@ -196,14 +196,15 @@ test "the longest walk and flashing take up spare green, and then make the green
   )
   entries =
     List.filled_by(2, position => Entry { from: position * 60_000, plan: numbers[position] })
-  expect cautious_plan_for(plans, Schedule { entries: Frozen.of(entries) }) == expected
+  expect longest_crossings_plan_for(plans, Schedule { entries: Frozen.of(entries) }) == expected
 }
 
 test "joining keeps a cycle's longer crossings, and corrections begin with the next cycle" {
   // With no longer crossing to give, there's nothing to wait for.
-  (cautious_plan, spare, walk) =
+  (longest_crossings_plan, spare, walk) =
     each((with_side(21_000, 7_000, 14_000), 13_000, 7_002), (sample_plan, 7_000, 5_002))
-  var controller = Controller.start(Settings { ..settings(), cautious_plan }, :follower, 2, now: 0)
+  var controller =
+    Controller.start(Settings { ..settings(), longest_crossings_plan }, :follower, 2, now: 0)
   controller.run_until(:serving(:main, :flashing))
   expect controller.receive(reply_to(25_000, 20), 25_040) == :used and controller.is_coordinated
   expect controller.time_in(:serving(:main, :spare_green)) == spare

@@ -378,12 +378,15 @@ test "whichever plan is due, a signal with no estimate gives people all its time
   // A slow reference cuts nothing short, but followers that catch it give up their estimates.
   if each(false, true) { corridor.intersections[1].drift_ppm = -100_000 }
 
-  var began_blind = [false; 3], since = [0; 3]
+  var is_owed_longest_crossings = [false; 3], since = [0; 3]
   _ = simulation.run(corridor, record => {
     node = record.node
     :enters(:serving(street, interval)) = record.event else return
-    if street is :main and interval is :walk { began_blind[node] = record.accuracy is none }
-    if began_blind[node] and interval is :flashing | :spare_green {
+    if street is :main and interval is :walk {
+      is_owed_longest_crossings[node] = record.accuracy is none
+    }
+
+    if is_owed_longest_crossings[node] and interval is :flashing | :spare_green {
       asked = day.asked(drawn.signals[node], node, street, is_walk: interval is :flashing)
       expect asked.all(length => record.at - since[node] >= length)
     }

@@ -1,5 +1,5 @@
 // Turns what the engineer wrote, in seconds, into what each controller is told, in milliseconds.
-import ./controller { Settings, cautious_plan_for, hold_for }
+import ./controller { Settings, longest_crossings_plan_for, hold_for }
 import ./plan { PlanMs, Street, TurnMs }
 import ./scenario { PlanSeconds, Scenario, TurnSeconds }
 import ./schedule { Schedule }
@@ -46,8 +46,8 @@ pub fn settings_for(scenario: Scenario, node: Int, schedule: Schedule) -> Settin
   }
 
   claim result.restart_hold == hold_for(result.plans.value, schedule)
-  claim result.cautious_plan == cautious_plan_for(result.plans.value, schedule)
-  claim result.restart_hold >= time_owed(result.cautious_plan, :starting)
+  claim result.longest_crossings_plan == longest_crossings_plan_for(result.plans.value, schedule)
+  claim result.restart_hold >= time_owed(result.longest_crossings_plan, :starting)
   claim result.max_drift == scenario.max_drift_ppm
     and result.uncertainty_limit == scenario.uncertainty_limit.units
   claim result.rejoin_uncertainty
@@ -62,12 +62,12 @@ pub fn settings_for(scenario: Scenario, node: Int, schedule: Schedule) -> Settin
     )
   )
   restart_hold = hold_for(plans.value, schedule)
-  cautious_plan = cautious_plan_for(plans.value, schedule)
+  longest_crossings_plan = longest_crossings_plan_for(plans.value, schedule)
   Settings {
     plans,
     schedule,
     restart_hold,
-    cautious_plan,
+    longest_crossings_plan,
     max_drift: scenario.max_drift_ppm,
     uncertainty_limit: limit,
     rejoin_uncertainty: scenario.rejoin_uncertainty?.units else (limit * 4 / 5),

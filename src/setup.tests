@@ -7,7 +7,7 @@ test "a controller's settings are the file's, in milliseconds, with defaults for
     plans: Frozen.of([sample_plan]),
     schedule: Schedule { entries: Frozen.of([]) },
     restart_hold: 17_000,
-    cautious_plan: sample_plan,
+    longest_crossings_plan: sample_plan,
     max_drift: 100,
     uncertainty_limit: 100,
     rejoin_uncertainty: 80,

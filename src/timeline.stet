@@ -2,7 +2,7 @@
 import unicode
 import ./clock { million }
 import ./controller { Receipt }
-import ./crossings { Longest }
+import ./longest_crossings { LongestCrossings }
 import ./plan { Street, base }
 import ./scenario { Scenario, Seconds, PlanSeconds }
 import ./signal { Interval, Phase }
@@ -67,7 +67,8 @@ pub fn green_lateness(plan: PlanSeconds, corridor_time: Int) -> Int {
 
 type Showing {
   plan: Int = base,
-  crossings: Longest? = none,  // In a cycle that began with no estimate, these replace the plan's.
+  // In a cycle that began with no estimate, these replace the plan's.
+  crossings: LongestCrossings? = none,
   phase: Phase = :starting,
   since: Int = 0,
 }
@@ -78,7 +79,7 @@ pub type Timeline {
   shows_messages: Bool,
   time_width: Int,
   name_width: Int,
-  longest: List<Longest>,
+  longest: List<LongestCrossings>,
   showing: List<Showing>,
 }
 
@@ -96,7 +97,7 @@ pub fn Timeline.new(scenario: Scenario, only: [Text], shows_messages: Bool) -> T
     shows_messages,
     time_width: time_text(scenario.duration.units).size,
     name_width,
-    longest: crossings.longest_in(scenario),
+    longest: longest_crossings.of_each_intersection(scenario),
     showing: List.filled(scenario.intersections.size, Showing {}),
   }
 }
@@ -129,7 +130,7 @@ fn Timeline.describe_change(self, record: Record, phase: Phase) -> Text {
   }
 
   :serving(street, interval) = last.phase else return "{text} (held all red {lasted})"
-  planned = seconds_text(crossings.planned_ms(plan, last.crossings, street, interval))
+  planned = seconds_text(longest_crossings.planned_ms(plan, last.crossings, street, interval))
   "{text} ({interval_name(interval)} took {lasted} of {planned})"
 }
 

@@ -8,12 +8,12 @@ import ./signal { Interval }
 type Crossing { walk: Int = 0, flashing: Int = 0 }
 
 // The longest walks and flashings that base or any scheduled plan has at one intersection.
-pub type Longest { main: Crossing = Crossing {}, side: Crossing = Crossing {} }
+pub type LongestCrossings { main: Crossing = Crossing {}, side: Crossing = Crossing {} }
 
 // Returns those of each intersection.
-pub fn longest_in(scenario: Scenario) -> List<Longest> {
+pub fn of_each_intersection(scenario: Scenario) -> List<LongestCrossings> {
   scheduled = Set.of(scenario.schedule.map(entry => entry.plan))
-  var found = List.filled(scenario.intersections.size, Longest {})
+  var found = List.filled(scenario.intersections.size, LongestCrossings {})
   for number in 0..=scenario.plans.size {
     if number != base and not scheduled.has(scenario.plan_name(number)) { continue }
     for node, edit longest in found {
@@ -33,7 +33,7 @@ pub fn longest_in(scenario: Scenario) -> List<Longest> {
 // place of its own. They take up spare green, as far as there is any.
 pub fn planned_ms(
   plan: PlanSeconds,
-  crossings: Longest?,
+  crossings: LongestCrossings?,
   street: Street,
   interval: Interval,
 ) -> Int {
