@@ -1,83 +1,15 @@
 // The rules that each controller follows. They use no ports: whoever drives a controller passes in
 // its clock's reading, carries its messages and calls `step` again by `next_deadline`.
-import ./clock { Instant, MaxDrift, Offset, SpanMs, Time, can_follow, million, reads }
+import ./clock { Instant, MaxDrift, Offset, Time, can_follow, million, reads }
 import ./estimate { Bounds, Estimate, Exchange }
-import ./plan { IntervalMs, PlanMs, Street, base }
-import ./schedule { Due, Schedule }
-import ./signal { Signal, clearance, time_owed }
+import ./plan { PlanMs, base }
+import ./schedule { Due }
+import ./settings { Settings }
+import ./signal { Signal, time_owed }
 
 part proofs/changes, proofs/controller
 
 must only panic explicitly
-
-pub data Settings {
-  plans: Frozen<List<PlanMs>>,  // By their numbers.
-  schedule: Schedule,
-  restart_hold: SpanMs,            // See `hold_for`.
-  longest_crossings_plan: PlanMs,  // See `longest_crossings_plan_for`.
-  max_drift: MaxDrift,
-  uncertainty_limit: SpanMs,
-  rejoin_uncertainty: SpanMs,  // A lower bar for rejoining keeps a controller from flapping.
-  poll_interval: IntervalMs,
-}
-  where rejoin_uncertainty <= uncertainty_limit,
-    base < plans.size,
-    every entry in schedule.entries.value { entry.plan < plans.size }
-
-// Returns how long to hold all red at a start. A controller that has crashed doesn't know which
-// plan it was on, so it allows for the slowest crossing of any that it may have been.
-pub fn hold_for(plans: [PlanMs], schedule: Schedule) -> SpanMs {
-  require base < plans.size
-  claim every plan in 0..plans.size {
-    if schedule.may_run(plan) { result >= time_owed(plans[plan], :starting) }
-  }
-
-  // It keeps the streets waiting no longer than one of those plans needs.
-  claim any plan in 0..plans.size {
-    schedule.may_run(plan) and result == time_owed(plans[plan], :starting)
-  }
-
-  var slowest = base
-  for number, plan in plans {
-    if clearance(plan) > clearance(plans[slowest]) and schedule.may_run(number) { slowest = number }
-  }
-
-  clearance(plans[slowest])
-}
-
-// Returns the timings for a cycle that begins with no estimate. Any plan may be due then, so
-// they're base's with the longest walks and flashings of all that can run.
-pub fn longest_crossings_plan_for(plans: [PlanMs], schedule: Schedule) -> PlanMs {
-  require base < plans.size
-  claim every plan in 0..plans.size {
-    if schedule.may_run(plan) { result.has_crossings_for(plans[plan]) }
-  }
-
-  // Each is some such plan's, and base changes no more than it must to make room.
-  claim every street: Street {
-    any plan in 0..plans.size {
-      schedule.may_run(plan) and result.turn(street).walk == plans[plan].turn(street).walk
-    }
-  }
-
-  claim every street: Street {
-    any plan in 0..plans.size {
-      schedule.may_run(plan) and result.turn(street).flashing == plans[plan].turn(street).flashing
-    }
-  }
-
-  claim result.is_made_from(plans[base])
-
-  var longest = plans[base]
-  for number, plan in plans {
-    main = longest.main.lengthened_for(plan.main)
-    side = longest.side.lengthened_for(plan.side)
-    longer = PlanMs { ..longest, main, side }
-    if longer != longest and schedule.may_run(number) { longest = longer }
-  }
-
-  longest
-}
 
 pub type Role = reference | follower
 
@@ -149,7 +81,7 @@ pub type Controller {
 }
   claim @plan_number < @settings.plans.size and @settings.schedule.may_run(@plan_number)
   claim if @has_longest_crossings { @plan_number == base }
-  claim @signal.restart_hold == @settings.restart_hold
+  claim @signal.restart_hold == @settings.restart_hold()
   claim if @knowledge is :nothing or @settings.schedule.entries.is_empty() { @plan_number == base }
   claim if @knowledge is :bounded(bounds) {
     bounds.max_drift == @settings.max_drift and not bounds.are_contradictory(@now)
@@ -171,7 +103,7 @@ pub type Controller {
 // Powers a controller up. `boot` has to differ from that of each earlier start, so it's the one
 // thing that a follower keeps through a crash.
 pub fn Controller.start(settings: Settings, role: Role, boot: Int, now: Time) -> Controller {
-  claim not result.is_coordinated and result.signal == Signal.new(now, settings.restart_hold)
+  claim not result.is_coordinated and result.signal == Signal.new(now, settings.restart_hold())
   claim result.knowledge == if role is :reference { Knowledge.exact } else { Knowledge.nothing }
   claim result.settings == settings and result.boot == boot and result.plan_number == base
   claim result.now == now and result.next_poll == now and not result.has_longest_crossings
@@ -182,7 +114,7 @@ pub fn Controller.start(settings: Settings, role: Role, boot: Int, now: Time) ->
     now,
     knowledge: if role is :reference { :exact } else { :nothing },
     is_coordinated: false,
-    signal: Signal.new(now, settings.restart_hold),
+    signal: Signal.new(now, settings.restart_hold()),
     plan_number: base,
     has_longest_crossings: false,
     next_poll: now,

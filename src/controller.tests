@@ -1,20 +1,9 @@
-import ./samples { sample_plan }
+import ./samples { sample_plan, sample_settings, with_side }
 import ./schedule { Entry }
 
-fn settings() -> Settings {
-  Settings {
-    plans: Frozen.of([sample_plan]),
-    schedule: Schedule { entries: Frozen.of([]) },
-    restart_hold: 17_000,
-    longest_crossings_plan: sample_plan,
-    max_drift: 100,
-    uncertainty_limit: 100,
-    rejoin_uncertainty: 80,
-    poll_interval: 10_000,
-  }
+fn follower() -> Controller {
+  Controller.start(sample_settings(), :follower, boot: 2, now: 0)
 }
-
-fn follower() -> Controller { Controller.start(settings(), :follower, boot: 2, now: 0) }
 
 // The reply of a reference that's 5 seconds ahead, to a request that took `outward` to reach it.
 fn reply_to(sent: Time, outward: Time) -> Reply {
@@ -38,7 +27,7 @@ test "a follower asks the time at once, and then at each poll interval" {
 }
 
 test "the reference asks nobody, and joins on its first step" {
-  var reference = Controller.start(settings(), :reference, boot: 1, now: 700)
+  var reference = Controller.start(sample_settings(), :reference, boot: 1, now: 700)
   expect not reference.is_coordinated
   expect reference.step(700) is none
   expect reference.is_coordinated and reference.signal.phase == :starting
@@ -89,14 +78,8 @@ test "a follower that catches a clock breaking the drift limit stays out" {
 // Plan 1 has 20 s more of main's green, and is due from this corridor time.
 fn scheduled(role: Role, from: schedule.TimeOfDay) -> Controller {
   longer = PlanMs { ..sample_plan, main: plan.TurnMs { ..sample_plan.main, green: 50_000 } }
-  entries: List<Entry> = [Entry { from: 0, plan: base }, Entry { from, plan: 1 }]
-  with_schedule = Settings {
-    ..settings(),
-    plans: Frozen.of([sample_plan, longer]),
-    schedule: Schedule { entries: Frozen.of(entries) },
-  }
-
-  Controller.start(with_schedule, role, boot: 2, now: 0)
+  entries = [Entry { from: 0, plan: base }, Entry { from, plan: 1 }]
+  Controller.start(sample_settings([sample_plan, longer], entries), role, boot: 2, now: 0)
 }
 
 fn Controller.run_until(edit self, phase: signal.Phase) {
@@ -148,65 +131,26 @@ test "out of coordination it follows the schedule uncorrected, unless it has no 
   expect controller.plan_number == base
 }
 
-test "a start allows for the slowest crossing of base and the scheduled plans" {
-  // Side's yellow and all-red add 5 s to its flashing, and base takes 17 s to clear.
-  plans = [12_000, 15_000, 1_000, 14_000].map(flashing => PlanMs {
-    ..sample_plan,
-    side: plan.TurnMs { ..sample_plan.side, flashing },
-  })
-
-  (numbers, hold) = each(
-    ([base, base], 17_000),
-    ([2, 2], 17_000),
-    ([2, 3], 19_000),
-    ([1, 3], 20_000),
-    ([3, 1], 20_000),
-  )
-  entries =
-    List.filled_by(2, position => Entry { from: position * 60_000, plan: numbers[position] })
-  expect hold_for(plans, Schedule { entries: Frozen.of(entries) }) == hold
+// Base is due for all of a test, and this plan is due from noon.
+fn with_afternoon_plan(plan: PlanMs) -> Settings {
+  entries = [Entry { from: 0, plan: base }, Entry { from: 43_200_000, plan: 1 }]
+  sample_settings([sample_plan, plan], entries)
 }
 
-test "a controller holds all red for as long as it's told, though it starts on base" {
-  told = Settings { ..settings(), restart_hold: 20_000 }
+test "a controller holds all red for the longest crossings, though it starts on base" {
+  told = with_afternoon_plan(with_side(20_000, 5_000, 15_000))
   var controller = Controller.start(told, each(Role.all), boot: 2, now: 0)
   controller.run_until(:serving(:main, :walk))
   expect controller.now == 20_003 and controller.plan_number == base
 }
 
-fn with_side(green: Int, walk: Int, flashing: Int) -> PlanMs {
-  PlanMs { ..sample_plan, side: plan.TurnMs { ..sample_plan.side, green, walk, flashing } }
-}
-
-test "the longest walk and flashing take up spare green, and then make the green longer" {
-  // Base's side green is 20 s, with a walk of 5 s and a flashing of 12 s.
-  plans = [
-    sample_plan,
-    with_side(40_000, 7_000, 1_000),
-    with_side(40_000, 1_000, 14_000),
-    with_side(3_600_000, 3_599_999, 1),
-    with_side(3_600_000, 1, 3_599_999),
-  ]
-
-  (numbers, expected) = each(
-    ([base, base], sample_plan),
-    ([1, 1], with_side(20_000, 7_000, 12_000)),
-    ([2, 1], with_side(21_000, 7_000, 14_000)),
-    ([3, 4], with_side(7_199_998, 3_599_999, 3_599_999)),
-  )
-  entries =
-    List.filled_by(2, position => Entry { from: position * 60_000, plan: numbers[position] })
-  expect longest_crossings_plan_for(plans, Schedule { entries: Frozen.of(entries) }) == expected
-}
-
 test "joining keeps a cycle's longer crossings, and corrections begin with the next cycle" {
   // With no longer crossing to give, there's nothing to wait for.
-  (longest_crossings_plan, spare, walk) =
+  (plan, spare, walk) =
     each((with_side(21_000, 7_000, 14_000), 13_000, 7_002), (sample_plan, 7_000, 5_002))
-  var controller =
-    Controller.start(Settings { ..settings(), longest_crossings_plan }, :follower, 2, now: 0)
+  var controller = Controller.start(with_afternoon_plan(plan), :follower, 2, now: 0)
   controller.run_until(:serving(:main, :flashing))
-  expect controller.receive(reply_to(25_000, 20), 25_040) == :used and controller.is_coordinated
+  expect controller.receive(reply_to(27_000, 20), 27_040) == :used and controller.is_coordinated
   expect controller.time_in(:serving(:main, :spare_green)) == spare
   expect controller.time_in(:serving(:side, :walk)) == walk
   expect controller.time_in(:serving(:main, :spare_green)) < 13_000

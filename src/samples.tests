@@ -1,5 +1,7 @@
 // Values that several modules' tests share.
 import ./plan { PlanMs, TurnMs }
+import ./schedule { Entry, Schedule }
+import ./settings { Settings }
 import ./validation
 
 // A 60-second cycle. Main's spare green is due from 27 s to 40 s of each minute, and side's from
@@ -9,6 +11,23 @@ pub const sample_plan = PlanMs {
   side: TurnMs { green: 20_000, walk: 5_000, flashing: 12_000, yellow: 3_000, all_red: 2_000 },
   offset: 10_000,
   max_correction: 20,
+}
+
+// The same with these times on the side street.
+pub fn with_side(green: Int, walk: Int, flashing: Int) -> PlanMs {
+  PlanMs { ..sample_plan, side: TurnMs { ..sample_plan.side, green, walk, flashing } }
+}
+
+// Elm's settings in `sample_file`, but with these plans and this schedule.
+pub fn sample_settings(plans: [PlanMs] = [sample_plan], entries: [Entry] = []) -> Settings {
+  Settings.new(
+    copy plans,
+    Schedule { entries: Frozen.of(copy entries) },
+    max_drift: 100,
+    uncertainty_limit: 100,
+    rejoin_uncertainty: 80,
+    poll_interval: 10_000,
+  )
 }
 
 // A scenario file with a quiet network. Elm has `sample_plan`.

@@ -1,8 +1,8 @@
 // Turns what the engineer wrote, in seconds, into what each controller is told, in milliseconds.
-import ./controller { Settings, longest_crossings_plan_for, hold_for }
 import ./plan { PlanMs, Street, TurnMs }
 import ./scenario { PlanSeconds, Scenario, TurnSeconds }
 import ./schedule { Schedule }
+import ./settings { Settings }
 import ./signal { Interval, time_owed }
 
 fn turn_ms(turn: TurnSeconds) -> TurnMs {
@@ -45,9 +45,6 @@ pub fn settings_for(scenario: Scenario, node: Int, schedule: Schedule) -> Settin
     result.plans[plan] == plan_ms(scenario, scenario.plan_seconds(node, plan))
   }
 
-  claim result.restart_hold == hold_for(result.plans.value, schedule)
-  claim result.longest_crossings_plan == longest_crossings_plan_for(result.plans.value, schedule)
-  claim result.restart_hold >= time_owed(result.longest_crossings_plan, :starting)
   claim result.max_drift == scenario.max_drift_ppm
     and result.uncertainty_limit == scenario.uncertainty_limit.units
   claim result.rejoin_uncertainty
@@ -55,22 +52,14 @@ pub fn settings_for(scenario: Scenario, node: Int, schedule: Schedule) -> Settin
   claim result.poll_interval == scenario.poll_interval.units
 
   limit = scenario.uncertainty_limit.units
-  plans = Frozen.of(
-    List.filled_by(
-      scenario.plans.size + 1,
-      plan => plan_ms(scenario, scenario.plan_seconds(node, plan)),
-    )
-  )
-  restart_hold = hold_for(plans.value, schedule)
-  longest_crossings_plan = longest_crossings_plan_for(plans.value, schedule)
-  Settings {
-    plans,
+  Settings.new(
+    List.filled_by(scenario.plans.size + 1, plan => {
+      plan_ms(scenario, scenario.plan_seconds(node, plan))
+    }),
     schedule,
-    restart_hold,
-    longest_crossings_plan,
     max_drift: scenario.max_drift_ppm,
     uncertainty_limit: limit,
     rejoin_uncertainty: scenario.rejoin_uncertainty?.units else (limit * 4 / 5),
     poll_interval: scenario.poll_interval.units,
-  }
+  )
 }

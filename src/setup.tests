@@ -1,16 +1,9 @@
-import ./samples { sample_file, sample_plan }
+import ./samples { sample_file, sample_plan, sample_settings }
 import ./validation { parse }
 
 test "a controller's settings are the file's, in milliseconds, with defaults for the rest" {
   scenario = parse(sample_file)
-  expect settings_for(scenario, 1, scenario.numbered_schedule()) == Settings {
-    plans: Frozen.of([sample_plan]),
-    schedule: Schedule { entries: Frozen.of([]) },
-    restart_hold: 17_000,
-    longest_crossings_plan: sample_plan,
-    max_drift: 100,
-    uncertainty_limit: 100,
-    rejoin_uncertainty: 80,
-    poll_interval: 10_000,
-  }
+  settings = settings_for(scenario, 1, scenario.numbered_schedule())
+  expect settings == sample_settings()
+  expect settings.restart_hold() == 17_000 and settings.longest_crossings_plan == sample_plan
 }

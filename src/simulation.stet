@@ -2,11 +2,12 @@
 // an all-knowing observer would see. A scenario and its seed always give the same run.
 import random { Rng }
 import ./clock { million }
-import ./controller { Controller, Receipt, Reply, Request, Settings }
+import ./controller { Controller, Receipt, Reply, Request }
 import ./network { Direction, Outages }
 import ./oscillator { Oscillator }
 import ./scenario { Drift, Scenario }
 import ./schedule { day }
+import ./settings { Settings }
 import ./setup
 import ./signal { Phase }
 

@@ -111,8 +111,6 @@ pub proof fn a_restart_lets_people_cross(
 ) {
   spec settings = crashed.settings
 
-  require settings.restart_hold == hold_for(settings.plans.value, settings.schedule)
-  require settings.restart_hold >= time_owed(settings.longest_crossings_plan, :starting)
   require restarted.settings == settings, restarted.signal.phase is :starting, now >= restarted.now
   require can_follow(start, end, settings.max_drift)
   require reads(start.local, restarted.signal.since), reads(end.local, now)
@@ -136,10 +134,6 @@ pub proof fn with_no_estimate_it_allows_for_every_plan(
   reply: Reply,
   now: Time,
 ) {
-  spec settings = controller.settings
-
-  require settings.longest_crossings_plan
-    == longest_crossings_plan_for(settings.plans.value, settings.schedule)
   require now >= controller.now
 
   spec after = after_stepping(controller, now)
