@@ -7,7 +7,7 @@ import ./schedule { Due }
 import ./settings { Settings }
 import ./signal { Signal, time_owed }
 
-part proofs/changes, proofs/controller
+part proofs/controller, proofs/no_estimate, proofs/plan_order, proofs/restart
 
 must only panic explicitly
 
