@@ -3,7 +3,7 @@
 import ./clock { Instant, MaxDrift, Offset, Time, can_follow, million, reads }
 import ./estimate { Bounds, Estimate, Exchange }
 import ./plan { PlanMs, base }
-import ./schedule { Due }
+import ./schedule { Due, min_lookup_time }
 import ./settings { Settings }
 import ./signal { Signal, time_owed }
 

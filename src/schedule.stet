@@ -6,6 +6,10 @@ must only panic explicitly
 
 pub const day = 86_400_000
 
+// Looking up an entry may step back to the day before, so a time has to be well clear of the least
+// Int. The exact value doesn't matter, so long as no estimate less its uncertainty is ever lower.
+pub const min_lookup_time = -4_000_000_000_000_000_000
+
 pub type TimeOfDay = Int where 0 <= it < day
 
 // `plan` is a plan's number.
@@ -25,7 +29,7 @@ pub data Due { plan: Size, since: Int }
 
 // Returns the entry that's due at this corridor time, or none if there are no entries.
 pub fn Schedule.due_at(self, time: Int) -> Due? {
-  require time >= -4_000_000_000_000_000_000
+  require time >= min_lookup_time
   claim (result is none) == @entries.is_empty()
 
   // It's an entry whose time has come, and no entry's time has come since.
@@ -46,7 +50,7 @@ pub fn Schedule.due_at(self, time: Int) -> Due? {
 }
 
 pub proof fn entries_come_in_order(schedule: Schedule, earlier: Int, later: Int) {
-  require -4_000_000_000_000_000_000 <= earlier <= later
+  require min_lookup_time <= earlier <= later
 
   claim if schedule.due_at(earlier) is some(first) {
     schedule.due_at(later) is some(second) and first.since <= second.since

@@ -76,7 +76,7 @@ pub proof fn a_time_stays_reached(controller: Controller, time: Int, reply: Repl
 }
 
 pub proof fn it_never_goes_back(controller: Controller, time: Int, now: Time) {
-  require now >= controller.now, controller.has_reached(time), time >= -4_000_000_000_000_000_000
+  require now >= controller.now, controller.has_reached(time), time >= min_lookup_time
 
   spec after = after_stepping(controller, now)
   claim if after.begins_cycle(controller)
