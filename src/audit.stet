@@ -190,16 +190,12 @@ fn check_pace(scenario: Scenario, edit watch: Watch, record: Record, broke: fn(R
   }
 }
 
-fn Audit.is_beyond_limit(self, node: Int) -> Bool {
-  @scenario.intersections[node].drift_ppm is some(drift) and drift.abs() > @scenario.max_drift_ppm
-}
-
 // Pass this every record of a run, in order.
 pub fn Audit.check(edit self, record: Record) {
   if record.event is :misses(_, _) { return }
   node = record.node
   if record.event is :starts {
-    has_bad_clock = @is_beyond_limit(node) or @is_beyond_limit(@reference)
+    has_bad_clock = [node, @reference].any(owner => @scenario.drift_beyond_limit(owner) is not none)
     plan = @scenario.plan_seconds(node, base)
     @watches[node] = Watch {
       is_reference: node == @reference,

@@ -1,33 +1,20 @@
 // AM is due from 120 s to 360 s of each day, and base at all other times.
+import ./records { at_elm }
 import ./samples { planned_file, scheduled_file }
-import ./simulation { Accuracy, Event }
 import ./validation
 
 const am = 1
 
-// Elm's record, if its estimate is `error` ahead and it says that it's unsure by 50 ms.
-fn at_elm(at: Int, event: Event, error: Int? = 0) -> Record {
-  Record {
-    at,
-    node: 1,
-    event,
-    corridor_time: at,
-    reading: at - 500,
-    is_coordinated: false,
-    accuracy: error.map(ahead => Accuracy {
-      offset: 500 + ahead,
-      uncertainty: 50,
-      error: ahead * 1_000_000,
-    }),
-  }
-}
-
+// A main green, with an estimate that's `error` ms ahead and said to be unsure by 50 ms.
 fn green(at: Int, error: Int? = 0) -> List<Record> {
-  [at_elm(at, :enters(:serving(:main, :walk)), error)]
+  ahead = error else return [at_elm(at, :enters(:serving(:main, :walk)))]
+  [at_elm(at, :enters(:serving(:main, :walk)), :own_cycle(50), error_ns: ahead * 1_000_000)]
 }
 
+// The same, just after a change to this plan.
 fn change(at: Int, plan: Int, error: Int? = 0) -> List<Record> {
-  [at_elm(at, :begins(plan), error)] + green(at, error)
+  first_green = green(at, error)
+  [Record { ..first_green[0], event: :begins(plan) }] + first_green
 }
 
 fn broken_by(records: [Record], file: Str = scheduled_file) -> List<Rule> {
@@ -65,7 +52,8 @@ test "a signal may not go back to an earlier entry, though its plan may come rou
 }
 
 test "a plan may change only as a main green begins" {
-  begins = at_elm(200_000, :begins(am))
-  expect broken_by([begins, at_elm(200_000, :enters(:serving(:side, :walk)))]) == [:change_at_green]
+  begins = at_elm(200_000, :begins(am), :own_cycle(50))
+  side_green = at_elm(200_000, :enters(:serving(:side, :walk)), :own_cycle(50))
+  expect broken_by([begins, side_green]) == [:change_at_green]
   expect broken_by([begins] + green(200_001)) == [:change_at_green]
 }

@@ -1,33 +1,21 @@
 // Elm can cut 9 s a cycle and stretch 10 s, so it's allowed 10 cycles. Each loses up to 36 ms.
 import ./plan { base }
+import ./records { at_elm }
 import ./samples { sample_file }
-import ./simulation { Event }
 import ./validation
 
-// Elm's record of an event at this corridor time, when its estimate of that time is `error` ahead.
-fn at_elm(at: Int, event: Event, error: Int) -> Record {
-  accuracy = Accuracy { offset: 500 + error, uncertainty: 100, error: error * million }
-  Record {
-    at,
-    node: 1,
-    event,
-    corridor_time: at,
-    reading: at - 500,
-    is_coordinated: true,
-    accuracy,
-  }
-}
-
-// Returns the first cycle that's objected to, in a run of 30 whose greens are this late.
+// Returns the first cycle that's objected to, in a run of 30 whose greens are this late, and
+// whose estimate is this far ahead.
 fn first_objection(lateness: fn(Int) -> Int, error: fn(Int) -> Int) -> Int? {
   corridor = validation.parse(sample_file)
   var pace = Pace { offset: 500 + error(1) }
   for cycle in 1..=30 {
     start = cycle * 60_000 + 10_000 + lateness(cycle)
+    error_ns = error(cycle) * million
     records = [
-      at_elm(start, :enters(:serving(:main, :walk)), error(cycle)),
-      at_elm(start + 30_000, :enters(:serving(:main, :yellow)), error(cycle)),
-      at_elm(start + 55_000, :enters(:serving(:side, :yellow)), error(cycle)),
+      at_elm(start, :enters(:serving(:main, :walk)), :coordinated(100), error_ns),
+      at_elm(start + 30_000, :enters(:serving(:main, :yellow)), :coordinated(100), error_ns),
+      at_elm(start + 55_000, :enters(:serving(:side, :yellow)), :coordinated(100), error_ns),
     ]
     for record in records {
       accuracy = record.accuracy else panic("it has an estimate")

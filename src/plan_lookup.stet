@@ -102,3 +102,10 @@ pub fn PlanSeconds.planned_ms(self, street: Street, interval: Interval) -> Int {
     :all_red => turn.all_red.units
   }
 }
+
+// Returns how late main's green is if it begins at this corridor time, or how early if negative.
+pub fn PlanSeconds.green_lateness_ms(self, corridor_time: Int) -> Int {
+  cycle = @cycle.units
+  lateness = (corridor_time - @offset.units).floor_mod(cycle)
+  if lateness * 2 > cycle { lateness - cycle } else { lateness }
+}

@@ -121,3 +121,9 @@ pub Scenario is Json
 pub fn Scenario.find(self, name: Str) -> Int? {
   @intersections.find_where(intersection => intersection.name == name)
 }
+
+// Returns the rate that this intersection's clock is set to, if that's beyond the drift limit.
+pub fn Scenario.drift_beyond_limit(self, node: Int) -> Drift? {
+  drift = try @intersections[node].drift_ppm
+  if drift.abs() > @max_drift_ppm { drift } else { none }
+}

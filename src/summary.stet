@@ -1,10 +1,10 @@
 // The tables and the verdict that end a run.
 import unicode
 import ./audit { Violation }
+import ./figures { error_text, percent_text, time_text }
 import ./plan { base }
 import ./scenario { Scenario }
 import ./simulation { Record }
-import ./timeline { error_text, green_lateness, time_text }
 import ./waits { Waits }
 
 // A green that's this close to its place in the cycle, in milliseconds, counts as on time if
@@ -50,7 +50,7 @@ pub fn Summary.add(edit self, record: Record) {
   if record.event is :enters(:serving(:main, :walk)) {
     plan = @scenario.plan_seconds(record.node, tally.plan)
     tally.greens += 1
-    if green_lateness(plan, record.corridor_time).abs() <= on_time
+    if plan.green_lateness_ms(record.corridor_time).abs() <= on_time
         and @waits.count_green(record.node, tally.plan, record.corridor_time) {
       tally.greens_on_time += 1
     }
@@ -64,12 +64,6 @@ pub fn Summary.add(edit self, record: Record) {
 
 // Call this after the last record, with the corridor time at which the run ended.
 pub fn Summary.finish(edit self, end: Int) { @waits.finish(end) }
-
-fn percent_text(part: Int, whole: Int) -> Text {
-  if whole == 0 { return "-" }
-  tenths = part * 1_000 / whole
-  "{tenths / 10}.{tenths % 10}%"
-}
 
 pub fn Summary.table_text(self) -> Text {
   duration = @scenario.duration.units
@@ -99,8 +93,8 @@ pub fn Summary.table_text(self) -> Text {
 // with a clock beyond it, seeing no broken rule doesn't show that every rule held.
 pub fn verdict(scenario: Scenario, violations: [Violation]) -> Text {
   var bad_clocks = ""
-  for intersection in scenario.intersections {
-    if intersection.drift_ppm is some(drift) and drift.abs() > scenario.max_drift_ppm {
+  for node, intersection in scenario.intersections {
+    if scenario.drift_beyond_limit(node) is some(drift) {
       bad_clocks += "{intersection.name}'s clock drifts by {drift} ppm, "
       bad_clocks += "and the rules count on at most {scenario.max_drift_ppm}.\n"
     }

@@ -1,22 +1,18 @@
+import ./records { at_elm }
 import ./samples { sample_file, scheduled_file }
-import ./simulation { Accuracy, Event }
+import ./simulation { Event }
 import ./validation
-
-fn at_elm(at: Int, event: Event, is_coordinated: Bool, uncertainty: Int, error: Int) -> Record {
-  accuracy = Accuracy { offset: 0, uncertainty, error }
-  Record { at, node: 1, event, corridor_time: at, reading: at, is_coordinated, accuracy }
-}
 
 test "the worst figures are from the time in coordination, which counts to the end of the run" {
   green: Event = :enters(:serving(:main, :walk))
   var summary = Summary.new(validation.parse(sample_file))
-  summary.add(at_elm(60_000, :joins, true, 30, 4_000_000))
-  summary.add(at_elm(69_000, green, true, 100, -25_500_000))
-  summary.add(at_elm(120_000, :misses(:reply, :cut_off), true, 101, 60_000_000))
-  summary.add(at_elm(120_000, :leaves, false, 101, 60_000_000))
-  summary.add(at_elm(131_001, green, false, 150, 90_000_000))
-  summary.add(at_elm(200_000, :crashes, false, 150, 0))
-  summary.add(at_elm(450_000, :joins, true, 20, 0))
+  summary.add(at_elm(60_000, :joins, :coordinated(30), error_ns: 4_000_000))
+  summary.add(at_elm(69_000, green, :coordinated(100), error_ns: -25_500_000))
+  summary.add(at_elm(120_000, :misses(:reply, :cut_off), :coordinated(101), error_ns: 60_000_000))
+  summary.add(at_elm(120_000, :leaves, :own_cycle(101), error_ns: 60_000_000))
+  summary.add(at_elm(131_001, green, :own_cycle(150), error_ns: 90_000_000))
+  summary.add(at_elm(200_000, :crashes, :own_cycle(150)))
+  summary.add(at_elm(450_000, :joins, :coordinated(20)))
 
   expect summary.table_text().lines() == [
     "where  crashes  left  coordinated  worst uncertainty  worst error  greens on time",
@@ -38,7 +34,7 @@ test "a green is on time only in the plan that it's running, and only if that's 
     (380_000, :starts),
     (430_000, green),
   ]
-  for (at, event) in events { summary.add(at_elm(at, event, false, 0, 0)) }
+  for (at, event) in events { summary.add(at_elm(at, event, :own_cycle(0))) }
   summary.finish(600_000)
   expect summary.table_text().lines()[2].ends_with(" 3 of 6")
 }

@@ -1,26 +1,12 @@
 // The trace that an engineer reads: one line for each thing that happens at an intersection.
 import unicode
-import ./clock { million }
 import ./controller { Receipt }
+import ./figures { error_text, seconds_text, time_text }
 import ./longest_crossings { LongestCrossings }
 import ./plan { Street, base }
-import ./scenario { Scenario, Seconds, PlanSeconds }
+import ./scenario { Scenario }
 import ./signal { Interval, Phase }
 import ./simulation { Absence, Record }
-
-// Writes real time as hours, minutes and seconds, such as 1:02:03.450.
-pub fn time_text(at: Int) -> Text {
-  minutes = at / 60_000
-  "{minutes / 60}:{(minutes % 60).zero_pad(2)}:{(at / 1_000 % 60).zero_pad(2)}.{(at % 1_000).zero_pad(3)}"
-}
-
-pub fn seconds_text(milliseconds: Int) -> Text { "{Seconds.units(milliseconds)} s" }
-
-// Writes nanoseconds as milliseconds, dropping what's below a tenth.
-pub fn error_text(nanoseconds: Int) -> Text {
-  tenths = nanoseconds.abs() / (million / 10)
-  "{if nanoseconds < 0 and tenths > 0 { "-" } else { "" }}{tenths / 10}.{tenths % 10} ms"
-}
 
 table interval_name(interval: Interval) -> Str {
   :walk        => "walk"
@@ -56,13 +42,6 @@ table fate_text(copies: Int) -> Str {
 table absence_text(absence: Absence) -> Str {
   :cut_off => "(cut off)"
   :down    => "(down)"
-}
-
-// Returns how late main's green is if it begins at this corridor time, or how early if negative.
-pub fn green_lateness(plan: PlanSeconds, corridor_time: Int) -> Int {
-  cycle = plan.cycle.units
-  lateness = (corridor_time - plan.offset.units).floor_mod(cycle)
-  if lateness * 2 > cycle { lateness - cycle } else { lateness }
 }
 
 type Showing {
@@ -125,7 +104,7 @@ fn Timeline.describe_change(self, record: Record, phase: Phase) -> Text {
   lasted = seconds_text(record.at - last.since)
   var text = lights(phase)
   if phase == :serving(Street.main, :walk) {
-    late = green_lateness(plan, record.corridor_time)
+    late = plan.green_lateness_ms(record.corridor_time)
     text += ", {seconds_text(late.abs())} {if late < 0 { "early" } else { "late" }}"
   }
 
@@ -182,8 +161,3 @@ pub fn Timeline.line(edit self, record: Record) -> Text? {
 
   @row(time_text(record.at), @scenario.intersections[record.node].name, mode, bound, error, what)
 }
-
-expect time_text(3_723_450) == "1:02:03.450"
-
-expect [-12_340_000, -40_000, 0, 999_999].map(n => error_text(n))
-  == ["-12.3 ms", "0.0 ms", "0.0 ms", "0.9 ms"]

@@ -1,29 +1,17 @@
+import ./records { at_elm }
 import ./samples { planned_file, sample_file }
-import ./simulation { Accuracy, Event }
 import ./validation
 
-fn at_elm(at: Int, event: Event, accuracy: Accuracy?) -> Record {
-  Record {
-    at,
-    node: 1,
-    event,
-    corridor_time: at,
-    reading: at,
-    is_coordinated: accuracy is not none,
-    accuracy,
-  }
-}
-
 test "each line has the mode, the clock's accuracy and what the last phase took" {
-  known = Accuracy { offset: 0, uncertainty: 23, error: -10_250_000 }
+  error_ns = -10_250_000
   records = [
-    at_elm(50_000, :starts, none),
-    at_elm(50_000, :asks(0), none),
-    at_elm(60_040, :joins, known),
-    at_elm(67_002, :observed, known),
-    at_elm(67_003, :enters(:serving(:main, :walk)), known),
-    at_elm(74_005, :enters(:serving(:main, :flashing)), known),
-    at_elm(75_000, :crashes, none),
+    at_elm(50_000, :starts),
+    at_elm(50_000, :asks(0)),
+    at_elm(60_040, :joins, :coordinated(23), error_ns),
+    at_elm(67_002, :observed, :coordinated(23), error_ns),
+    at_elm(67_003, :enters(:serving(:main, :walk)), :coordinated(23), error_ns),
+    at_elm(74_005, :enters(:serving(:main, :flashing)), :coordinated(23), error_ns),
+    at_elm(75_000, :crashes),
   ]
 
   var timeline = Timeline.new(validation.parse(sample_file), only: [], shows_messages: true)
@@ -44,13 +32,13 @@ test "each line has the mode, the clock's accuracy and what the last phase took"
 test "lateness and planned lengths go by the running plan, which is base after a restart" {
   var timeline = Timeline.new(validation.parse(planned_file), only: [], shows_messages: false)
   records = [
-    at_elm(0, :starts, none),
-    at_elm(17_000, :begins(1), none),
-    at_elm(17_000, :enters(:serving(:main, :walk)), none),
-    at_elm(34_000, :enters(:serving(:main, :spare_green)), none),
-    at_elm(63_000, :enters(:serving(:main, :yellow)), none),
-    at_elm(64_000, :starts, none),
-    at_elm(81_000, :enters(:serving(:main, :walk)), none),
+    at_elm(0, :starts),
+    at_elm(17_000, :begins(1)),
+    at_elm(17_000, :enters(:serving(:main, :walk))),
+    at_elm(34_000, :enters(:serving(:main, :spare_green))),
+    at_elm(63_000, :enters(:serving(:main, :yellow))),
+    at_elm(64_000, :starts),
+    at_elm(81_000, :enters(:serving(:main, :walk))),
   ]
 
   events = records.map(record => Text((timeline.line(record) else "")[57..].trim()))

@@ -1,10 +1,10 @@
 // What each entry in the schedule costs: how long signals wait for a green that's on time. All
 // times here are corridor time.
 import unicode
+import ./figures { seconds_text }
 import ./plan { base }
 import ./scenario { Scenario }
 import ./schedule { Entry, day }
-import ./timeline { seconds_text }
 
 type Wait { length: Int, node: Int }
 
