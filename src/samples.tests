@@ -1,8 +1,15 @@
 // Values that several modules' tests share.
 import ./plan { PlanMs, TurnMs }
+import ./scenario { Seconds, Window }
 import ./schedule { Entry, Schedule }
 import ./settings { Settings }
 import ./validation
+
+pub fn seconds(milliseconds: Int) -> Seconds { Seconds.units(milliseconds) }
+
+pub fn window(times: (Int, Int)) -> Window {
+  Window { at: seconds(times.0), lasts: seconds(times.1) }
+}
 
 // A 60-second cycle. Main's spare green is due from 27 s to 40 s of each minute, and side's from
 // 62 s to 65 s.

@@ -1,4 +1,5 @@
 import ./audit { Audit, Violation }
+import ./runs { violations_in }
 import ./samples { sample_file }
 import ./scenario { Delay, Link, RandomCrashes, Seconds, Window }
 import ./summary
@@ -261,9 +262,7 @@ test "if the verdict is that every rule held, it held in every millisecond" (
   corridor.intersections[first].drift_ppm = sign * (limit + excess)
   corridor.intersections[second].drift_ppm = -sign * limit
 
-  var audit = Audit.new(corridor)
-  _ = run(corridor, record => audit.check(record))
-  all_held = summary.verdict(corridor, audit.violations()).contains("Every rule held")
+  all_held = summary.verdict(corridor, violations_in(corridor)).contains("Every rule held")
   if all_held { expect violations_at_any_millisecond(corridor) == [] }
   if (limit + excess).abs() <= limit { expect all_held }
 }

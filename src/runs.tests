@@ -1,0 +1,22 @@
+// Ways to run a whole corridor in a test.
+import json
+import ./audit { Audit, Violation }
+import ./scenario { Scenario }
+import ./simulation
+import ./validation
+
+// Runs `corridor`, and audits it as a run of `intended`.
+pub fn violations_against(intended: Scenario, corridor: Scenario) -> List<Violation> {
+  var audit = Audit.new(intended)
+  _ = simulation.run(corridor, record => audit.check(record))
+  audit.violations()
+}
+
+pub fn violations_in(corridor: Scenario) -> List<Violation> {
+  violations_against(corridor, corridor)
+}
+
+pub fn refusal_of(corridor: Scenario) -> Text? {
+  _ = validation.parse(json.encode(corridor)) catch e { return e.message }
+  none
+}
