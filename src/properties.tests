@@ -1,14 +1,12 @@
 // What has to hold in whole corridors with generated timings and trouble.
-import json
 import ./audit { Audit, Violation }
 import ./generators { DrawnCorridor, DrawnLink, DrawnPlan, DrawnSchedule }
+import ./plan { base }
 import ./runs { refusal_of, violations_in }
 import ./samples { seconds }
-import ./scenario { HourAndMinute, Intersection, NamedEntry, RandomCrashes, Scenario }
-import ./setup
-import ./simulation
+import ./scenario { HourAndMinute, Intersection, NamedEntry, PlanSeconds, RandomCrashes, Scenario }
+import ./simulation { Record }
 import ./timeline { Timeline }
-import ./validation
 
 // Only a plan that would be refused is let off getting in step. Every other rule holds even for it.
 fn unexcused_violations(corridor: Scenario) -> List<Violation> {
@@ -75,45 +73,6 @@ test "no rule is broken in a long run with few exchanges" (drawn: DrawnCorridor)
   corridor.poll_interval = seconds(10_000 + drawn.poll * 10)
   corridor.uncertainty_limit = seconds(drawn.limit * 20)
   expect unexcused_violations(corridor) == []
-}
-
-test "once the trouble is over, any plan that's accepted gets in step" (drawn: DrawnCorridor) {
-  set_time_limit(120s)
-  var corridor = Scenario { ..drawn.scenario(), random_crashes: none, poll_interval: 10 }
-  corridor.uncertainty_limit = seconds(200 + corridor.max_drift_ppm / 10)
-  for edit intersection in corridor.intersections { intersection.network = none }
-  _ = validation.parse(json.encode(corridor)) catch e {
-    expect e.message.contains("corrections can cut only")
-    return
-  }
-
-  // The last outage ends by 1,200 s. Corrections then net at least half of what they may change.
-  plans = List.filled_by(
-    corridor.intersections.size,
-    node => setup.settings_for(corridor, node, corridor.numbered_schedule()).plans[0],
-  )
-  cycle = corridor.cycle.units
-  var settled_at = 0, tolerance = 0
-  for plan in plans {
-    reach = plan.cut_per_cycle() + plan.max_stretch(:main) + plan.max_stretch(:side)
-    settled_at = max(settled_at, 1_220_000 + cycle * (2 * cycle / reach + 4))
-    tolerance =
-      corridor.uncertainty_limit.units + plan.cut_needed_per_cycle(corridor.max_drift_ppm) / 2
-  }
-
-  corridor.duration = seconds(settled_at + 5 * cycle)
-  var greens = 0, audit = Audit.new(corridor)
-  _ = simulation.run(corridor, record => {
-    audit.check(record)
-    if record.at >= settled_at and record.event == :enters(:serving(:main, :walk)) {
-      lateness = (record.corridor_time - plans[record.node].offset).floor_mod(cycle)
-      expect record.is_coordinated and min(lateness, cycle - lateness) <= tolerance
-      greens += 1
-    }
-  })
-
-  expect greens >= 3 * 4
-  expect audit.violations() == []
 }
 
 test "no schedule breaks a rule, whatever the trouble" (drawn: DrawnCorridor, day: DrawnSchedule) {
@@ -188,15 +147,76 @@ test "whichever plan is due, a signal with no estimate gives people all its time
   })
 }
 
+// The drawn corridor with good links, and no trouble but its listed crashes and outages.
+fn well_connected(drawn: DrawnCorridor) -> Scenario {
+  var corridor = Scenario { ..drawn.scenario(), random_crashes: none, poll_interval: 10 }
+  corridor.uncertainty_limit = seconds(200 + corridor.max_drift_ppm / 10)
+  for edit intersection in corridor.intersections { intersection.network = none }
+  corridor
+}
+
+// Each cycle nets at least half of what its corrections may cut and stretch.
+fn cycles_to_settle(plan: PlanSeconds, max_correction: Int) -> Int {
+  reach = [plan.main, plan.side].sum(turn => {
+    share = turn.green.units * max_correction / 100
+    share + min(share, (turn.green - turn.walk - turn.flashing).units)
+  })
+
+  2 * plan.cycle.units / reach + 4
+}
+
+// Unless the corridor is refused, every signal has to get in step with this plan and stay there.
+// They're all coordinated and running it from `calm_from` on, by the clock that `time_of` reads.
+fn expect_in_step(
+  take corridor: Scenario,
+  plan_number: Int,
+  calm_from: Int,
+  time_of: fn(Record) -> Int,
+) {
+  if refusal_of(corridor) is some(why) {
+    expect why.contains("corrections can cut only")
+    return
+  }
+
+  plans = List.filled_by(3, node => corridor.plan_seconds(node, plan_number))
+  cycle = plans[0].cycle.units
+  cycles = plans.map(plan => cycles_to_settle(plan, corridor.max_correction_percent)).max()
+  settled_at = calm_from + cycle * (cycles else panic("there are three"))
+  slip = 30 + (4 * corridor.max_drift_ppm * cycle).ceil_div(1_000_000)
+  tolerance = corridor.uncertainty_limit.units + slip
+
+  // Even the slowest clock counts five more cycles.
+  end = settled_at + 5 * cycle
+  corridor.duration = seconds(end * 10 / 9)
+  var greens = 0, audit = Audit.new(corridor)
+  _ = simulation.run(corridor, record => {
+    audit.check(record)
+    if time_of(record) >= settled_at and record.event == :enters(:serving(:main, :walk)) {
+      late = (record.corridor_time - plans[record.node].offset.units).floor_mod(cycle)
+      expect record.is_coordinated and min(late, cycle - late) <= tolerance
+      if time_of(record) < end { greens += 1 }
+    }
+  })
+
+  expect greens >= 3 * 4
+  expect audit.violations() == []
+}
+
+test "once the trouble is over, any plan that's accepted gets in step" (drawn: DrawnCorridor) {
+  set_time_limit(120s)
+
+  // The last outage ends by 1,200 s of real time.
+  expect_in_step(well_connected(drawn), base, 1_220_000, record => record.at)
+}
+
 test "a coordinated signal gets in step with any plan that lasts" (
   drawn: DrawnCorridor,
   plan: DrawnPlan,
 ) {
   set_time_limit(120s)
-  var corridor = Scenario { ..drawn.scenario(), random_crashes: none, poll_interval: 10 }
-  corridor.uncertainty_limit = seconds(200 + corridor.max_drift_ppm / 10)
+  var corridor = well_connected(drawn)
   for edit intersection in corridor.intersections {
-    intersection = Intersection { ..intersection, network: none, crashes: [], outages: [] }
+    intersection = Intersection { ..intersection, crashes: [], outages: [] }
   }
 
   corridor.plans = [plan.plan("AM", corridor)]
@@ -204,33 +224,5 @@ test "a coordinated signal gets in step with any plan that lasts" (
     NamedEntry { from: HourAndMinute { hour: 0, minute: 0 }, plan: "base" },
     NamedEntry { from: HourAndMinute { hour: 0, minute: 10 }, plan: "AM" },
   ]
-  if refusal_of(corridor) is some(why) {
-    expect why.contains("corrections can cut only")
-    return
-  }
-
-  // Each cycle nets at least half of what its greens may be stretched by.
-  am = corridor.plans[0]
-  cycle = am.cycle.units
-  var cycles = 0
-  for retiming in am.intersections {
-    share = (retiming.main.green + retiming.side.green).units * drawn.max_correction / 100
-    cycles = max(cycles, 2 * cycle / share + 4)
-  }
-
-  settled_at = 600_000 + 2 * corridor.cycle.units + cycles * cycle
-  tolerance = corridor.uncertainty_limit.units + 31 + 4 * drawn.max_drift * cycle / 1_000_000
-  corridor.duration = seconds((settled_at + 5 * cycle) * 10 / 9)
-  var greens = 0, audit = Audit.new(corridor)
-  _ = simulation.run(corridor, record => {
-    audit.check(record)
-    if record.corridor_time >= settled_at and record.event == :enters(:serving(:main, :walk)) {
-      late = (record.corridor_time - am.intersections[record.node].offset.units).floor_mod(cycle)
-      expect record.is_coordinated and min(late, cycle - late) <= tolerance
-      greens += 1
-    }
-  })
-
-  expect greens >= 3 * 4
-  expect audit.violations() == []
+  expect_in_step(corridor, 1, 600_000 + 2 * corridor.cycle.units, record => record.corridor_time)
 }
