@@ -192,7 +192,6 @@ fn check_pace(scenario: Scenario, edit watch: Watch, record: Record, broke: fn(R
 
 // Pass this every record of a run, in order.
 pub fn Audit.check(edit self, record: Record) {
-  if record.event is :misses(_, _) { return }
   node = record.node
   if record.event is :starts {
     has_bad_clock = [node, @reference].any(owner => @scenario.drift_beyond_limit(owner) is not none)

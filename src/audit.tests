@@ -178,14 +178,6 @@ test "coordination takes an exchange since the restart, and an uncertainty withi
     == [:justified_mode]
 }
 
-// It may arrive in the very millisecond that the controller is about to leave.
-test "a missed message isn't held against a controller" {
-  expect broken_by([
-    at_elm(40, fresh_reply, :coordinated(20)),
-    at_elm(50, :misses(:reply, :cut_off), :coordinated(101)),
-  ]) == []
-}
-
 test "a controller joins at the rejoin threshold, neither sooner nor later" {
   expect broken_by([at_elm(40, fresh_reply, :coordinated(80))]) == []
   expect broken_by([at_elm(40, fresh_reply, :coordinated(81))]) == [:justified_mode]

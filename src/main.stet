@@ -40,10 +40,13 @@ fn simulate_and_print(corridor: Scenario, options: Options, add: fn([u8]) fails 
   var lines = Timeline.new(corridor, options.only, options.messages)
   var audit = Audit.new(corridor), totals = Summary.new(corridor)
   if not options.summary { add(lines.header()) }
-  end = simulation.run(corridor, record => {
-    audit.check(record)
-    totals.add(record)
-    if not options.summary and lines.line(record) is some(line) { add(line) }
+  end = simulation.run_with_misses(corridor, report => match report {
+    :record(record) => {
+      audit.check(record)
+      totals.add(record)
+      if not options.summary and lines.line(record) is some(line) { add(line) }
+    }
+    :miss(miss) => if not options.summary and lines.miss_line(miss) is some(line) { add(line) }
   })
 
   totals.finish(end)

@@ -70,7 +70,8 @@ test "a reader that goes away ends the tool with 141" with scenarios {
   })
 }
 
-// The owner's scenarios. Each that's accepted has a NAME.out, with all that it should print.
+// Whole scenarios, most of them the owner's. Each that's accepted has a NAME.out, with all that it
+// should print.
 const cases = embed "../test/cases/"
 
 fn run_case(name: Str, options: Str = "") -> CommandResult {
@@ -122,6 +123,10 @@ test "each case prints just what its .out file has" with scenarios {
 
     // A message that reaches a controller that's cut off or down has a line there.
     ("missed-messages", "--messages"),
+
+    // One that's missed in the very millisecond that a controller leaves isn't held against it, in
+    // the verdict or in the worst figures.
+    ("missed-as-it-leaves", "--only Elm --messages"),
   )
   with_tool(() => {
     stdout = case_file("{name}.out")

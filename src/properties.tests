@@ -43,17 +43,23 @@ test "each copy of a message has one line at its receiver, as it arrives" (drawn
   // Each arrival is a time, the receiver and the follower whose exchange it is.
   var due = List<(Int, Int, Int)>(), traced = List<(Int, Int, Int)>(), is_down = [false; 3]
   var timeline = Timeline.new(corridor, only: [], shows_messages: true)
-  _ = simulation.run(corridor, record => {
-    (at, node) = (record.at, record.node)
-    match record.event {
-      :starts | :crashes => is_down[node] = record.event is :crashes
-      :asks(copies) => due.grow_by(copies, (at + drawn.signals[node].link.outward, 1, node))
-      :answers(asker, copies) =>
-        due.grow_by(copies, (at + drawn.signals[asker].link.back, asker, asker))
-      else => {}
+  _ = simulation.run_with_misses(corridor, report => {
+    (at, node, shown) = match report {
+      :record(record) => (record.at, record.node, timeline.line(record))
+      :miss(miss) => (miss.at, miss.node, timeline.miss_line(miss))
     }
 
-    line = timeline.line(record) else return
+    if report is :record(record) {
+      match record.event {
+        :starts | :crashes => is_down[node] = record.event is :crashes
+        :asks(copies) => due.grow_by(copies, (at + drawn.signals[node].link.outward, 1, node))
+        :answers(asker, copies) =>
+          due.grow_by(copies, (at + drawn.signals[asker].link.back, asker, asker))
+        else => {}
+      }
+    }
+
+    line = shown else return
     follower = arrival_in(line, node) else return
     traced.push((at, node, follower))
     (from, lasts) = drawn.signals[node].outage

@@ -14,11 +14,6 @@ import ./signal { Phase }
 // What a reply really is to the controller that hears it, whatever that controller makes of it.
 pub type Freshness = fresh | heard_before | asked_before_restart
 
-pub type Message = request(asker: Int) | reply
-
-// Why a controller missed a message. One that's both down and cut off counts as down.
-pub type Absence = cut_off | down
-
 pub type Event =
   | starts
   | crashes
@@ -29,8 +24,6 @@ pub type Event =
   | asks(copies: Int)  // How many copies of the request got onto the network.
   | answers(asker: Int, copies: Int)
   | hears(Receipt, Freshness)
-  // This is only for the trace, since the controller knows nothing of it.
-  | misses(Message, Absence)
   | observed  // Nothing happened. This is the last millisecond before something might.
 
 // A controller's stated offset and uncertainty in milliseconds, and its true error in nanoseconds.
@@ -46,6 +39,25 @@ pub data Record {
   is_coordinated: Bool,
   accuracy: Accuracy?,  // This is none for a controller that's down or has no estimate.
 }
+
+pub type Message = request(asker: Int) | reply
+
+// Why a controller missed a message. One that's both down and cut off counts as down.
+pub type Absence = cut_off | down
+
+// A message that reached a controller that couldn't take it. This is no Record, and is only for the
+// trace. The controller knows nothing of it and isn't woken, so if it's due to leave coordination
+// in this very millisecond, it still shows as coordinated, with too much uncertainty.
+pub data Miss {
+  at: Int,
+  node: Int,
+  message: Message,
+  absence: Absence,
+  is_coordinated: Bool,
+  accuracy: Accuracy?,
+}
+
+pub type Report = record(Record) | miss(Miss)
 
 // Actions carry what the simulator knows of a message beside it, so that nothing that a controller
 // writes decides whether a reply is fresh. `boot` is the asker's when it asked.
@@ -82,7 +94,7 @@ type Simulation {
   queue: Heap<Scheduled> = Heap(),
   scheduled_count: Int = 0,
   now: Int = 0,
-  records: List<Record> = [],
+  reports: List<Report> = [],
 }
 
 const wander_interval = 60_000
@@ -122,7 +134,7 @@ fn Simulation.schedule_random_crash(edit self, node: Int) {
   @schedule(@nodes[node].down_until + uptime, :crash_at_random(node))
 }
 
-fn Simulation.record_at(edit self, at: Int, node: Int, take event: Event) {
+fn Simulation.record_of(self, at: Int, node: Int, take event: Event) -> Record {
   corridor_clock = @nodes[@reference].oscillator
   reading = @nodes[node].oscillator.reading(at)
   var is_coordinated = false, accuracy: Accuracy? = none
@@ -136,7 +148,11 @@ fn Simulation.record_at(edit self, at: Int, node: Int, take event: Event) {
   }
 
   corridor_time = corridor_clock.reading(at)
-  @records.push(Record { at, node, event, corridor_time, reading, is_coordinated, accuracy })
+  Record { at, node, event, corridor_time, reading, is_coordinated, accuracy }
+}
+
+fn Simulation.record_at(edit self, at: Int, node: Int, take event: Event) {
+  @reports.push(:record(@record_of(at, node, event)))
 }
 
 fn Simulation.record(edit self, node: Int, take event: Event) { @record_at(@now, node, event) }
@@ -233,7 +249,9 @@ fn Simulation.crash(edit self, node: Int, lasts: Int) {
 }
 
 fn Simulation.miss(edit self, node: Int, message: Message) {
-  @record(node, :misses(message, if @nodes[node].controller is none { :down } else { :cut_off }))
+  Record { at, is_coordinated, accuracy, .. } = @record_of(@now, node, :observed)
+  absence: Absence = if @nodes[node].controller is none { :down } else { :cut_off }
+  @reports.push(:miss(Miss { at, node, message, absence, is_coordinated, accuracy }))
 }
 
 fn Simulation.deliver_request(edit self, from: Int, boot: Int, request: Request) {
@@ -300,16 +318,21 @@ fn Simulation.perform(edit self, action: Action) {
 // Runs the scenario to its end, and passes on each record as it's made. Returns the corridor time
 // at the end.
 pub fn run<E>(scenario: Scenario, handle: fn(Record) fails E) -> Int {
+  run_with_misses(scenario, report => if report is :record(record) { handle(record) })
+}
+
+// The same, with each missed message in its place among the records.
+pub fn run_with_misses<E>(scenario: Scenario, handle: fn(Report) fails E) -> Int {
   var simulation = Simulation.new(scenario)
   while simulation.queue.pop(is_sooner) is some(next) and next.at < scenario.duration.units {
     simulation.now = next.at
     simulation.perform(next.action)
-    for record in simulation.records { handle(record) }
-    simulation.records.clear()
+    for report in simulation.reports { handle(report) }
+    simulation.reports.clear()
   }
 
   simulation.now = scenario.duration.units
   for node in 0..simulation.nodes.size { simulation.observe(node) }
-  for record in simulation.records { handle(record) }
+  for report in simulation.reports { handle(report) }
   simulation.nodes[simulation.reference].oscillator.reading(simulation.now)
 }

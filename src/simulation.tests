@@ -227,8 +227,11 @@ fn violations_at_any_millisecond(corridor: Scenario) -> List<Violation> {
     }
 
     for node in 0..simulation.nodes.size { simulation.record(node, :observed) }
-    for record in simulation.records { audit.check(record) }
-    simulation.records.clear()
+    for report in simulation.reports {
+      if report is :record(record) { audit.check(record) }
+    }
+
+    simulation.reports.clear()
   }
 
   audit.violations()

@@ -37,7 +37,6 @@ pub fn Summary.new(scenario: Scenario) -> Summary {
 
 // Pass this every record of a run, in order.
 pub fn Summary.add(edit self, record: Record) {
-  if record.event is :misses(_, _) { return }
   edit tally = @tallies[record.node]
   tally.coordinated_time = tally.coordinated_by(record.at)
   tally.counted_until = record.at

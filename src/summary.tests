@@ -8,7 +8,6 @@ test "the worst figures are from the time in coordination, which counts to the e
   var summary = Summary.new(validation.parse(sample_file))
   summary.add(at_elm(60_000, :joins, :coordinated(30), error_ns: 4_000_000))
   summary.add(at_elm(69_000, green, :coordinated(100), error_ns: -25_500_000))
-  summary.add(at_elm(120_000, :misses(:reply, :cut_off), :coordinated(101), error_ns: 60_000_000))
   summary.add(at_elm(120_000, :leaves, :own_cycle(101), error_ns: 60_000_000))
   summary.add(at_elm(131_001, green, :own_cycle(150), error_ns: 90_000_000))
   summary.add(at_elm(200_000, :crashes, :own_cycle(150)))

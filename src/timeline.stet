@@ -6,7 +6,7 @@ import ./longest_crossings { LongestCrossings }
 import ./plan { Street, base }
 import ./scenario { Scenario }
 import ./signal { Interval, Phase }
-import ./simulation { Absence, Record }
+import ./simulation { Absence, Accuracy, Miss, Record }
 
 table interval_name(interval: Interval) -> Str {
   :walk        => "walk"
@@ -42,6 +42,12 @@ table fate_text(copies: Int) -> Str {
 table absence_text(absence: Absence) -> Str {
   :cut_off => "(cut off)"
   :down    => "(down)"
+}
+
+table mode_text(is_down: Bool, is_coordinated: Bool) -> Str {
+  true  | _     => "down"
+  false | true  => "coordinated"
+  false | false => "own cycle"
 }
 
 type Showing {
@@ -97,6 +103,15 @@ pub fn Timeline.header(self) -> Text {
   @row("time", "where", "mode", "uncertainty", "true error", "event")
 }
 
+fn Timeline.event_row(self, at: Int, node: Int, mode: Str, accuracy: Accuracy?, what: Str) -> Text {
+  (bound, error) = match accuracy {
+    some(known) => ("{known.uncertainty} ms", error_text(known.error))
+    none => (Text("unknown"), Text("-"))
+  }
+
+  @row(time_text(at), @scenario.intersections[node].name, mode, bound, error, what)
+}
+
 // Describes a change of the lights, with how long the last phase took beside its planned time.
 fn Timeline.describe_change(self, record: Record, phase: Phase) -> Text {
   last = @showing[record.node]
@@ -127,10 +142,7 @@ fn Timeline.describe(self, record: Record) -> Text? {
     :asks(copies) if @shows_messages => "asks the time{fate_text(copies)}"
     :answers(asker, copies) if @shows_messages =>
       "answers {@scenario.intersections[asker].name}{fate_text(copies)}"
-    :misses(:request(asker), absence) if @shows_messages =>
-      "misses a request from {@scenario.intersections[asker].name} {absence_text(absence)}"
-    :misses(:reply, absence) if @shows_messages => "misses a reply {absence_text(absence)}"
-    :hears(_, _) | :asks(_) | :answers(_, _) | :misses(_, _) | :observed => none
+    :hears(_, _) | :asks(_) | :answers(_, _) | :observed => none
   }
 }
 
@@ -146,18 +158,19 @@ pub fn Timeline.line(edit self, record: Record) -> Text? {
     showing.crossings = if record.accuracy is none { @longest[record.node] } else { none }
   }
 
-  mode = if record.event is :crashes | :misses(_, :down) {
-    "down"
-  } else if record.is_coordinated {
-    "coordinated"
-  } else {
-    "own cycle"
+  mode = mode_text(is_down: record.event is :crashes, is_coordinated: record.is_coordinated)
+  @event_row(record.at, record.node, mode, record.accuracy, what)
+}
+
+// Returns the line for a missed message, if it's shown.
+pub fn Timeline.miss_line(self, miss: Miss) -> Text? {
+  if not @shows_messages or not @is_traced[miss.node] { return none }
+  message: Text = match miss.message {
+    :request(asker) => "a request from {@scenario.intersections[asker].name}"
+    :reply => "a reply"
   }
 
-  (bound, error) = match record.accuracy {
-    some(accuracy) => ("{accuracy.uncertainty} ms", error_text(accuracy.error))
-    none => (Text("unknown"), Text("-"))
-  }
-
-  @row(time_text(record.at), @scenario.intersections[record.node].name, mode, bound, error, what)
+  mode = mode_text(is_down: miss.absence is :down, is_coordinated: miss.is_coordinated)
+  what = "misses {message} {absence_text(miss.absence)}"
+  @event_row(miss.at, miss.node, mode, miss.accuracy, what)
 }
