@@ -2,9 +2,9 @@
 // from the scenario file and calls none of the controller's code, so it doesn't share its mistakes.
 import ./changes { Changes }
 import ./clock { million }
-import ./longest_crossings { LongestCrossings }
 import ./pace { Pace }
-import ./plan { Street, base }
+import ./plan { Street }
+import ./running_plans { RunningPlan }
 import ./scenario { Scenario, PlanSeconds }
 import ./signal { Interval, Phase }
 import ./simulation { Record }
@@ -33,9 +33,6 @@ pub data Violation { node: Int, rule: Rule, first_at: Int, count: Int }
 type Watch {
   is_reference: Bool,
   has_bad_clock: Bool,  // Whether its clock or the reference's is set to drift beyond the limit.
-  plan: PlanSeconds,    // The one that it's running.
-  // In a cycle that began with no estimate, these replace the plan's.
-  crossings: LongestCrossings? = none,
   changes: Changes = Changes.new(),
   phase: Phase = :starting,
   planned: Int,  // How long this phase is meant to last, before any padding or correction.
@@ -51,7 +48,6 @@ type Watch {
 pub type Audit {
   scenario: Scenario,
   reference: Int,
-  longest: List<LongestCrossings>,
   watches: List<Watch?>,
   found: Map<(Int, Rule), Violation> = Map(),
 }
@@ -59,7 +55,7 @@ pub type Audit {
 pub fn Audit.new(scenario: Scenario) -> Audit {
   reference = scenario.find(scenario.reference) else panic("parse checks the reference")
   watches: List<Watch?> = List.filled(scenario.intersections.size, none)
-  Audit { scenario, reference, longest: longest_crossings.of_each_intersection(scenario), watches }
+  Audit { scenario, reference, watches }
 }
 
 // Returns each rule that an intersection broke, in the order that they were first broken.
@@ -73,19 +69,19 @@ fn phase_after(phase: Phase) -> Phase {
 
 // Returns how long an intersection has to hold all red as it starts. It may have crashed during
 // either street's crossing, under base or any plan in the schedule.
-fn restart_hold(plan: PlanSeconds, longest: LongestCrossings) -> Int {
+fn restart_hold(running: RunningPlan) -> Int {
   clearing = [Interval.flashing, :yellow, :all_red]
   max(
-    clearing.sum(interval => longest_crossings.planned_ms(plan, longest, :main, interval)),
-    clearing.sum(interval => longest_crossings.planned_ms(plan, longest, :side, interval)),
+    clearing.sum(interval => running.longest_crossings.planned_ms(running.plan, :main, interval)),
+    clearing.sum(interval => running.longest_crossings.planned_ms(running.plan, :side, interval)),
   )
 }
 
 // The least and the most real time that a phase may take, and the rule that says so.
 type Allowance { least: Int, most: Int, too_short: Rule, too_long: Rule = :bounded_phase }
 
-fn allowance(scenario: Scenario, watch: Watch) -> Allowance {
-  (plan, planned) = (watch.plan, watch.planned)
+fn allowance(scenario: Scenario, plan: PlanSeconds, watch: Watch) -> Allowance {
+  planned = watch.planned
   :serving(street, :spare_green) = watch.phase else {
     too_short: Rule = if watch.phase is :starting { :restart_hold } else { :protected_time }
     return Allowance { least: planned, most: planned + slack(scenario, planned), too_short }
@@ -108,9 +104,15 @@ fn surely_lasts(scenario: Scenario, ticks: Int, span: Int) -> Bool {
   (ticks - 1) * million >= span * (million + scenario.max_drift_ppm)
 }
 
-fn check_lights(scenario: Scenario, edit watch: Watch, record: Record, broke: fn(Rule)) {
+fn check_lights(
+  scenario: Scenario,
+  plan: PlanSeconds,
+  edit watch: Watch,
+  record: Record,
+  broke: fn(Rule),
+) {
   if record.is_coordinated { watch.was_steered = true }
-  allowed = allowance(scenario, watch)
+  allowed = allowance(scenario, plan, watch)
   lasted = record.at - watch.since
   if lasted > allowed.most { broke(allowed.too_long) }
 
@@ -180,10 +182,16 @@ fn check_clock(scenario: Scenario, edit watch: Watch, record: Record, broke: fn(
   if accuracy.uncertainty < uncertainty_then + max(drifted - 1, 0) { broke(:growing_uncertainty) }
 }
 
-fn check_pace(scenario: Scenario, edit watch: Watch, record: Record, broke: fn(Rule)) {
+fn check_pace(
+  scenario: Scenario,
+  plan: PlanSeconds,
+  edit watch: Watch,
+  record: Record,
+  broke: fn(Rule),
+) {
   if record.is_coordinated and record.accuracy is some(accuracy) {
     var pace = watch.pace else Pace.new(accuracy)
-    if not pace.check(scenario, watch.plan, record, accuracy) { broke(:getting_in_step) }
+    if not pace.check(scenario, plan, record, accuracy) { broke(:getting_in_step) }
     watch.pace = pace
   } else {
     watch.pace = none
@@ -191,16 +199,14 @@ fn check_pace(scenario: Scenario, edit watch: Watch, record: Record, broke: fn(R
 }
 
 // Pass this every record of a run, in order.
-pub fn Audit.check(edit self, record: Record) {
+pub fn Audit.check(edit self, record: Record, running: RunningPlan) {
   node = record.node
   if record.event is :starts {
     has_bad_clock = [node, @reference].any(owner => @scenario.drift_beyond_limit(owner) is not none)
-    plan = @scenario.plan_seconds(node, base)
     @watches[node] = Watch {
       is_reference: node == @reference,
       has_bad_clock,
-      plan,
-      planned: restart_hold(plan, @longest[node]),
+      planned: restart_hold(running),
       since: record.at,
       since_reading: record.reading,
     }
@@ -210,23 +216,16 @@ pub fn Audit.check(edit self, record: Record) {
   edit watch = @watches[node] else return
 
   // A new plan has its own place in the cycle, so getting in step starts again.
-  if record.event is :begins(number) {
-    watch.plan = @scenario.plan_seconds(node, number)
-    watch.pace = none
-  }
+  if record.event is :begins(_) { watch.pace = none }
 
   var broken = List<Rule>()
-  check_lights(@scenario, edit watch, record, rule => broken.push(rule))
+  check_lights(@scenario, running.plan, edit watch, record, rule => broken.push(rule))
   check_mode(@scenario, edit watch, record, rule => broken.push(rule))
   check_clock(@scenario, edit watch, record, rule => broken.push(rule))
-  check_pace(@scenario, edit watch, record, rule => broken.push(rule))
-  watch.changes.check(@scenario, record, rule => broken.push(rule))
+  check_pace(@scenario, running.plan, edit watch, record, rule => broken.push(rule))
+  watch.changes.check(@scenario, running.number, record, rule => broken.push(rule))
   if record.event is :enters(:serving(street, interval)) {
-    if street is :main and interval is :walk {
-      watch.crossings = if record.accuracy is none { @longest[node] } else { none }
-    }
-
-    watch.planned = longest_crossings.planned_ms(watch.plan, watch.crossings, street, interval)
+    watch.planned = running.planned_ms(street, interval)
   }
 
   for rule in broken {

@@ -1,6 +1,7 @@
 // These feed the audit runs that no real controller would make, to show that it objects to each.
 import ./controller { Receipt }
 import ./records { at_elm }
+import ./running_plans { RunningPlans }
 import ./samples { crossing_file, sample_file, scheduled_file }
 import ./simulation { Event, Freshness }
 import ./validation
@@ -17,9 +18,10 @@ fn on_fast_clock(run: [Record]) -> List<Record> {
 
 // Returns the rules that Elm breaks, if it starts at time 0 and then does this.
 fn broken_as_read(records: [Record], file: Str = sample_file) -> List<Rule> {
-  var audit = Audit.new(validation.parse(file))
-  audit.check(Record { ..at_elm(0, :starts), reading: 0 })
-  for record in records { audit.check(record) }
+  corridor = validation.parse(file)
+  var audit = Audit.new(corridor), plans = RunningPlans.new(corridor)
+  start = Record { ..at_elm(0, :starts), reading: 0 }
+  for record in [start] + records { audit.check(record, plans.follow(record)) }
   audit.violations().map(violation => violation.rule)
 }
 

@@ -8,7 +8,6 @@ import ./simulation { Record }
 
 // What the audit has seen of a controller's plans since it started.
 pub type Changes {
-  plan: Int = base,
   changed_at: Int? = none,  // The real time of a change whose main green hasn't begun yet.
   reached: Int? = none,     // The corridor time of the latest entry that it has gone by.
 }
@@ -25,7 +24,7 @@ fn due_at(scenario: Scenario, time: Int) -> (Str, Int)? {
 
 // A plan comes round every day, so its name doesn't say which entry a controller means. Its stated
 // accuracy does, and that entry is then held against the true time.
-fn Changes.begin_cycle(edit self, scenario: Scenario, record: Record, broke: fn(Rule)) {
+fn Changes.begin_cycle(edit self, scenario: Scenario, plan: Int, record: Record, broke: fn(Rule)) {
   entry = if record.accuracy is some(stated) {
     due_at(scenario, record.reading + stated.offset - stated.uncertainty)
   } else {
@@ -33,12 +32,12 @@ fn Changes.begin_cycle(edit self, scenario: Scenario, record: Record, broke: fn(
   }
 
   some((due, since)) = entry else {
-    if @plan != base { broke(:scheduled_plan) }
+    if plan != base { broke(:scheduled_plan) }
     return
   }
 
   reached = @reached else since
-  if scenario.plan_name(@plan) != due {
+  if scenario.plan_name(plan) != due {
     broke(:scheduled_plan)
   } else if @changed_at is not none {
     if since > record.corridor_time { broke(:no_early_plan) }
@@ -48,16 +47,13 @@ fn Changes.begin_cycle(edit self, scenario: Scenario, record: Record, broke: fn(
   @reached = max(reached, since)
 }
 
-// Pass this every record of a running controller.
-pub fn Changes.check(edit self, scenario: Scenario, record: Record, broke: fn(Rule)) {
+// Pass this every record of a running controller, with the number of the plan that it's on.
+pub fn Changes.check(edit self, scenario: Scenario, plan: Int, record: Record, broke: fn(Rule)) {
   is_main_green = record.event is :enters(:serving(:main, :walk))
-  if is_main_green { @begin_cycle(scenario, record, broke) }
+  if is_main_green { @begin_cycle(scenario, plan, record, broke) }
   if @changed_at.take() is some(at) and not (is_main_green and record.at == at) {
     broke(:change_at_green)
   }
 
-  if record.event is :begins(plan) {
-    @plan = plan
-    @changed_at = record.at
-  }
+  if record.event is :begins(_) { @changed_at = record.at }
 }

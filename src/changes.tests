@@ -1,5 +1,6 @@
 // AM is due from 120 s to 360 s of each day, and base at all other times.
 import ./records { at_elm }
+import ./running_plans { RunningPlans }
 import ./samples { planned_file, scheduled_file }
 import ./validation
 
@@ -19,8 +20,11 @@ fn change(at: Int, plan: Int, error: Int? = 0) -> List<Record> {
 
 fn broken_by(records: [Record], file: Str = scheduled_file) -> List<Rule> {
   corridor = validation.parse(file)
-  var changes = Changes {}, broken = List<Rule>()
-  for record in records { changes.check(corridor, record, rule => broken.push(rule)) }
+  var changes = Changes {}, plans = RunningPlans.new(corridor), broken = List<Rule>()
+  for record in records {
+    changes.check(corridor, plans.follow(record).number, record, rule => broken.push(rule))
+  }
+
   broken
 }
 

@@ -29,21 +29,15 @@ pub fn of_each_intersection(scenario: Scenario) -> List<LongestCrossings> {
   found
 }
 
-// The milliseconds that are planned for an interval of `plan`, if it has these crossings in
-// place of its own. They take up spare green, as far as there is any.
-pub fn planned_ms(
+// What's planned for an interval of `plan`, if it has these crossings in place of its own. They
+// take up spare green, as far as there is any.
+pub fn LongestCrossings.planned_ms(
+  self,
   plan: PlanSeconds,
-  crossings: LongestCrossings?,
   street: Street,
   interval: Interval,
 ) -> Int {
-  longest = crossings else return plan.planned_ms(street, interval)
-  (turn, crossing) = if street is :main {
-    (plan.main, longest.main)
-  } else {
-    (plan.side, longest.side)
-  }
-
+  (turn, crossing) = if street is :main { (plan.main, @main) } else { (plan.side, @side) }
   match interval {
     :walk => crossing.walk
     :flashing => crossing.flashing

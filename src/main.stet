@@ -6,6 +6,7 @@ import cli
 import io
 import system
 import ./audit { Audit }
+import ./running_plans { RunningPlans }
 import ./scenario { Scenario }
 import ./simulation
 import ./summary { Summary }
@@ -38,13 +39,16 @@ fn load(options: Options) -> Scenario {
 // Returns false if a rule was seen to be broken.
 fn simulate_and_print(corridor: Scenario, options: Options, add: fn([u8]) fails io.Error) -> Bool {
   var lines = Timeline.new(corridor, options.only, options.messages)
-  var audit = Audit.new(corridor), totals = Summary.new(corridor)
+  var plans = RunningPlans.new(corridor)
+  var audit = Audit.new(corridor)
+  var totals = Summary.new(corridor)
   if not options.summary { add(lines.header()) }
   end = simulation.run_with_misses(corridor, report => match report {
     :record(record) => {
-      audit.check(record)
-      totals.add(record)
-      if not options.summary and lines.line(record) is some(line) { add(line) }
+      running = plans.follow(record)
+      audit.check(record, running)
+      totals.add(record, running)
+      if not options.summary and lines.line(record, running) is some(line) { add(line) }
     }
     :miss(miss) => if not options.summary and lines.miss_line(miss) is some(line) { add(line) }
   })

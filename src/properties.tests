@@ -2,6 +2,7 @@
 import ./audit { Audit, Violation }
 import ./generators { DrawnCorridor, DrawnLink, DrawnPlan, DrawnSchedule }
 import ./plan { base }
+import ./running_plans { RunningPlans }
 import ./runs { refusal_of, violations_in }
 import ./samples { seconds }
 import ./scenario { HourAndMinute, Intersection, NamedEntry, PlanSeconds, RandomCrashes, Scenario }
@@ -43,9 +44,10 @@ test "each copy of a message has one line at its receiver, as it arrives" (drawn
   // Each arrival is a time, the receiver and the follower whose exchange it is.
   var due = List<(Int, Int, Int)>(), traced = List<(Int, Int, Int)>(), is_down = [false; 3]
   var timeline = Timeline.new(corridor, only: [], shows_messages: true)
+  var plans = RunningPlans.new(corridor)
   _ = simulation.run_with_misses(corridor, report => {
     (at, node, shown) = match report {
-      :record(record) => (record.at, record.node, timeline.line(record))
+      :record(record) => (record.at, record.node, timeline.line(record, plans.follow(record)))
       :miss(miss) => (miss.at, miss.node, timeline.miss_line(miss))
     }
 
@@ -194,9 +196,9 @@ fn expect_in_step(
   // Even the slowest clock counts five more cycles.
   end = settled_at + 5 * cycle
   corridor.duration = seconds(end * 10 / 9)
-  var greens = 0, audit = Audit.new(corridor)
+  var greens = 0, audit = Audit.new(corridor), running = RunningPlans.new(corridor)
   _ = simulation.run(corridor, record => {
-    audit.check(record)
+    audit.check(record, running.follow(record))
     if time_of(record) >= settled_at and record.event == :enters(:serving(:main, :walk)) {
       late = (record.corridor_time - plans[record.node].offset.units).floor_mod(cycle)
       expect record.is_coordinated and min(late, cycle - late) <= tolerance

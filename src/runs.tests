@@ -1,14 +1,15 @@
 // Ways to run a whole corridor in a test.
 import json
 import ./audit { Audit, Violation }
+import ./running_plans { RunningPlans }
 import ./scenario { Scenario }
 import ./simulation
 import ./validation
 
 // Runs `corridor`, and audits it as a run of `intended`.
 pub fn violations_against(intended: Scenario, corridor: Scenario) -> List<Violation> {
-  var audit = Audit.new(intended)
-  _ = simulation.run(corridor, record => audit.check(record))
+  var audit = Audit.new(intended), plans = RunningPlans.new(intended)
+  _ = simulation.run(corridor, record => audit.check(record, plans.follow(record)))
   audit.violations()
 }
 

@@ -1,4 +1,5 @@
 import ./audit { Audit, Violation }
+import ./running_plans { RunningPlans }
 import ./runs { violations_in }
 import ./samples { sample_file }
 import ./scenario { Delay, Link, RandomCrashes, Seconds, Window }
@@ -219,7 +220,8 @@ test "a seed repeats its run, and another seed doesn't" {
 
 // A slow model of a run's audit, which looks at every controller in every millisecond.
 fn violations_at_any_millisecond(corridor: Scenario) -> List<Violation> {
-  var simulation = Simulation.new(corridor), audit = Audit.new(corridor)
+  var simulation = Simulation.new(corridor)
+  var audit = Audit.new(corridor), plans = RunningPlans.new(corridor)
   for now in 0..corridor.duration.units {
     simulation.now = now
     while simulation.queue.peek()?.at == now and simulation.queue.pop(is_sooner) is some(next) {
@@ -228,7 +230,7 @@ fn violations_at_any_millisecond(corridor: Scenario) -> List<Violation> {
 
     for node in 0..simulation.nodes.size { simulation.record(node, :observed) }
     for report in simulation.reports {
-      if report is :record(record) { audit.check(record) }
+      if report is :record(record) { audit.check(record, plans.follow(record)) }
     }
 
     simulation.reports.clear()

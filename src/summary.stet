@@ -2,7 +2,7 @@
 import unicode
 import ./audit { Violation }
 import ./figures { error_text, percent_text, time_text }
-import ./plan { base }
+import ./running_plans { RunningPlan }
 import ./scenario { Scenario }
 import ./simulation { Record }
 import ./waits { Waits }
@@ -21,7 +21,6 @@ type Tally {
   greens_on_time: Int = 0,
   is_coordinated: Bool = false,
   counted_until: Int = 0,
-  plan: Int = base,
 }
 
 fn Tally.coordinated_by(self, at: Int) -> Int {
@@ -36,21 +35,18 @@ pub fn Summary.new(scenario: Scenario) -> Summary {
 }
 
 // Pass this every record of a run, in order.
-pub fn Summary.add(edit self, record: Record) {
+pub fn Summary.add(edit self, record: Record, running: RunningPlan) {
   edit tally = @tallies[record.node]
   tally.coordinated_time = tally.coordinated_by(record.at)
   tally.counted_until = record.at
   tally.is_coordinated = record.is_coordinated
 
-  if record.event is :starts { tally.plan = base }
-  if record.event is :begins(plan) { tally.plan = plan }
   if record.event is :crashes { tally.crashes += 1 }
   if record.event is :leaves { tally.departures += 1 }
   if record.event is :enters(:serving(:main, :walk)) {
-    plan = @scenario.plan_seconds(record.node, tally.plan)
     tally.greens += 1
-    if plan.green_lateness_ms(record.corridor_time).abs() <= on_time
-        and @waits.count_green(record.node, tally.plan, record.corridor_time) {
+    if running.plan.green_lateness_ms(record.corridor_time).abs() <= on_time
+        and @waits.count_green(record.node, running.number, record.corridor_time) {
       tally.greens_on_time += 1
     }
   }

@@ -1,19 +1,28 @@
 import ./records { at_elm }
+import ./running_plans { RunningPlans }
 import ./samples { sample_file, scheduled_file }
 import ./simulation { Event }
 import ./validation
 
+fn summary_of(records: [Record], file: Str) -> Summary {
+  corridor = validation.parse(file)
+  var summary = Summary.new(corridor), plans = RunningPlans.new(corridor)
+  for record in records { summary.add(record, plans.follow(record)) }
+  summary
+}
+
 test "the worst figures are from the time in coordination, which counts to the end of the run" {
   green: Event = :enters(:serving(:main, :walk))
-  var summary = Summary.new(validation.parse(sample_file))
-  summary.add(at_elm(60_000, :joins, :coordinated(30), error_ns: 4_000_000))
-  summary.add(at_elm(69_000, green, :coordinated(100), error_ns: -25_500_000))
-  summary.add(at_elm(120_000, :leaves, :own_cycle(101), error_ns: 60_000_000))
-  summary.add(at_elm(131_001, green, :own_cycle(150), error_ns: 90_000_000))
-  summary.add(at_elm(200_000, :crashes, :own_cycle(150)))
-  summary.add(at_elm(450_000, :joins, :coordinated(20)))
+  records = [
+    at_elm(60_000, :joins, :coordinated(30), error_ns: 4_000_000),
+    at_elm(69_000, green, :coordinated(100), error_ns: -25_500_000),
+    at_elm(120_000, :leaves, :own_cycle(101), error_ns: 60_000_000),
+    at_elm(131_001, green, :own_cycle(150), error_ns: 90_000_000),
+    at_elm(200_000, :crashes, :own_cycle(150)),
+    at_elm(450_000, :joins, :coordinated(20)),
+  ]
 
-  expect summary.table_text().lines() == [
+  expect summary_of(records, sample_file).table_text().lines() == [
     "where  crashes  left  coordinated  worst uncertainty  worst error  greens on time",
     "Oak          0     0         0.0%                  -            -          0 of 0",
     "Elm          1     1        35.0%             100 ms      25.5 ms          1 of 2",
@@ -22,7 +31,6 @@ test "the worst figures are from the time in coordination, which counts to the e
 
 test "a green is on time only in the plan that it's running, and only if that's due" {
   green: Event = :enters(:serving(:main, :walk))
-  var summary = Summary.new(validation.parse(scheduled_file))
   events: List<(Int, Event)> = [
     (70_000, green),
     (130_000, green),  // It's at its place in base, but AM is due.
@@ -33,7 +41,8 @@ test "a green is on time only in the plan that it's running, and only if that's 
     (380_000, :starts),
     (430_000, green),
   ]
-  for (at, event) in events { summary.add(at_elm(at, event, :own_cycle(0))) }
+  records = events.map(((at, event)) => at_elm(at, event, :own_cycle(0)))
+  var summary = summary_of(records, scheduled_file)
   summary.finish(600_000)
   expect summary.table_text().lines()[2].ends_with(" 3 of 6")
 }

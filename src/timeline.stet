@@ -2,8 +2,8 @@
 import unicode
 import ./controller { Receipt }
 import ./figures { error_text, seconds_text, time_text }
-import ./longest_crossings { LongestCrossings }
-import ./plan { Street, base }
+import ./plan { Street }
+import ./running_plans { RunningPlan }
 import ./scenario { Scenario }
 import ./signal { Interval, Phase }
 import ./simulation { Absence, Accuracy, Miss, Record }
@@ -50,13 +50,7 @@ table mode_text(is_down: Bool, is_coordinated: Bool) -> Str {
   false | false => "own cycle"
 }
 
-type Showing {
-  plan: Int = base,
-  // In a cycle that began with no estimate, these replace the plan's.
-  crossings: LongestCrossings? = none,
-  phase: Phase = :starting,
-  since: Int = 0,
-}
+type Showing { phase: Phase = :starting, since: Int = 0 }
 
 pub type Timeline {
   scenario: Scenario,
@@ -64,7 +58,6 @@ pub type Timeline {
   shows_messages: Bool,
   time_width: Int,
   name_width: Int,
-  longest: List<LongestCrossings>,
   showing: List<Showing>,
 }
 
@@ -82,7 +75,6 @@ pub fn Timeline.new(scenario: Scenario, only: [Text], shows_messages: Bool) -> T
     shows_messages,
     time_width: time_text(scenario.duration.units).size,
     name_width,
-    longest: longest_crossings.of_each_intersection(scenario),
     showing: List.filled(scenario.intersections.size, Showing {}),
   }
 }
@@ -113,28 +105,30 @@ fn Timeline.event_row(self, at: Int, node: Int, mode: Str, accuracy: Accuracy?, 
 }
 
 // Describes a change of the lights, with how long the last phase took beside its planned time.
-fn Timeline.describe_change(self, record: Record, phase: Phase) -> Text {
+fn Timeline.describe_change(self, record: Record, running: RunningPlan, phase: Phase) -> Text {
   last = @showing[record.node]
-  plan = @scenario.plan_seconds(record.node, last.plan)
   lasted = seconds_text(record.at - last.since)
   var text = lights(phase)
   if phase == :serving(Street.main, :walk) {
-    late = plan.green_lateness_ms(record.corridor_time)
+    late = running.plan.green_lateness_ms(record.corridor_time)
     text += ", {seconds_text(late.abs())} {if late < 0 { "early" } else { "late" }}"
   }
 
   :serving(street, interval) = last.phase else return "{text} (held all red {lasted})"
-  planned = seconds_text(longest_crossings.planned_ms(plan, last.crossings, street, interval))
+
+  // A main green may have brought in new timings, but the all-red before it is the same in them
+  // all.
+  planned = seconds_text(running.planned_ms(street, interval))
   "{text} ({interval_name(interval)} took {lasted} of {planned})"
 }
 
 // Returns none for an event that isn't shown.
-fn Timeline.describe(self, record: Record) -> Text? {
+fn Timeline.describe(self, record: Record, running: RunningPlan) -> Text? {
   match record.event {
     :starts => "STARTS, all red"
     :crashes => "CRASHES, flashing red"
     :begins(plan) => "BEGINS plan {@scenario.plan_name(plan)}"
-    :enters(phase) => @describe_change(record, phase)
+    :enters(phase) => @describe_change(record, running, phase)
     :joins => "JOINS coordination"
     :leaves => "LEAVES coordination"
     :hears(:contradictory, _) => receipt_text(:contradictory)
@@ -147,16 +141,12 @@ fn Timeline.describe(self, record: Record) -> Text? {
 }
 
 // Returns the line for this record, if it has one. Pass it every record, in order.
-pub fn Timeline.line(edit self, record: Record) -> Text? {
+pub fn Timeline.line(edit self, record: Record, running: RunningPlan) -> Text? {
   if not @is_traced[record.node] { return none }
-  what = try @describe(record)
+  what = try @describe(record, running)
   edit showing = @showing[record.node]
   if record.event is :starts { showing = Showing { since: record.at } }
-  if record.event is :begins(plan) { showing.plan = plan }
-  if record.event is :enters(phase) { showing = Showing { ..showing, phase, since: record.at } }
-  if record.event is :enters(:serving(:main, :walk)) {
-    showing.crossings = if record.accuracy is none { @longest[record.node] } else { none }
-  }
+  if record.event is :enters(phase) { showing = Showing { phase, since: record.at } }
 
   mode = mode_text(is_down: record.event is :crashes, is_coordinated: record.is_coordinated)
   @event_row(record.at, record.node, mode, record.accuracy, what)

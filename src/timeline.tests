@@ -1,4 +1,5 @@
 import ./records { at_elm }
+import ./running_plans { RunningPlans }
 import ./samples { planned_file, sample_file }
 import ./validation
 
@@ -14,9 +15,11 @@ test "each line has the mode, the clock's accuracy and what the last phase took"
     at_elm(75_000, :crashes),
   ]
 
-  var timeline = Timeline.new(validation.parse(sample_file), only: [], shows_messages: true)
+  corridor = validation.parse(sample_file)
+  var plans = RunningPlans.new(corridor)
+  var timeline = Timeline.new(corridor, only: [], shows_messages: true)
   var text = timeline.header()
-  for record in records { text += timeline.line(record) else "" }
+  for record in records { text += timeline.line(record, plans.follow(record)) else "" }
 
   expect text.lines() == [
     "       time  where  mode         uncertainty  true error  event",
@@ -30,7 +33,9 @@ test "each line has the mode, the clock's accuracy and what the last phase took"
 }
 
 test "lateness and planned lengths go by the running plan, which is base after a restart" {
-  var timeline = Timeline.new(validation.parse(planned_file), only: [], shows_messages: false)
+  corridor = validation.parse(planned_file)
+  var plans = RunningPlans.new(corridor)
+  var timeline = Timeline.new(corridor, only: [], shows_messages: false)
   records = [
     at_elm(0, :starts),
     at_elm(17_000, :begins(1)),
@@ -41,7 +46,8 @@ test "lateness and planned lengths go by the running plan, which is base after a
     at_elm(81_000, :enters(:serving(:main, :walk))),
   ]
 
-  events = records.map(record => Text((timeline.line(record) else "")[57..].trim()))
+  events =
+    records.map(record => Text((timeline.line(record, plans.follow(record)) else "")[57..].trim()))
   expect events[1] == "BEGINS plan AM"
   expect events[2] == "main green, walk, 38.000 s early (held all red 17.000 s)"
   expect events[4] == "main yellow (spare green took 29.000 s of 29.000 s)"
