@@ -134,7 +134,8 @@ fn Simulation.schedule_random_crash(edit self, node: Int) {
   @schedule(@nodes[node].down_until + uptime, :crash_at_random(node))
 }
 
-fn Simulation.record_of(self, at: Int, node: Int, take event: Event) -> Record {
+// Every record is built here, so the call that `inline` saves is measurable.
+inline fn Simulation.record_of(self, at: Int, node: Int, take event: Event) -> Record {
   corridor_clock = @nodes[@reference].oscillator
   reading = @nodes[node].oscillator.reading(at)
   var is_coordinated = false, accuracy: Accuracy? = none
