@@ -2,11 +2,10 @@
 # Runs the built program, $PROGRAM, for the longest time that a scenario allows, and on a corridor
 # of a thousand intersections.
 set -e
+. "$(dirname "$0")/timings.sh"
 
 # Prints a scenario with this duration and this many followers.
 scenario() {
-  main='"main": {"green": 50, "walk": 10, "flashing": 14, "yellow": 4, "all_red": 2}'
-  side='"side": {"green": 28, "walk": 7, "flashing": 18, "yellow": 4, "all_red": 2}'
   cat <<END
 {
   "duration": $1, "cycle": 90, "max_drift_ppm": 100, "uncertainty_limit": 0.05, "reference": "s0",
@@ -14,8 +13,8 @@ scenario() {
   "random_crashes": {"mean_uptime": 20000, "lasts": 400},
   "intersections": [
 END
-  for i in $(seq "$2"); do echo "{\"name\": \"s$i\", \"offset\": $((i % 90)), $main, $side},"; done
-  echo "{\"name\": \"s0\", \"offset\": 0, $main, $side}]}"
+  for i in $(seq "$2"); do echo "{\"name\": \"s$i\", \"offset\": $((i % 90)), $timings},"; done
+  echo "{\"name\": \"s0\", \"offset\": 0, $timings}]}"
 }
 
 scenario 31622400 3 > year.json

@@ -2,10 +2,9 @@
 # Runs the built program, $PROGRAM, with each list in a scenario made very long. A run takes about a
 # second, and would take minutes if its events each searched the list.
 set -e
+. "$(dirname "$0")/timings.sh"
 
-main='"main": {"green": 50, "walk": 10, "flashing": 14, "yellow": 4, "all_red": 2}'
-side='"side": {"green": 28, "walk": 7, "flashing": 18, "yellow": 4, "all_red": 2}'
-plan="\"offset\": 0, $main, $side"
+plan="\"offset\": 0, $timings"
 month=2592000
 
 # Takes a name for the case, the duration and the reference's name, and reads the intersections.

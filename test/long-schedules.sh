@@ -3,15 +3,14 @@
 # plans, intersections or restarts. A run takes seconds, and would take minutes or gigabytes if each
 # controller or each start had its own copy of the schedule, or each name were searched for.
 set -e
+. "$(dirname "$0")/timings.sh"
 
-main='"main": {"green": 50, "walk": 10, "flashing": 14, "yellow": 4, "all_red": 2}'
-side='"side": {"green": 28, "walk": 7, "flashing": 18, "yellow": 4, "all_red": 2}'
 greens='"main": {"green": 76}, "side": {"green": 32}'
 
 # Takes the duration, the number of intersections, the number of plans and the mean uptime.
 expect_prompt_run() {
   awk -v duration="$1" -v nodes="$2" -v plans="$3" -v uptime="$4" \
-    -v own="$main, $side" -v greens="$greens" 'BEGIN {
+    -v own="$timings" -v greens="$greens" 'BEGIN {
     printf "{\"duration\": %d, \"cycle\": 90, \"max_drift_ppm\": 100,", duration
     printf "\"uncertainty_limit\": 0.2, \"reference\": \"s1\","
     printf "\"random_crashes\": {\"mean_uptime\": %d, \"lasts\": 1}, \"intersections\": [", uptime
