@@ -32,7 +32,7 @@ Each holds under every plan, and across every change of plan. README.md uses the
 - A signal that leaves coordination during a spare green gives up that green's correction, but for any stretch that has already run. So one that drops out at that point in every cycle can stay out of step, with no rule broken.
 - A signal that joins partway through a cycle with the longest crossings finishes that cycle uncorrected. If those crossings are just `base`'s own, corrections begin at once.
 - With very little spare green, a small jump in the estimate can send a coordinated signal the long way round, up to half a cycle from the plan.
-- A protected interval runs a few milliseconds long, and more at a high drift limit, so a signal on its own cycle slowly falls behind the plan.
+- Padding grows with the drift limit, and isn't won back out of coordination, so a signal on its own cycle slowly falls behind the plan.
 - Yellows, walks and flashings have no floor above a millisecond. Choosing them is the engineer's job.
 - The longest crossings, and the all-red hold that follows from them, are the same at every hour and at the first power-up. A plan that's in no schedule entry counts for neither.
 

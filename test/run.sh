@@ -19,6 +19,15 @@ expect_text() {
   grep -q -- "$2" "$1" || { echo "expected '$2' in $1, but it ends: $(tail "$1")"; exit 1; }
 }
 
+# Prints the block of README.md that's marked with this language.
+readme_block() {
+  sed -n "/^\`\`\`$1\$/,/^\`\`\`\$/p" "$scenarios/../README.md" | sed '1d;$d'
+}
+
+expect_exit 0 "$PROGRAM" "$scenarios/two-signals.json" --only Elm
+readme_block json | diff - "$scenarios/two-signals.json"
+readme_block text | diff - out
+
 expect_exit 0 "$PROGRAM" "$scenarios/bad-day.json"
 expect_text out 'Elm .* 201 ms .* LEAVES coordination'
 expect_text out '^0:35:.* Elm .* JOINS coordination'
