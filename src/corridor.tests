@@ -1,10 +1,9 @@
 // Whole runs of corridors that are built by hand, each to show one thing.
-import ./runs { refusal_of, violations_against, violations_in }
+import ./runs { for_each_record, refusal_of, violations_against, violations_in }
 import ./samples { crossing_file, sample_file, scheduled_file, window }
 import ./scenario {
   Delay, Intersection, Link, NamedPlan, Scenario, TurnRetiming, TurnSeconds, Window,
 }
-import ./simulation
 import ./summary
 import ./validation
 
@@ -44,7 +43,7 @@ test "a signal that keeps in step with the wrong plan is reported" {
 test "a corridor changes plan and back as main greens begin, with no rule broken" {
   corridor = validation.parse(scheduled_file)
   var changes = List<(Int, Int, Int)>()
-  _ = simulation.run(corridor, record => {
+  for_each_record(corridor, record => {
     if record.event is :begins(plan) {
       changes.push((record.node, plan, record.corridor_time / 60_000))
     }
@@ -81,7 +80,7 @@ test "a crossing that's a little shorter than the running plan asks is reported"
 
 test "someone who steps off the curb under a plan has that plan's time to cross after a crash" {
   var corridor = validation.parse(crossing_file), stepped_off = 0
-  _ = simulation.run(corridor, record => {
+  for_each_record(corridor, record => {
     is_flashing = record.node == 1 and record.event is :enters(:serving(:side, :flashing))
     if is_flashing and record.at < 360_000 { stepped_off = record.at }
   })
@@ -93,7 +92,7 @@ test "someone who steps off the curb under a plan has that plan's time to cross 
   }
 
   var greens = List<Int>()
-  _ = simulation.run(corridor, record => {
+  for_each_record(corridor, record => {
     if record.node == 1 and record.event is :enters(:serving(_, :walk)) { greens.push(record.at) }
   })
 
@@ -117,7 +116,7 @@ test "a walk and a flashing of nearly an hour each, from two plans, are both giv
   expect refusal_of(corridor) is none and violations_in(corridor) == []
 
   var changes = List<Int>()
-  _ = simulation.run(corridor, record => {
+  for_each_record(corridor, record => {
     if record.node == 1 and record.event is :enters(:serving(:side, _)) { changes.push(record.at) }
   })
 
@@ -147,7 +146,7 @@ test "a clock that's far beyond the limit is reported, and takes itself out of c
   expect broken.has((1, :covered_error)) and broken.has((1, :protected_time))
   expect broken.all(((node, rule)) => node == 1 and rule != :prompt_joining)
 
-  _ = simulation.run(corridor, record => {
+  for_each_record(corridor, record => {
     if record.node == 1 and record.at > 11_000 { expect not record.is_coordinated }
   })
 }

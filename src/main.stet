@@ -43,7 +43,7 @@ fn simulate_and_print(corridor: Scenario, options: Options, add: fn([u8]) fails 
   var audit = Audit.new(corridor)
   var totals = Summary.new(corridor)
   if not options.summary { add(lines.header()) }
-  end = simulation.run_with_misses(corridor, report => match report {
+  end = simulation.run(corridor, report => match report {
     :record(record) => {
       running = plans.follow(record)
       audit.check(record, running)

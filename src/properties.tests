@@ -3,7 +3,7 @@ import ./audit { Audit, Violation }
 import ./generators { DrawnCorridor, DrawnLink, DrawnPlan, DrawnSchedule }
 import ./plan { base }
 import ./running_plans { RunningPlans }
-import ./runs { refusal_of, violations_in }
+import ./runs { for_each_record, refusal_of, violations_in }
 import ./samples { seconds }
 import ./scenario { HourAndMinute, Intersection, NamedEntry, PlanSeconds, RandomCrashes, Scenario }
 import ./simulation { Record }
@@ -45,7 +45,7 @@ test "each copy of a message has one line at its receiver, as it arrives" (drawn
   var due = List<(Int, Int, Int)>(), traced = List<(Int, Int, Int)>(), is_down = [false; 3]
   var timeline = Timeline.new(corridor, only: [], shows_messages: true)
   var plans = RunningPlans.new(corridor)
-  _ = simulation.run_with_misses(corridor, report => {
+  _ = simulation.run(corridor, report => {
     (at, node, shown) = match report {
       :record(record) => (record.at, record.node, timeline.line(record, plans.follow(record)))
       :miss(miss) => (miss.at, miss.node, timeline.miss_line(miss))
@@ -102,7 +102,7 @@ test "nobody is still crossing when the next green begins" (
   corridor.poll_interval = 30
   corridor.random_crashes = RandomCrashes { mean_uptime: 200, lasts: 0 }
   var running = [0; 3], across_at = [0; 3]
-  _ = simulation.run(corridor, record => {
+  for_each_record(corridor, record => {
     node = record.node
     match record.event {
       :starts => running[node] = 0
@@ -139,7 +139,7 @@ test "whichever plan is due, a signal with no estimate gives people all its time
   if each(false, true) { corridor.intersections[1].drift_ppm = -100_000 }
 
   var is_owed_longest_crossings = [false; 3], since = [0; 3]
-  _ = simulation.run(corridor, record => {
+  for_each_record(corridor, record => {
     node = record.node
     :enters(:serving(street, interval)) = record.event else return
     if street is :main and interval is :walk {
@@ -197,7 +197,7 @@ fn expect_in_step(
   end = settled_at + 5 * cycle
   corridor.duration = seconds(end * 10 / 9)
   var greens = 0, audit = Audit.new(corridor), running = RunningPlans.new(corridor)
-  _ = simulation.run(corridor, record => {
+  for_each_record(corridor, record => {
     audit.check(record, running.follow(record))
     if time_of(record) >= settled_at and record.event == :enters(:serving(:main, :walk)) {
       late = (record.corridor_time - plans[record.node].offset.units).floor_mod(cycle)

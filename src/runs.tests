@@ -3,13 +3,17 @@ import json
 import ./audit { Audit, Violation }
 import ./running_plans { RunningPlans }
 import ./scenario { Scenario }
-import ./simulation
+import ./simulation { Record }
 import ./validation
+
+pub fn for_each_record(corridor: Scenario, handle: fn(Record)) {
+  _ = simulation.run(corridor, report => if report is :record(record) { handle(record) })
+}
 
 // Runs `corridor`, and audits it as a run of `intended`.
 pub fn violations_against(intended: Scenario, corridor: Scenario) -> List<Violation> {
   var audit = Audit.new(intended), plans = RunningPlans.new(intended)
-  _ = simulation.run(corridor, record => audit.check(record, plans.follow(record)))
+  for_each_record(corridor, record => audit.check(record, plans.follow(record)))
   audit.violations()
 }
 

@@ -316,14 +316,9 @@ fn Simulation.perform(edit self, action: Action) {
   }
 }
 
-// Runs the scenario to its end, and passes on each record as it's made. Returns the corridor time
-// at the end.
-pub fn run<E>(scenario: Scenario, handle: fn(Record) fails E) -> Int {
-  run_with_misses(scenario, report => if report is :record(record) { handle(record) })
-}
-
-// The same, with each missed message in its place among the records.
-pub fn run_with_misses<E>(scenario: Scenario, handle: fn(Report) fails E) -> Int {
+// Runs the scenario to its end, and passes on each record and each miss as it's made. Returns the
+// corridor time at the end.
+pub fn run<E>(scenario: Scenario, handle: fn(Report) fails E) -> Int {
   var simulation = Simulation.new(scenario)
   while simulation.queue.pop(is_sooner) is some(next) and next.at < scenario.duration.units {
     simulation.now = next.at

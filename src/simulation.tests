@@ -1,6 +1,6 @@
 import ./audit { Audit, Violation }
 import ./running_plans { RunningPlans }
-import ./runs { violations_in }
+import ./runs { for_each_record, violations_in }
 import ./samples { sample_file }
 import ./scenario { Delay, Link, RandomCrashes, Seconds, Window }
 import ./summary
@@ -23,7 +23,7 @@ fn steady_corridor() -> Scenario {
 
 fn records_of(corridor: Scenario) -> List<Record> {
   var records = List<Record>()
-  _ = run(corridor, record => records.push(record))
+  for_each_record(corridor, record => records.push(record))
   records
 }
 
